@@ -1,4 +1,5 @@
 // Colored polygons.
+import colors
 import ../rules/looks { Color }
 import ./geometry { Bounds, Point, bounds_of }
 
@@ -8,9 +9,9 @@ pub type Paint = Int
 pub const ink = 0x26302b
 pub const paper = 0xfffdf7
 
-pub data Shape { points: List<Point>, fill: Paint, edge: Paint? = none }
+pub data Shape { points: List<Point>, fill: Paint?, edge: Paint? = none }
 
-pub const edge_width = 0.7
+pub const edge_width = 0.6
 
 // A color that isn't recorded is left as bare canvas, which matches none of the others.
 pub table paint_of(color: Color?) -> Paint {
@@ -60,7 +61,10 @@ pub fn Shape.points_text(self) -> Text {
   @points.map(point => "{point.x.to_fixed(2)},{point.y.to_fixed(2)}").join(" ")
 }
 
-pub fn css(paint: Paint) -> Text { "#{paint.hex(6)}" }
+pub fn color(chosen: Paint?) -> colors.Color {
+  paint = chosen else return colors.rgb(0, 0, 0).with_alpha(0)
+  colors.rgb(u8.wrap(paint >> 16), u8.wrap(paint >> 8), u8.wrap(paint))
+}
 
 expect mix(0xff0000, 0x0000ff, 20) == 0xcc0033
-expect css(0x00ff0a) == "#00ff0a"
+expect color(0x01ff0a) == colors.rgb(1, 255, 10)

@@ -1,0 +1,24 @@
+import ../rules/looks { Build }
+import ../samples/sample_birds { named }
+
+fn longest_reach(figure: Figure) -> F64 {
+  points = figure.bird.flat_map(shape => shape.points)
+  bill_tip = points.min_by(point => point.x) else panic("nothing was drawn")
+  points.map(point => bill_tip.distance(point)).max() else 0.0
+}
+
+test "a bird with a straight neck measures its length from bill to tail" {
+  expect (longest_reach(draw(named("Field Sparrow"), 200.0)) - 200.0).abs() < 3.0
+}
+
+test "every build takes up about as much room as its length" {
+  figure = draw(Species { id: 1, name: "Unknown", build: each(Build.all) }, 100.0)
+  expect 75.0 < max(figure.width, figure.height) <= 104.0
+}
+
+test "a recorded bill takes its share of the length" {
+  pose = postures.of(:shorebird)
+  bill = bill_axis(named("Long-billed Curlew"), pose)
+  length = bill.from.distance(bill.to)
+  expect (length / (length + pose.body_length()) - 166.0 / 575.0).abs() < 0.001
+}
