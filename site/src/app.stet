@@ -1,10 +1,15 @@
+import ./layout/sheet
+import ./rules/plate { Plate }
+import ./rules/traits
 import ./samples/sample_birds
-import ./ui/pictures { Portrait }
+import ./ui/pictures { Strips }
+
+const shown = Plate { id: 1, title: "Shorebirds of the Mudflats", bird_ids: [1, 2, 3, 4, 5] }
 
 view Page() {
-  <main class="row">
-    for bird in sample_birds.all {
-      <figure><Portrait bird={bird}/><figcaption>{bird.name}</figcaption></figure>
-    }
+  live laid_out = sheet.lay_out(shown, shown.study(sample_birds.all, traits.standard), :print)
+
+  <main class="flow narrow">
+    <Strips strips={@laid_out.strips()} width={@laid_out.format.width}/>
   </main>
 }

@@ -1,5 +1,7 @@
 import test_tabs { css, open_tab }
 
-test "every sample bird is drawn" with test_tabs {
-  expect open_tab("/").count(css(".portrait")) == 21
+test "the plate names its birds, and settles a pair" with test_tabs {
+  texts = open_tab("/").texts(css("text"))
+  expect texts.has("E. Lesser Yellowlegs")
+  expect texts.has("Leg color: gray vs. yellow")
 }

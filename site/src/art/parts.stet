@@ -37,9 +37,19 @@ pub fn tail(pose: Posture, look: Appearance) -> Shape {
   outlined(pose.tail.place(points(tail_outline(look.tail))), mix(look.back_paint, ink, 12))
 }
 
+pub const far_stride = 8.0
+
+fn walking_direction(pose: Posture) -> Point {
+  if pose.perch == :trunk { at(0, -1) } else { at(-1, 0) }
+}
+
+pub fn far_shin(pose: Posture) -> Point {
+  pose.heel.plus(pose.foot).times(0.5).plus(walking_direction(pose).times(far_stride * 0.85))
+}
+
 // `stride` moves the foot forward, so that both legs show.
 pub fn leg(pose: Posture, paint: Paint, stride: F64) -> List<Shape> {
-  forward = if pose.perch == :trunk { at(0, -1) } else { at(-1, 0) }
+  forward = walking_direction(pose)
   hip = pose.hip.plus(forward.times(stride * 0.5))
   heel = pose.heel.plus(forward.times(stride * 0.7))
   foot = pose.foot.plus(forward.times(stride))

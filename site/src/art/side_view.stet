@@ -34,7 +34,7 @@ pub fn draw(bird: Species, length: F64) -> Figure {
 // The shapes go from back to front.
 fn assemble(bird: Species, pose: Posture, bill: Axis) -> List<Shape> {
   look = appearance.of(bird)
-  var layers = parts.leg(pose, mix(look.leg_paint, ink, 25), 8.0)
+  var layers = parts.leg(pose, mix(look.leg_paint, ink, 25), parts.far_stride)
   layers.append(parts.leg(pose, mix(look.leg_paint, ink, 8), 0.0))
   layers.push(parts.tail(pose, look))
   layers.push(parts.bill(bill, look.bill else pose.usual_bill, look.bill_paint))
@@ -67,6 +67,6 @@ fn anchor(part: Part, pose: Posture, bill: Axis) -> Point {
     :back => pose.wing.point(at(0.25, -0.48))
     :wing => pose.wing.point(at(0.42, -0.05))
     :tail => pose.tail.point(at(0.9, 0.2))
-    :legs => pose.heel.plus(pose.foot).times(0.5)
+    :legs => parts.far_shin(pose)
   }
 }

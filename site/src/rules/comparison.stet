@@ -65,12 +65,12 @@ fn pair_bits(birds: [Species], trait: Trait) -> u32 {
 }
 
 // Whether a pair lists just the marks that separate its two birds.
-spec fn is_truthful(pair: Pair, birds: [Species], marks: [Trait]) -> Bool {
+pub spec fn is_truthful(pair: Pair, birds: [Species], marks: [Trait]) -> Bool {
   pair.first < pair.second < birds.size
     and pair.marks == marks.filter(mark => separates(mark, birds[pair.first], birds[pair.second]))
 }
 
-spec fn has_pair(pairs: [Pair], first: Int, second: Int) -> Bool {
+pub spec fn has_pair(pairs: [Pair], first: Int, second: Int) -> Bool {
   any pair in pairs { pair.first == first and pair.second == second }
 }
 

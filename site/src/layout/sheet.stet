@@ -1,0 +1,29 @@
+// Lays out a whole plate.
+import ../art/shapes { ink }
+import ../rules/plate { Block, Plate, Study }
+import ./formats { Format }
+import ./pair_key
+import ./silhouettes
+import ./strips { Strip, gap, rule, stack, text }
+
+pub data Section { key block: Block, strips: List<Strip> }
+pub data Sheet { format: Format, title: Strip, sections: List<Section>, pair_key: List<Strip> }
+
+pub fn lay_out(plate: Plate, study: Study, format: Format) -> Sheet {
+  // This is the only Scale that's made, and every block draws by it.
+  scale = format.scale_for(study.birds)
+  sections = plate.blocks.map(block => {
+    drawn = match block {
+      :silhouettes => silhouettes.lay_out(study, format, scale, plate.is_solid)
+    }
+
+    Section { block, strips: drawn }
+  })
+
+  title = stack([text(plate.name(), :title, format.width), gap(6), rule(format.width, ink)])
+  Sheet { format, title, sections, pair_key: pair_key.lay_out(study, format) }
+}
+
+pub fn Sheet.strips(self) -> List<Strip> {
+  [@title] + @sections.flat_map(section => section.strips) + @pair_key
+}

@@ -1,0 +1,55 @@
+import random
+import ../art/geometry { Bounds }
+import ../rules/comparison { max_birds }
+import ../rules/species { Species }
+import ../rules/traits
+import ../samples/sample_birds
+import ./strips { Item, Label }
+
+fn label_bounds(label: Label) -> Bounds {
+  width = label.lines.map(line => label.style.width(line)).max() else 0.0
+  left = label.place.x - width * F64(Int(label.align)) / 2.0
+  height = F64(label.lines.size) * label.style.line_height()
+  Bounds { left, top: label.place.y, right: left + width, bottom: label.place.y + height }
+}
+
+// Plain shapes are left out, since rules and washes are meant to touch other things.
+fn item_bounds(item: Item) -> Bounds? {
+  match item {
+    :shape(_) => none
+    :picture(_, parts) => shapes.extent(parts)
+    :label(label) => label_bounds(label)
+  }
+}
+
+fn overlap(a: Bounds, b: Bounds) -> Bool {
+  min(a.right, b.right) - max(a.left, b.left) > 0.01
+    and min(a.bottom, b.bottom) - max(a.top, b.top) > 0.01
+}
+
+fn expect_tidy(birds: [Species], pinned: [Text], format: Format) {
+  plate = Plate { id: 1, bird_ids: birds.map(bird => bird.id), blocks: Block.all, pinned }
+  for strip in lay_out(plate, plate.study(birds, traits.standard), format).strips() {
+    boxes = strip.items.filter_map(item_bounds)
+    for index, box in boxes {
+      expect box.left > -0.01 and box.right < format.width + 0.01
+      expect box.top > -0.01 and box.bottom < strip.height + 0.01
+      expect not boxes[..index].any(earlier => overlap(earlier, box))
+    }
+  }
+}
+
+test "no text or picture covers another or leaves the plate" {
+  set_time_limit(120s)
+  var rng = random.new(each(0..12)), birds = copy sample_birds.all
+  rng.shuffle(edit birds)
+  birds.truncate(1 + rng.below(max_birds))
+  birds[0].name = "Wwwwwwwwwwwwwwwwwwwwwwwwwwwwww Northern Rough-winged Swallow"
+  expect_tidy(birds, traits.standard.map(trait => trait.id), each(Format.all))
+}
+
+test "a plate with no birds, or with nothing recorded, is tidy too" {
+  format = each(Format.all)
+  expect_tidy([], [], format)
+  expect_tidy([Species { id: 1, name: "One" }, Species { id: 2, name: "Two" }], [], format)
+}

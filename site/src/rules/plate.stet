@@ -1,0 +1,59 @@
+// A plate as its author has set it up, and the study that follows from that.
+import ./comparison { Pair, choose_marks, has_pair, is_truthful, max_birds, pairs_of, tell_apart }
+import ./species { Species }
+import ./traits { Trait }
+
+pub table Block | label: Str    | hint: Str {
+  silhouettes   | "Silhouettes" | "To scale, with callouts"
+}
+
+// `pinned` traits are always shown, and those `left_out` never are.
+pub data Plate {
+  key id: Int,
+  title: Text = "",
+  bird_ids: List<Int> = [],
+  blocks: List<Block> = [:silhouettes],
+  pinned: List<Text> = [],
+  left_out: List<Text> = [],
+  is_solid: Bool = false,
+} where bird_ids.size <= max_birds
+
+pub fn Plate.name(self) -> Text {
+  if @title.is_blank() { "Untitled plate" } else { @title.trim() }
+}
+
+// The birds on a plate, the marks that are shown, and the verdict on each pair. It's never saved,
+// so it can't fall behind the records that it comes from.
+pub type Study {
+  pub readonly birds: List<Species>,
+  pub readonly marks: List<Trait>,
+  pub readonly pairs: List<Pair>,
+}
+  claim every second in 0..@birds.size {
+    every first in 0..second { has_pair(@pairs, first, second) }
+  }
+  claim every pair in @pairs { is_truthful(pair, @birds, @marks) }
+
+pub fn Plate.study(self, library: [Species], traits: [Trait]) -> Study {
+  // A pair is unresolved only if every trait that separates it was left out by the author.
+  claim every a in result.birds {
+    every b in result.birds {
+      if tell_apart(@usable(traits), a, b) { tell_apart(result.marks, a, b) }
+    }
+  }
+
+  claim every mark in result.marks { traits.has(mark) and not @left_out.has(mark.id) }
+
+  birds = @bird_ids.filter_map(id => library.first_where(bird => bird.id == id))
+  marks = choose_marks(birds, @usable(traits), @pinned)
+  Study { pairs: pairs_of(birds, marks), birds, marks }
+}
+
+fn Plate.usable(self, traits: [Trait]) -> List<Trait> {
+  claim every trait in traits { result.has(trait) or @left_out.has(trait.id) }
+
+  traits.filter(trait => not @left_out.has(trait.id))
+}
+
+// The letter by which the bird in this position is known on its plate.
+pub fn letter(position: Int) -> Text { "{Char(u8(65 + position))}" }
