@@ -6,7 +6,7 @@ import ../art/geometry { Point, at, circle, line }
 import ../art/shapes { paper }
 import ../art/side_view { Figure }
 import ../rules/comparison { Callout }
-import ../rules/plate { letter }
+import ../rules/plate { letters }
 import ../rules/species { Species }
 import ../rules/traits { Part }
 import ./strips { Align, Strip, accent, muted, stack, text }
@@ -19,10 +19,9 @@ data Flag { anchor: Point, pole: F64, callouts: List<Callout> }
 
 // Says what to look for, and which neighbors that rules out.
 pub fn wording(bird: Species, callout: Callout, room: F64, align: Align = :start) -> Strip {
-  others = callout.unlike.map(other => letter(other)).join(", ")
   stack([
     text(callout.trait.phrase(bird.value(callout.trait.id)), :strong, room, accent, align),
-    text("unlike {others}", :small, room, muted, align),
+    text("unlike {letters(callout.unlike)}", :small, room, muted, align),
   ])
 }
 

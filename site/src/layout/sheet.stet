@@ -2,7 +2,10 @@
 import ../art/shapes { ink }
 import ../rules/plate { Block, Plate, Study }
 import ./formats { Format }
+import ./headings { heading }
+import ./mark_table
 import ./pair_key
+import ./season_bars
 import ./silhouettes
 import ./strips { Strip, gap, rule, stack, text }
 
@@ -15,6 +18,9 @@ pub fn lay_out(plate: Plate, study: Study, format: Format) -> Sheet {
   sections = plate.blocks.map(block => {
     drawn = match block {
       :silhouettes => silhouettes.lay_out(study, format, scale, plate.is_solid)
+      :seasons => season_bars.lay_out(study, format)
+      :comparison => mark_table.lay_out(study, format)
+      :note => note(plate.note, format)
     }
 
     Section { block, strips: drawn }
@@ -22,6 +28,12 @@ pub fn lay_out(plate: Plate, study: Study, format: Format) -> Sheet {
 
   title = stack([text(plate.name(), :title, format.width), gap(6), rule(format.width, ink)])
   Sheet { format, title, sections, pair_key: pair_key.lay_out(study, format) }
+}
+
+fn note(words: Str, format: Format) -> List<Strip> {
+  if words.is_blank() { return [] }
+  paragraphs = words.lines().map(line => stack([text(line, :prose, format.width), gap(4)]))
+  [heading("Notes", format)] + paragraphs
 }
 
 pub fn Sheet.strips(self) -> List<Strip> {

@@ -53,3 +53,29 @@ test "a plate with no birds, or with nothing recorded, is tidy too" {
   expect_tidy([], [], format)
   expect_tidy([Species { id: 1, name: "One" }, Species { id: 2, name: "Two" }], [], format)
 }
+
+fn words_in(drawn: [Strip]) -> List<Text> {
+  items = drawn.flat_map(strip => strip.items)
+  items.filter_map(item => if item is :label(label) { label.lines.join(" ") } else { none })
+}
+
+test "the table says which birds each value rules out, and an unknown rules out none" {
+  birds = ["Sharp-shinned Hawk", "Downy Woodpecker", "Hairy Woodpecker"].map(
+    name => sample_birds.named(name)
+  )
+  plate = Plate {
+    id: 1,
+    bird_ids: birds.map(bird => bird.id),
+    blocks: [:comparison],
+    pinned: ["bill_length"],
+  }
+
+  expect words_in(lay_out(plate, plate.study(birds, traits.standard), :print).sections[0].strips)
+      .join(" | ")
+    == [
+      "MARKS SIDE BY SIDE | Bill shape | Bill length",
+      "A. Sharp-shinned Hawk | hooked | unlike B, C | not recorded",
+      "B. Downy Woodpecker | dagger | unlike A | 14–18 mm | unlike C",
+      "C. Hairy Woodpecker | dagger | unlike A | 26–35 mm | unlike B",
+    ].join(" | ")
+}

@@ -5,6 +5,9 @@ import ./traits { Trait }
 
 pub table Block | label: Str    | hint: Str {
   silhouettes   | "Silhouettes" | "To scale, with callouts"
+  seasons       | "Season bars" | "When each is present"
+  comparison    | "Comparison"  | "The marks, side by side"
+  note          | "Note"        | "A few words of your own"
 }
 
 // `pinned` traits are always shown, and those `left_out` never are.
@@ -15,6 +18,7 @@ pub data Plate {
   blocks: List<Block> = [:silhouettes],
   pinned: List<Text> = [],
   left_out: List<Text> = [],
+  note: Text = "",
   is_solid: Bool = false,
 } where bird_ids.size <= max_birds
 
@@ -57,3 +61,5 @@ fn Plate.usable(self, traits: [Trait]) -> List<Trait> {
 
 // The letter by which the bird in this position is known on its plate.
 pub fn letter(position: Int) -> Text { "{Char(u8(65 + position))}" }
+
+pub fn letters(positions: [Size]) -> Text { positions.map(position => letter(position)).join(", ") }
