@@ -1,11 +1,12 @@
 // The two shapes in which a plate is laid out, and the scale that each allows.
 import ../rules/scale { Demand, Room, Scale }
 import ../rules/species { Species }
+import ../rules/traits { Standard }
 
 // `width` is that of the content, inside the margins.
-pub table Format | label: Str | width: F64 | margin: F64 {
-  print          | "Print"    | 700.0      | 34.0
-  phone          | "Phone"    | 358.0      | 16.0
+pub table Format | label: Str | width: F64 | margin: F64 | flight_columns: Int {
+  print          | "Print"    | 700.0      | 34.0        | 2
+  phone          | "Phone"    | 358.0      | 16.0        | 1
 }
 
 pub const gutter = 14.0
@@ -21,18 +22,22 @@ pub fn Format.bird_columns(self, birds: Int) -> Int {
   if self == :phone or birds <= 2 or birds == 4 { 2 } else { 3 }
 }
 
-const longest_bird = 280
+const longest_bird = 280.0
 
 // The scale for a whole plate. A tenth of a centimeter is a millimeter.
-pub fn Format.scale_for(self, birds: [Species]) -> Scale {
+pub fn Format.scale_for(self, birds: [Species], shows_flight: Bool) -> Scale {
   // A figure and its perch can be a little wider than the bird is long.
-  room = Room((@column_width(@bird_columns(birds.size)) / 1.04).to_int_clamped(1, longest_bird))
-  var demands = List<Demand>()
-  for bird in birds {
-    if bird.range(:length) is some(length) {
-      demands.push(Demand { millimeters: length.high, room })
-    }
-  }
+  length_room = room(min(@column_width(@bird_columns(birds.size)) / 1.04, longest_bird))
+  span_room = room(@column_width(@flight_columns))
+  spans = if shows_flight { demands(birds, :wingspan, span_room) } else { [] }
+  Scale.fitting(demands(birds, :length, length_room) + spans)
+}
 
-  Scale.fitting(demands)
+fn room(width: F64) -> Room {
+  Room(width.floor().to_int() else panic("a column has no width"))
+}
+
+fn demands(birds: [Species], measure: Standard, available: Room) -> List<Demand> {
+  ranges = birds.filter_map(bird => bird.range(measure))
+  ranges.map(range => Demand { millimeters: range.middle(), room: available })
 }

@@ -1,6 +1,7 @@
 // Lays out a whole plate.
 import ../art/shapes { ink }
 import ../rules/plate { Block, Plate, Study }
+import ./flight
 import ./formats { Format }
 import ./headings { heading }
 import ./mark_table
@@ -14,12 +15,13 @@ pub data Sheet { format: Format, title: Strip, sections: List<Section>, pair_key
 
 pub fn lay_out(plate: Plate, study: Study, format: Format) -> Sheet {
   // This is the only Scale that's made, and every block draws by it.
-  scale = format.scale_for(study.birds)
+  scale = format.scale_for(study.birds, plate.blocks.has(:flight))
   sections = plate.blocks.map(block => {
     drawn = match block {
       :silhouettes => silhouettes.lay_out(study, format, scale, plate.is_solid)
       :seasons => season_bars.lay_out(study, format)
       :comparison => mark_table.lay_out(study, format)
+      :flight => flight.lay_out(study, format, scale)
       :note => note(plate.note, format)
     }
 

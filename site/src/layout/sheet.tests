@@ -3,6 +3,7 @@ import ../art/geometry { Bounds }
 import ../rules/comparison { max_birds }
 import ../rules/species { Species }
 import ../rules/traits
+import ../rules/values { Range, Tenths }
 import ../samples/sample_birds
 import ./strips { Item, Label }
 
@@ -78,4 +79,44 @@ test "the table says which birds each value rules out, and an unknown rules out 
       "B. Downy Woodpecker | dagger | unlike A | 14–18 mm | unlike C",
       "C. Hairy Woodpecker | dagger | unlike A | 26–35 mm | unlike B",
     ].join(" | ")
+}
+
+fn picture_width(sheet: Sheet, wanted: Str) -> F64? {
+  for item in sheet.strips().flat_map(strip => strip.items) {
+    if item is :picture(name, parts) and name == wanted { return shapes.extent(parts).width() }
+  }
+
+  none
+}
+
+fn sized(id: Int, name: Str, length: Tenths, span: Tenths) -> Species {
+  var bird = Species { id, name }
+  bird.recorded["length"] = :range(Range { low: length, high: length })
+  bird.recorded["wingspan"] = :range(Range { low: span, high: span })
+  bird
+}
+
+test "both blocks of silhouettes are drawn to the scale that the bar shows" {
+  birds = [
+    sized(1, "Small", 100, 150),
+    sized(2, "Large", 300, 700),
+    Species { id: 3, name: "Unmeasured" },
+  ]
+  plate = Plate { id: 1, bird_ids: [1, 2, 3], blocks: [:flight, :silhouettes] }
+  sheet = lay_out(plate, plate.study(birds, traits.standard), each(Format.all))
+  centimeter = (picture_width(sheet, "Scale bar, 20 cm") else panic("there's no bar")) / 20.0
+  names = [
+    "Small",
+    "Large",
+    "Small in flight",
+    "Large in flight",
+    "Unmeasured",
+    "Unmeasured in flight",
+  ]
+  widths = names.map(
+    name => picture_width(sheet, name).map(width => (width / centimeter).to_fixed(1)) else "none"
+  )
+
+  // A perched songbird is tilted, so its posture is 101.4 wide for a length of 106.3.
+  expect widths == ["9.5", "28.6", "15.0", "70.0", "none", "none"]
 }

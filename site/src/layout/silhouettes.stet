@@ -40,7 +40,7 @@ fn cell(study: Study, position: Size, room: F64, scale: Scale, is_solid: Bool) -
   bird = study.birds[position]
   marks = callouts_of(bird, study.birds, study.marks)
   length = bird.range(:length) else {
-    drawing = placeholder(room)
+    drawing = placeholder("length", room)
     return Cell { ground: drawing.height, drawing, caption: caption(bird, position, marks, room) }
   }
 
@@ -58,11 +58,11 @@ fn cell(study: Study, position: Size, room: F64, scale: Scale, is_solid: Bool) -
 
 fn solid(parts: [Shape]) -> List<Shape> { parts.map(part => filled(part.points, ink)) }
 
-// A bird of unknown length isn't drawn, since any size would be a claim about it.
-fn placeholder(room: F64) -> Strip {
+// A bird of unknown size isn't drawn, since any drawing would suggest one.
+pub fn placeholder(missing: Str, room: F64) -> Strip {
   var strip = Strip { height: 84 }
   strip.draw(rectangle(room / 2.0 - 70.0, 0, 140, 84), 0xf4f0e3)
-  words = text("Not drawn, since its length isn't recorded", :small, 120, muted, :middle)
+  words = text("Not drawn, since its {missing} isn't recorded", :small, 120, muted, :middle)
   strip.place(words, room / 2.0 - 60.0, 28)
   strip
 }

@@ -7,6 +7,7 @@ pub table Block | label: Str    | hint: Str {
   silhouettes   | "Silhouettes" | "To scale, with callouts"
   seasons       | "Season bars" | "When each is present"
   comparison    | "Comparison"  | "The marks, side by side"
+  flight        | "In flight"   | "Wingspans, at the same scale"
   note          | "Note"        | "A few words of your own"
 }
 

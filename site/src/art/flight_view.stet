@@ -1,0 +1,77 @@
+// A bird in flight, seen from below with its head at the top.
+import ../rules/looks { Build }
+import ../rules/species { Species }
+import ./appearance
+import ./geometry { Axis, Point, at, bounds_of, points, smooth }
+import ./parts { tail_outline }
+import ./shapes { Shape, filled, ink }
+
+// Each number is a share of the bird's length. `chord` is a wing's depth, `girth` is the body's
+// width, and the others say how far from the tip of the bill a part begins.
+data Plan { head: F64, wings: F64, chord: F64, tail: F64, girth: F64, is_pointed: Bool = false }
+
+table plan_for(build: Build) -> Plan {
+  :songbird or :flycatcher => Plan { head: 0.07, wings: 0.25, chord: 0.34, tail: 0.6, girth: 0.22 }
+  :woodpecker              => Plan { head: 0.11, wings: 0.3, chord: 0.35, tail: 0.66, girth: 0.21 }
+  :hawk                    => Plan { head: 0.02, wings: 0.16, chord: 0.38, tail: 0.54, girth: 0.2 }
+  :shorebird               => Plan { head: 0.2, wings: 0.43, chord: 0.25, tail: 0.8, girth: 0.17, is_pointed: true }
+  :heron                   => Plan { head: 0.12, wings: 0.54, chord: 0.28, tail: 0.84, girth: 0.12 }
+  :gull                    => Plan { head: 0.11, wings: 0.34, chord: 0.26, tail: 0.7, girth: 0.17, is_pointed: true }
+  :duck                    => Plan { head: 0.09, wings: 0.42, chord: 0.26, tail: 0.84, girth: 0.21, is_pointed: true }
+}
+
+const rounded_wing = smooth(points("0,0 0.4,-0.14 0.8,-0.02 1,0.35 0.88,0.8 0.5,1 0,0.95"))
+const pointed_wing = smooth(points("0,0 0.38,-0.3 0.7,-0.05 1,0.9 1,0.9 0.66,0.8 0.38,0.82 0,1"))
+
+// The shapes are exactly `span` wide and `length` tall, and start at zero.
+pub fn draw(bird: Species, length: F64, span: F64) -> List<Shape> {
+  plan = plan_for(bird.build)
+  tail = Axis {
+    from: at(0, plan.tail * length),
+    to: at(0, length),
+    width: plan.girth * length * 0.8,
+  }
+
+  right_wing = wing(plan, length, span / 2.0)
+  outlines = [
+    right_wing,
+    mirrored(right_wing),
+    tail.place(points(tail_outline(appearance.of(bird).tail))),
+    body(plan).map(point => point.times(length)),
+    [at(0, 0), at(0.016, plan.head + 0.02), at(-0.016, plan.head + 0.02)].map(
+      point => point.times(length)
+    ),
+  ]
+
+  outlines.map(outline => filled(outline, ink).moved(at(span / 2.0, 0)))
+}
+
+fn mirrored(outline: [Point]) -> List<Point> {
+  outline.reversed().map(point => at(-point.x, point.y))
+}
+
+fn wing(plan: Plan, length: F64, reach: F64) -> List<Point> {
+  outline = if plan.is_pointed { pointed_wing } else { rounded_wing }
+  tip = bounds_of(outline).right
+  outline.map(point => at(point.x / tip * reach, (plan.wings + point.y * plan.chord) * length))
+}
+
+fn body(plan: Plan) -> List<Point> {
+  skull = plan.head + 0.05
+  right_side: List<Point> = [
+    at(0.012, plan.head),
+    at(plan.girth * 0.27, skull),
+    at(plan.girth * 0.28, (skull + plan.wings) / 2.0),
+    at(plan.girth * 0.5, plan.wings + 0.06),
+    at(plan.girth * 0.45, plan.wings + plan.chord - 0.02),
+    at(plan.girth * 0.26, plan.tail + 0.04),
+  ]
+
+  smooth(right_side + mirrored(right_side))
+}
+
+test "a flying bird measures just its wingspan and its length" {
+  bounds = shapes.extent(draw(Species { id: 1, name: "Any", build: each(Build.all) }, 100, 170))
+  expect bounds.left.abs() + bounds.top.abs() < 0.001
+  expect (bounds.right - 170.0).abs() + (bounds.bottom - 100.0).abs() < 0.001
+}
