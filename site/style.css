@@ -1,5 +1,83 @@
 @import "stet/look";
 
-/* The build works out the page's colors from this one. `stet doc PAGE-PARTS.look` has the other settings, and the classes. */
-@palette { color: #2a5bd7 }
-.portrait { width: 230px; height: 210px }
+@palette { color: #35604b; gray: warm }
+
+:root {
+  --font-size: 16px;
+  --font-heading: Georgia, "Liberation Serif", serif;
+  --desk: light-dark(#e9e4d6, #1b201d);
+  --panel: light-dark(#f8f6ef, #242a26);
+  --bar-height: 3.75rem;
+}
+
+body { background: var(--desk) }
+
+/* The bar along the top. */
+
+.top-bar {
+  display: flex;
+  align-items: center;
+  gap: 1.5rem;
+  height: var(--bar-height);
+  padding-inline: 1.25rem;
+  border-bottom: 1px solid var(--border);
+  background: var(--panel);
+}
+
+.top-bar h1 {
+  display: flex;
+  align-items: center;
+  gap: 0.5rem;
+  color: var(--primary-text);
+  font-size: 1.4rem;
+  white-space: nowrap;
+}
+
+.top-bar .row { --gap: 0.125rem; flex-wrap: nowrap; margin-inline-start: auto }
+
+/* The workbench: a panel, the desk with the plate on it, and another panel. */
+
+.workbench { display: grid; grid-template-columns: minmax(0, 1fr) }
+
+.side-panel {
+  display: flex;
+  flex-direction: column;
+  gap: 1.25rem;
+  padding: 1rem 1.25rem 1.5rem;
+  background: var(--panel);
+}
+
+.side-panel .stack { --gap: 0.5rem }
+.side-panel h2 { font-size: 1.15rem }
+.side-panel p { font-size: 0.9rem }
+
+.desk { padding: 1rem clamp(0.5rem, 2vw, 2rem) 3rem }
+.desk-tools { max-width: 860px; margin: 0 auto 1rem }
+
+.chosen-birds { margin: 0; padding: 0; list-style: none }
+.chosen-birds li { display: flex; align-items: center; padding-block: 0.15rem }
+.chosen-birds li > span { flex: 1; margin-inline-start: 0.5rem; overflow-wrap: anywhere }
+.portrait { flex: none; width: 2.5rem; height: 2.25rem }
+
+/* The plate. Its padding is a share of its width, as its margins are when it's exported. */
+
+.paper {
+  display: grid;
+  grid-template-columns: 4.4% minmax(0, 1fr) 4.4%;
+  align-content: start;
+  min-height: 28rem;
+  margin-inline: auto;
+  padding-block: 2rem;
+  background: #fffdf7;
+  box-shadow: 0 1px 2px #0002, 0 10px 32px #0002;
+}
+
+.paper > * { grid-column: 2 }
+.paper > .empty { margin-top: 1.5rem }
+.paper-print { max-width: 860px }
+.paper-phone { max-width: 390px; padding-block: 1.25rem; border-radius: 1.25rem }
+.strip { display: block; width: 100%; height: auto; overflow: visible }
+
+@media screen and (width >= 760px) {
+  .workbench { grid-template-columns: 19rem minmax(0, 1fr) }
+}

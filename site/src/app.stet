@@ -1,15 +1,51 @@
-import ./layout/sheet
-import ./rules/plate { Plate }
-import ./rules/traits
-import ./samples/sample_birds
-import ./ui/pictures { Strips }
+import icons { Icon }
+import widgets/shortcuts { Command }
+import widgets/toasts
+import widgets/tooltips
+import ./ui/store
+import ./ui/workbench { Workbench }
 
-const shown = Plate { id: 1, title: "Shorebirds of the Mudflats", bird_ids: [1, 2, 3, 4, 5] }
+type Shortcut = undo | redo
+
+const commands = [
+  Command { id: Shortcut.undo, label: "Undo", keys: "mod+z" },
+  Command { id: Shortcut.redo, label: "Redo", keys: "mod+shift+z" },
+]
 
 view Page() {
-  live laid_out = sheet.lay_out(shown, shown.study(sample_birds.all, traits.standard), :print)
+  var listener = shortcuts.Listener()
 
-  <main class="flow narrow">
-    <Strips strips={@laid_out.strips()} width={@laid_out.format.width}/>
-  </main>
+  fn press(key: KeyEvent) {
+    match @listener.press(key, commands) else return {
+      :undo => store.step_back()
+      :redo => store.step_forward()
+    }
+  }
+
+  <div class="app" on.keydown={press(event)}>
+    <header class="top-bar">
+      <h1><Icon name={icons.bird}/><span>"Bird Plates"</span></h1>
+      <div class="row end">
+        <button
+          class="ghost"
+          aria-label="Undo"
+          disabled={not store.can_undo}
+          on.click={store.step_back()}
+        >
+          <Icon name={icons.undo_2}/><span class="wide-only">"Undo"</span>
+        </button>
+        <button
+          class="ghost"
+          aria-label="Redo"
+          disabled={not store.can_redo}
+          on.click={store.step_forward()}
+        >
+          <Icon name={icons.redo_2}/><span class="wide-only">"Redo"</span>
+        </button>
+      </div>
+    </header>
+    <main><Workbench/></main>
+    <toasts.ToastList/>
+    <tooltips.Tooltips/>
+  </div>
 }

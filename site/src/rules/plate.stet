@@ -27,6 +27,13 @@ pub fn Plate.name(self) -> Text {
   if @title.is_blank() { "Untitled plate" } else { @title.trim() }
 }
 
+// Does nothing if the bird is already on the plate, or the plate is full.
+pub fn Plate.add_bird(edit self, id: Int) {
+  if @bird_ids.size < max_birds and not @bird_ids.has(id) { @bird_ids.push(id) }
+}
+
+pub fn Plate.remove_bird(edit self, id: Int) { @bird_ids.retain(other => other != id) }
+
 // The birds on a plate, the marks that are shown, and the verdict on each pair. It's never saved,
 // so it can't fall behind the records that it comes from.
 pub type Study {

@@ -1,0 +1,61 @@
+// Chooses the birds that are on the open plate.
+import icons { Icon }
+import text_search
+import widgets/combobox { Combobox }
+import ../rules/comparison { max_birds }
+import ../rules/plate { letter }
+import ../rules/species { Species }
+import ./pictures { Portrait }
+import ./store
+
+// Birds of the same build as one that's chosen come first, since they're the likely lookalikes.
+fn suggestions(library: [Species], chosen: [Species], typed: Str) -> List<Species> {
+  others = library.filter(bird => not chosen.any(it => it.id == bird.id))
+  matching = others.filter(bird => text_search.contains("{bird.name} {bird.latin}", typed.trim()))
+  matching.sorted_by(bird => (not chosen.any(it => it.build == bird.build), bird.name[..]))
+}
+
+pub view BirdPicker(birds: [Species]) {
+  var typed = ""
+  live options = suggestions(store.current.species, birds, @typed)
+
+  fn add(id: Int) {
+    store.change_plate(it => it.add_bird(id))
+    @typed = ""
+  }
+
+  <section class="stack">
+    <h2>"Birds"</h2>
+    <ol class="chosen-birds" tabindex="-1">
+      for position, bird in birds { <ChosenBird bird={bird} position={position}/> }
+    </ol>
+    if birds.size < max_birds {
+      <Combobox
+        aria-label="Add a bird"
+        placeholder="Add a bird…"
+        mode={:auto_highlight}
+        no_options="No other species matches."
+        text={@typed}
+        options={@options}
+        on.input={@typed = value}
+        on.pick={add(value.id)}
+      >
+        view row(bird) { {bird.name} }
+      </Combobox>
+    } else {
+      <p class="muted">"A plate holds {max_birds} birds. Take one off to add another."</p>
+    }
+  </section>
+}
+
+view ChosenBird(bird: Species, position: Int) {
+  fn remove(id: Int) { store.change_plate(it => it.remove_bird(id)) }
+
+  <li>
+    <Portrait bird={bird}/>
+    <span>"{letter(position)}. {bird.name}"</span>
+    <button class="ghost icon small" aria-label="Take off {bird.name}" on.click={remove(bird.id)}>
+      <Icon name={icons.x}/>
+    </button>
+  </li>
+}

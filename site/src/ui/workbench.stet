@@ -1,0 +1,89 @@
+// The screen on which plates are built.
+import icons { Icon }
+import widgets/toasts
+import ../layout/formats { Format }
+import ../layout/sheet
+import ../rules/plate { Plate }
+import ./bird_picker { BirdPicker }
+import ./paper { Paper }
+import ./store
+
+var format = if Window.size().0 < 700 { Format.phone } else { Format.print }
+
+pub view Workbench() {
+  if store.open_plate is some(open) {
+    <PlateEditor open={open}/>
+  } else {
+    <div class="empty">
+      <p>"There are no plates yet."</p>
+      <button class="primary" on.click={start_plate()}>"New plate"</button>
+    </div>
+  }
+}
+
+fn start_plate() {
+  store.add_plate()
+  Window.focus("plate-title")
+}
+
+view PlateEditor(open: Plate) {
+  live study = store.current.study(open)
+  live laid_out = sheet.lay_out(open, @study, @format)
+
+  fn retitle(title: Str) { store.change_plate(it => it.title = title, field: "title") }
+
+  <div class="workbench">
+    <aside class="side-panel" aria-label="Contents">
+      <PlateChooser open={open}/>
+      <label>
+        "Title"
+        <input
+          id="plate-title"
+          placeholder="Untitled plate"
+          value={open.title}
+          on.input={retitle(value)}
+        />
+      </label>
+      <BirdPicker birds={@study.birds}/>
+    </aside>
+    <div class="desk">
+      <div class="desk-tools row">
+        <div class="segmented" role="group" aria-label="Layout">
+          for choice in Format.all {
+            <button aria-pressed={choice == @format} on.click={@format = choice}>
+              "{choice.label} layout"
+            </button>
+          }
+        </div>
+      </div>
+      <Paper laid_out={@laid_out} has_birds={not @study.birds.is_empty()}/>
+    </div>
+  </div>
+}
+
+view PlateChooser(open: Plate) {
+  fn delete(id: Int, name: Str) {
+    toasts.show("Deleted “{name}”. Undo brings it back.")
+    store.change(book => book.remove_plate(id))
+  }
+
+  <section class="stack">
+    <header class="row">
+      <h2>"Plate"</h2>
+      <button class="ghost small end" on.click={start_plate()}>
+        <Icon name={icons.plus}/>"New plate"
+      </button>
+      <button
+        class="ghost icon small"
+        aria-label="Delete this plate"
+        data-tip="Delete this plate"
+        on.click={delete(open.id, open.name())}
+      >
+        <Icon name={icons.trash}/>
+      </button>
+    </header>
+    <select aria-label="Open a plate" value={open.id} on.change={store.open(value)}>
+      for other in store.current.plates { <option value={other.id}>{other.name()}</option> }
+    </select>
+  </section>
+}
