@@ -78,6 +78,20 @@ body { background: var(--desk) }
 .paper-phone { max-width: 390px; padding-block: 1.25rem; border-radius: 1.25rem }
 .strip { display: block; width: 100%; height: auto; overflow: visible }
 
+/* Blocks, in the tray and on the plate. On the plate, their buttons sit in the margins. */
+
+.tray { min-height: 3rem }
+.tray > li { border: 1px solid var(--border); border-radius: var(--radius); background: var(--card) }
+.tray li > div { display: grid; flex: 1; line-height: 1.3 }
+
+.placed-blocks { gap: 0; min-height: 5rem }
+.placed-blocks > li { position: relative; display: block; min-height: 3rem; margin: 0; padding: 0; border: 0; background: #fffdf7 }
+.placed-blocks > li > button { position: absolute; top: 0.6rem; right: 100%; opacity: 0.6 }
+.placed-blocks > li > .remove-block { right: auto; left: 100% }
+.placed-blocks > li:is(:hover, :focus-within) > button { opacity: 1 }
+.paper-phone .placed-blocks > li > button { width: 1.1rem; min-width: 0; margin: 0; padding: 0 }
+.block > .empty { margin-top: 1rem; padding: 1rem }
+
 @media screen and (width >= 760px) {
   .workbench { grid-template-columns: 19rem minmax(0, 1fr) }
 }

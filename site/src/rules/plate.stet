@@ -34,6 +34,15 @@ pub fn Plate.add_bird(edit self, id: Int) {
 
 pub fn Plate.remove_bird(edit self, id: Int) { @bird_ids.retain(other => other != id) }
 
+// Puts a block just ahead of another, or else last, and moves it if it's already on the plate.
+pub fn Plate.place_block(edit self, block: Block, ahead_of: Block?) {
+  @remove_block(block)
+  position = @blocks.find_where(other => other == ahead_of) else @blocks.size
+  @blocks.insert(position, block)
+}
+
+pub fn Plate.remove_block(edit self, block: Block) { @blocks.retain(other => other != block) }
+
 // The birds on a plate, the marks that are shown, and the verdict on each pair. It's never saved,
 // so it can't fall behind the records that it comes from.
 pub type Study {

@@ -5,6 +5,7 @@ import ../layout/formats { Format }
 import ../layout/sheet
 import ../rules/plate { Plate }
 import ./bird_picker { BirdPicker }
+import ./blocks { Tray }
 import ./paper { Paper }
 import ./store
 
@@ -45,6 +46,8 @@ view PlateEditor(open: Plate) {
         />
       </label>
       <BirdPicker birds={@study.birds}/>
+      <Tray/>
+      <BlockSettings open={open}/>
     </aside>
     <div class="desk">
       <div class="desk-tools row">
@@ -59,6 +62,21 @@ view PlateEditor(open: Plate) {
       <Paper laid_out={@laid_out} has_birds={not @study.birds.is_empty()}/>
     </div>
   </div>
+}
+
+view BlockSettings(open: Plate) {
+  fn write_note(words: Str) { store.change_plate(it => it.note = words, field: "note") }
+  fn set_solid(is_solid: Bool) { store.change_plate(it => it.is_solid = is_solid) }
+
+  if open.blocks.has(:note) {
+    <label>"Note" <textarea value={open.note} on.input={write_note(value)}></textarea></label>
+  }
+  if open.blocks.has(:silhouettes) {
+    <label>
+      <input type="checkbox" role="switch" checked={open.is_solid} on.change={set_solid(checked)}/>
+      "Solid ink silhouettes"
+    </label>
+  }
 }
 
 view PlateChooser(open: Plate) {
