@@ -10,7 +10,8 @@
   --bar-height: 3.75rem;
 }
 
-body { background: var(--desk) }
+.app { min-height: 100dvh; background: var(--desk) }
+.app :is(h1, h2, h3, p) { margin: 0 }
 
 /* The bar along the top. */
 
@@ -59,6 +60,20 @@ body { background: var(--desk) }
 .chosen-birds li > span { flex: 1; margin-inline-start: 0.5rem; overflow-wrap: anywhere }
 .portrait { flex: none; width: 2.5rem; height: 2.25rem }
 
+/* The marks. */
+
+.verdict, .unresolved { padding: 0.6rem 0.75rem; border-radius: var(--radius); font-size: 0.9rem }
+.verdict { background: var(--desk); font-weight: 600 }
+.verdict.is-complete { background: light-dark(#dcebdd, #27402f) }
+.unresolved { display: grid; gap: 0.35rem; background: light-dark(#fdeec5, #453818); overflow-wrap: anywhere }
+
+.candidates { margin: 0; padding: 0; list-style: none }
+.candidates li { display: flex; align-items: center; gap: 0.5rem; padding-block: 0.4rem; border-top: 1px solid var(--border) }
+.candidates li > div { display: grid; flex: 1; line-height: 1.25; overflow-wrap: anywhere }
+.candidates select { width: auto }
+.candidates .tick { flex: none; width: 1.1rem }
+.candidates .is-shown :is(.tick, .name) { color: light-dark(#a5401d, #f0a07f); font-weight: 700 }
+
 /* The plate. Its padding is a share of its width, as its margins are when it's exported. */
 
 .paper {
@@ -93,5 +108,13 @@ body { background: var(--desk) }
 .block > .empty { margin-top: 1rem; padding: 1rem }
 
 @media screen and (width >= 760px) {
-  .workbench { grid-template-columns: 19rem minmax(0, 1fr) }
+  .workbench { grid-template: auto 1fr / 19rem minmax(0, 1fr) }
+  .desk { grid-area: 1 / 2 / 3 }
+}
+
+/* With room for three columns, each scrolls by itself, so the tray is always in reach. */
+@media screen and (width >= 1200px) {
+  .workbench { grid-template: calc(100dvh - var(--bar-height)) / 19rem minmax(0, 1fr) 19rem }
+  .workbench > * { position: relative; overflow-y: auto }
+  .desk { grid-area: auto }
 }

@@ -7,8 +7,15 @@ pub table Block | label: Str    | hint: Str {
   silhouettes   | "Silhouettes" | "To scale, with callouts"
   seasons       | "Season bars" | "When each is present"
   comparison    | "Comparison"  | "The marks, side by side"
-  flight        | "In flight"   | "Wingspans, at the same scale"
+  flight        | "In flight"   | "Wingspans, to scale"
   note          | "Note"        | "A few words of your own"
+}
+
+// Whether a trait is used as a mark on a plate.
+pub table Usage | label: Str {
+  auto          | "Auto"
+  pinned        | "Always"
+  left_out      | "Never"
 }
 
 // `pinned` traits are always shown, and those `left_out` never are.
@@ -42,6 +49,20 @@ pub fn Plate.place_block(edit self, block: Block, ahead_of: Block?) {
 }
 
 pub fn Plate.remove_block(edit self, block: Block) { @blocks.retain(other => other != block) }
+
+pub fn Plate.usage(self, trait_id: Str) -> Usage {
+  if @left_out.has(trait_id) { :left_out } else if @pinned.has(trait_id) { :pinned } else { :auto }
+}
+
+pub fn Plate.set_usage(edit self, trait_id: Str, usage: Usage) {
+  @pinned.retain(id => id != trait_id)
+  @left_out.retain(id => id != trait_id)
+  match usage {
+    :auto => {}
+    :pinned => @pinned.push(trait_id)
+    :left_out => @left_out.push(trait_id)
+  }
+}
 
 // The birds on a plate, the marks that are shown, and the verdict on each pair. It's never saved,
 // so it can't fall behind the records that it comes from.

@@ -6,6 +6,7 @@ import ../layout/sheet
 import ../rules/plate { Plate }
 import ./bird_picker { BirdPicker }
 import ./blocks { Tray }
+import ./marks_panel { MarksPanel }
 import ./paper { Paper }
 import ./store
 
@@ -61,6 +62,9 @@ view PlateEditor(open: Plate) {
       </div>
       <Paper laid_out={@laid_out} has_birds={not @study.birds.is_empty()}/>
     </div>
+    <aside class="side-panel marks-panel" aria-label="Marks">
+      <MarksPanel open={open} study={@study}/>
+    </aside>
   </div>
 }
 

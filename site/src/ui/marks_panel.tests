@@ -1,0 +1,47 @@
+import test_tabs { BrowserTab, css, open_tab }
+import ../helpers { pair_key }
+
+with test_tabs
+
+fn shown(tab: BrowserTab) -> List<Text> { tab.texts(css(".candidates .is-shown .name")) }
+
+test "each useful trait is listed with the pairs that it separates" {
+  tab = open_tab("/")
+  expect tab.texts(css(".verdict")) == ["3 of 3 pairs told apart, with 2 marks."]
+  expect shown(tab) == ["Bill shape", "Leg color"]
+  expect tab.texts(css(".candidates .name")) == [
+    "Bill shape", "Leg color", "Face", "Breast pattern", "Cheek color", "Breast color", "Length",
+    "Bill length", "Wingspan",
+  ]
+  expect tab.texts(css(".candidates small"))
+    == [2, 2, 2, 1, 2, 1, 2, 2, 2].map(count => "{count} of 3 pairs")
+}
+
+test "pinning a trait drops the mark that it makes needless" {
+  tab = open_tab("/")
+  tab.type("Use Length", "Always")
+  expect shown(tab) == ["Leg color", "Length"]
+  tab.type("Use Length", "Auto")
+  expect shown(tab) == ["Bill shape", "Leg color"]
+}
+
+test "leaving out a trait finds another, or else flags the pair and says why" {
+  tab = open_tab("/")
+  tab.type("Use Bill shape", "Never")
+  expect shown(tab) == ["Leg color", "Face"]
+  tab.type("Use Leg color", "Never")
+  expect tab.texts(css(".verdict")) == ["2 of 3 pairs told apart, with 1 mark."]
+  expect tab.is_visible("Leg color would separate them, but it's set to Never.")
+  expect pair_key(tab)[5..]
+    == ["Willet vs. Greater Yellowlegs", "Unresolved: no trait shown here separates them"]
+}
+
+test "taking off one of an unresolved pair clears its flag" {
+  tab = open_tab("/")
+  tab.type("Open a plate", "Confusing Flycatchers")
+  expect tab.is_visible("Alder Flycatcher vs. Willow Flycatcher is unresolved.")
+  tab.click("Take off Willow Flycatcher")
+  expect tab.count(css(".unresolved")) == 0
+  tab.click("Take off Alder Flycatcher")
+  expect tab.texts(css(".verdict")) == ["It takes two birds to compare."]
+}
