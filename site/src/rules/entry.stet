@@ -1,0 +1,87 @@
+// A species while it's being entered, and the checks that it has to pass.
+import unicode
+import ./species { Species }
+import ./traits { Trait }
+import ./values { Range, Tenths, Value, max_tenths }
+
+// Measurements are kept in `typed`, by their traits' ids, since half of one may not be a range.
+pub data Entry { bird: Species, typed: Map<Text, Text> }
+
+pub fn Entry.new(bird: Species) -> Entry {
+  var typed = Map<Text, Text>()
+  for id, value in bird.recorded {
+    if value is :range(range) { typed[id] = range.text() }
+  }
+
+  Entry { bird, typed }
+}
+
+pub fn Entry.text(self, trait_id: Str) -> Text { @typed.get(trait_id) else "" }
+
+pub fn Entry.words(self, trait_id: Str) -> List<Text> {
+  if @bird.value(trait_id) is :words(words) { words } else { [] }
+}
+
+pub fn Entry.set_text(edit self, trait_id: Str, text: Str) {
+  @typed[trait_id] = text
+  @record(trait_id, if read_range(text) is some(range) { :range(range) } else { :unknown })
+}
+
+pub fn Entry.set_words(edit self, trait_id: Str, words: [Text]) {
+  @record(trait_id, :words(tidy_words(words)))
+}
+
+fn Entry.record(edit self, trait_id: Str, value: Value) {
+  if value.is_known() {
+    @bird.recorded[trait_id] = value
+  } else {
+    _ = @bird.recorded.swap_remove(trait_id)
+  }
+}
+
+// Capitals and spacing are evened out, or "Trill" would count as different from "trill".
+pub fn tidy(word: Str) -> Text { unicode.name_key(word).words().list().join(" ") }
+
+pub fn tidy_words(words: [Text]) -> List<Text> {
+  var kept = List<Text>()
+  for word in words.map(it => tidy(it)) {
+    if not word.is_empty() and not kept.has(word) { kept.push(word) }
+  }
+
+  kept
+}
+
+pub fn Entry.name_problem(self, library: [Species]) -> Text? {
+  name = tidy(@bird.name)
+  if name.is_empty() { return "Give the species a name." }
+  is_taken = library.any(other => other.id != @bird.id and tidy(other.name) == name)
+  if is_taken { "Another species has this name." } else { none }
+}
+
+pub fn Entry.is_misread(self, trait: Trait) -> Bool {
+  not @text(trait.id).is_blank() and read_range(@text(trait.id)) is none
+}
+
+// The species to save, or none while anything is wrong.
+pub fn Entry.finish(self, library: [Species], traits: [Trait]) -> Species? {
+  if @name_problem(library) is not none or traits.any(trait => @is_misread(trait)) { return none }
+  Species { ..@bird, name: unicode.trim(@bird.name), latin: unicode.trim(@bird.latin) }
+}
+
+// Reads "14", "14.5-18" or "14 to 18".
+pub fn read_range(text: Str) -> Range? {
+  plain = text.replace("–", "-").replace("to", "-")
+  (first, second) = plain.cut('-')
+  (low, high) = (try read_tenths(first), try read_tenths(second else first))
+  if low <= high { Range { low, high } } else { none }
+}
+
+// A second decimal is refused rather than rounded, since rounding could make or hide an overlap.
+fn read_tenths(text: Str) -> Tenths? {
+  plain = text.trim().replace(",", ".")
+  (before, after) = plain.cut('.')
+  decimals = after else "0"
+  whole = try before.parse_digits(10)
+  if decimals.size != 1 or whole > max_tenths { return none }
+  Tenths.of(whole * 10 + try decimals.parse_digits(10))
+}

@@ -1,0 +1,30 @@
+import ./traits { standard }
+
+test "a measurement can be written in the usual ways" {
+  expect read_range(each("14.5-18", " 14,5 – 18 ", "14.5 to 18.0")) == Range { low: 145, high: 180 }
+  expect read_range("7") == Range { low: 70, high: 70 }
+}
+
+test "what isn't plainly a measurement is refused" {
+  expect read_range(
+    each("", "0", "-3", "18-14", "14-", "1,200", "1.25", "1-2-3", "6 in", "9999999999999999999")
+  ) is none
+}
+
+test "a range reads back as it's shown" (range: Range) { expect read_range(range.text()) == range }
+
+test "tidy words stay as they are" (words: List<Text>) {
+  expect tidy_words(tidy_words(words)) == tidy_words(words)
+}
+
+expect tidy_words([" Dry  Trill", "dry trill", " "]) == ["dry trill"]
+
+test "clearing a field makes its trait unknown, and a slip can't be saved" {
+  var entry = Entry(Species { id: 1, name: " Wren " })
+  entry.set_text("length", "10-12")
+  entry.set_text("length", "10-")
+  expect entry.finish([], standard) is none
+  entry.set_text("length", "")
+  expect entry.finish([], standard) == Species { id: 1, name: "Wren" }
+  expect entry.finish([Species { id: 2, name: "WREN" }], standard) is none
+}
