@@ -67,6 +67,8 @@
 .verdict.is-complete { background: light-dark(#dcebdd, #27402f) }
 .unresolved { display: grid; gap: 0.35rem; background: light-dark(#fdeec5, #453818); overflow-wrap: anywhere }
 
+.unresolved button { justify-self: start; text-align: start; white-space: normal }
+
 .candidates { margin: 0; padding: 0; list-style: none }
 .candidates li { display: flex; align-items: center; gap: 0.5rem; padding-block: 0.4rem; border-top: 1px solid var(--border) }
 .candidates li > div { display: grid; flex: 1; line-height: 1.25; overflow-wrap: anywhere }
@@ -107,7 +109,39 @@
 .paper-phone .placed-blocks > li > button { width: 1.1rem; min-width: 0; margin: 0; padding: 0 }
 .block > .empty { margin-top: 1rem; padding: 1rem }
 
+/* A species' record. */
+
+.species-dialog { width: min(66rem, 100vw - 1rem); max-width: none; padding: 0 }
+.species-dialog form { display: grid; grid-template-columns: minmax(0, 1fr); gap: 0; max-width: none }
+.identity, .record { --gap: 0.6rem; align-content: start; padding: 1.25rem }
+.identity { background: var(--panel) }
+.identity .portrait { width: 100%; height: 13rem; padding: 0.75rem; border-radius: var(--radius); background: #fffdf7 }
+.record p { font-size: 0.9rem }
+.app .record h3:not(:first-child) { margin-top: 0.75rem }
+
+.species-dialog footer {
+  position: sticky;
+  bottom: 0;
+  grid-column: 1 / -1;
+  margin: 0;
+  padding: 0.75rem 1.25rem;
+  border-top: 1px solid var(--border);
+  background: var(--panel);
+}
+
+.species-dialog footer p { flex: 1 }
+.fields { display: grid; grid-template-columns: repeat(auto-fill, minmax(13rem, 1fr)); gap: 0.75rem }
+.field { display: grid; grid-template-columns: minmax(0, 1fr); align-content: start; gap: 0.3rem }
+
+.months { display: grid; grid-template-columns: repeat(6, 1fr); gap: 2px }
+.months button { display: grid; grid-template: auto 1.1rem / 1fr; gap: 0; padding-block: 0.3rem; background: var(--panel); text-align: center }
+.months button::after { content: ""; align-self: center; background: var(--primary) }
+.month-common::after { height: 12px }
+.month-scarce::after { height: 3px }
+
 @media screen and (width >= 760px) {
+  .species-dialog form { grid-template-columns: 18rem minmax(0, 1fr) }
+  .months { grid-template-columns: repeat(12, 1fr) }
   .workbench { grid-template: auto 1fr / 19rem minmax(0, 1fr) }
   .desk { grid-area: 1 / 2 / 3 }
 }

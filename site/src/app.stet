@@ -1,7 +1,9 @@
 import icons { Icon }
+import widgets/dialog
 import widgets/shortcuts { Command }
 import widgets/toasts
 import widgets/tooltips
+import ./ui/species_form { SpeciesDialog }
 import ./ui/store
 import ./ui/workbench { Workbench }
 
@@ -45,6 +47,8 @@ view Page() {
       </div>
     </header>
     <main><Workbench/></main>
+    <SpeciesDialog/>
+    <dialog.ConfirmDialog/>
     <toasts.ToastList/>
     <tooltips.Tooltips/>
   </div>

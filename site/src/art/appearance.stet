@@ -40,7 +40,7 @@ pub fn of(bird: Species) -> Appearance {
 
 // The name of the case to draw, which is empty if the trait is unknown.
 fn form(bird: Species, trait: Standard) -> Text {
-  :words(words) = bird.value(trait.name) else return ""
+  words = bird.words(trait.name)
   case_name_for(words.first() else return "")
 }
 

@@ -18,10 +18,6 @@ pub fn Entry.new(bird: Species) -> Entry {
 
 pub fn Entry.text(self, trait_id: Str) -> Text { @typed.get(trait_id) else "" }
 
-pub fn Entry.words(self, trait_id: Str) -> List<Text> {
-  if @bird.value(trait_id) is :words(words) { words } else { [] }
-}
-
 pub fn Entry.set_text(edit self, trait_id: Str, text: Str) {
   @typed[trait_id] = text
   @record(trait_id, if read_range(text) is some(range) { :range(range) } else { :unknown })

@@ -37,6 +37,10 @@ pub fn Species.range(self, measure: Standard) -> Range? {
   if @value(measure.name) is :range(range) { range } else { none }
 }
 
+pub fn Species.words(self, trait_id: Str) -> List<Text> {
+  if @value(trait_id) is :words(words) { words } else { [] }
+}
+
 pub fn separates(trait: Trait, a: Species, b: Species) -> Bool {
   // Leaving a trait off a species' record can never make it a mark.
   claim if result and trait.id != Standard.season.name {

@@ -6,6 +6,7 @@ import ../rules/comparison { max_birds }
 import ../rules/plate { letter }
 import ../rules/species { Species }
 import ./pictures { Portrait }
+import ./species_form
 import ./store
 
 // Birds of the same build as one that's chosen come first, since they're the likely lookalikes.
@@ -25,7 +26,16 @@ pub view BirdPicker(birds: [Species]) {
   }
 
   <section class="stack">
-    <h2>"Birds"</h2>
+    <header class="row">
+      <h2>"Birds"</h2>
+      <button
+        class="ghost small end"
+        disabled={birds.size >= max_birds}
+        on.click={species_form.open_new(plate_id: store.open_plate?.id)}
+      >
+        <Icon name={icons.plus}/>"New species"
+      </button>
+    </header>
     <ol class="chosen-birds" tabindex="-1">
       for position, bird in birds { <ChosenBird bird={bird} position={position}/> }
     </ol>
@@ -54,7 +64,20 @@ view ChosenBird(bird: Species, position: Int) {
   <li>
     <Portrait bird={bird}/>
     <span>"{letter(position)}. {bird.name}"</span>
-    <button class="ghost icon small" aria-label="Take off {bird.name}" on.click={remove(bird.id)}>
+    <button
+      class="ghost icon small"
+      aria-label="Edit {bird.name}"
+      data-tip="Edit its record"
+      on.click={species_form.open(bird)}
+    >
+      <Icon name={icons.pencil}/>
+    </button>
+    <button
+      class="ghost icon small"
+      aria-label="Take off {bird.name}"
+      data-tip="Take it off this plate"
+      on.click={remove(bird.id)}
+    >
       <Icon name={icons.x}/>
     </button>
   </li>

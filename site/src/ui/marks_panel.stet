@@ -4,6 +4,7 @@ import ../rules/advice
 import ../rules/comparison { Pair }
 import ../rules/plate { Plate, Study, Usage }
 import ../rules/traits { Trait }
+import ./species_form
 import ./store
 
 pub view MarksPanel(open: Plate, study: Study) {
@@ -44,6 +45,8 @@ view Unresolved(study: Study, pair: Pair) {
   <div class="unresolved">
     <strong>"{a.name} vs. {b.name} is unresolved."</strong>
     <p>{advice.remedy(study, pair, store.current.traits())}</p>
+    <button class="link" on.click={species_form.open(a)}>"Open {a.name}"</button>
+    <button class="link" on.click={species_form.open(b)}>"Open {b.name}"</button>
   </div>
 }
 

@@ -1,0 +1,75 @@
+// The fields in which a species' traits and seasons are entered.
+import text_search
+import widgets/combobox { MultiSelect, Option }
+import ../rules/entry { Entry, tidy_words }
+import ../rules/species { Presence }
+import ../rules/traits { Trait, months }
+import ./store
+
+pub view MeasureField(edit draft: Entry, trait: Trait, unit: Str, shows_problem: Bool) {
+  live is_wrong = shows_problem and @draft.is_misread(trait)
+
+  <div class="field">
+    <label>
+      "{trait.label} ({unit})"
+      <input
+        placeholder="Not recorded"
+        aria-invalid={@is_wrong}
+        value={@draft.text(trait.id)}
+        on.input={@draft.set_text(trait.id, value)}
+      />
+    </label>
+    if @is_wrong {
+      <small class="danger">"Write it like 14 or 14.5-18, smaller number first."</small>
+    }
+  </div>
+}
+
+// Offering the words that other species use keeps one thing from going by two names.
+fn words_for(trait: Trait) -> List<Text> {
+  if trait.kind is :choice(choices) { return choices }
+  tidy_words(store.current.species.flat_map(bird => bird.words(trait.id)))
+}
+
+fn as_options(words: [Text]) -> List<Option> {
+  words.map(word => Option { value: word, label: word })
+}
+
+pub view WordsField(edit draft: Entry, trait: Trait) {
+  var typed = ""
+  live offered = words_for(trait).filter(word => text_search.contains(word, @typed.trim()))
+
+  <div class="field">
+    <span aria-hidden="true">{trait.label}</span>
+    <MultiSelect
+      aria-label={trait.label}
+      allows_custom={trait.kind == :free_words}
+      placeholder={if @draft.bird.words(trait.id).is_empty() { "Not recorded" } else { "" }}
+      chosen={as_options(@draft.bird.words(trait.id))}
+      options={as_options(@offered)}
+      on.search={@typed = value}
+      on.change={@draft.set_words(trait.id, value.map(it => it.value))}
+    />
+  </div>
+}
+
+table next(presence: Presence) -> Presence {
+  :absent => :common
+  :common => :scarce
+  :scarce => :absent
+}
+
+pub view SeasonField(edit draft: Entry) {
+  <div class="months" role="group" aria-label="Season">
+    for month, presence in @draft.bird.year key month {
+      <button
+        type="button"
+        class="plain month-{presence.name}"
+        aria-label="{months[month]}: {presence.name}"
+        on.click={@draft.bird.year[month] = next(presence)}
+      >
+        {months[month]}
+      </button>
+    }
+  </div>
+}

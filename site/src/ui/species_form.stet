@@ -1,0 +1,139 @@
+// The dialog in which a species is added, changed or deleted.
+import widgets/dialog
+import widgets/toasts
+import ../rules/entry { Entry }
+import ../rules/guide { unsaved_id }
+import ../rules/looks { Build }
+import ../rules/species { Species }
+import ./pictures { Portrait }
+import ./species_fields { MeasureField, SeasonField, WordsField }
+import ./store
+
+// The species as it was when its form was opened.
+var opened: Species? = none
+
+// The plate that a new species goes on once it's saved.
+var destination: Int? = none
+
+pub fn open(bird: Species) {
+  @opened = bird
+  @destination = none
+}
+
+pub fn open_new(plate_id: Int? = none) {
+  @opened = Species { id: unsaved_id, name: "" }
+  @destination = plate_id
+}
+
+pub view SpeciesDialog() {
+  if @opened is some(original) { <Form key={original.id} original={original}/> }
+}
+
+view Form(original: Species) {
+  var draft = Entry(original)
+  var has_tried = false
+  live all_traits = store.current.traits()
+  live finished = @draft.finish(store.current.species, @all_traits)
+
+  fn save() {
+    @has_tried = true
+    bird = @finished else return
+    plate_id = @destination
+    store.change(book => book.save_species(bird, plate_id))
+    @opened = none
+  }
+
+  action close() {
+    skip if running
+
+    if @draft == Entry(original)
+        or await dialog.confirm(
+          "Discard your changes?",
+          accept: "Discard",
+          decline: "Keep editing",
+          is_destructive: true,
+        ) {
+      @opened = none
+    }
+  }
+
+  fn delete(id: Int) {
+    toasts.show("Deleted {original.name}, and took it off its plates. Undo brings it back.")
+    store.change(book => book.remove_species(id))
+    @opened = none
+  }
+
+  <dialog.AlertDialog class="species-dialog" aria-label="Species record" on.close={close()}>
+    <form on.submit={save()}>
+      <div class="identity stack">
+        <h2>
+          if original.id == unsaved_id { "New species" } else { "Edit species" }
+        </h2>
+        <Identity draft={edit @draft} shows_problem={@has_tried}/>
+      </div>
+      <div class="record stack">
+        <h3>"Size"</h3>
+        <p class="muted">
+          "Give the whole range, such as 14-18. A blank never counts as a difference."
+        </p>
+        <div class="fields">
+          for trait in @all_traits {
+            if trait.kind is :measure(unit) {
+              <MeasureField
+                draft={edit @draft}
+                trait={trait}
+                unit={unit}
+                shows_problem={@has_tried}
+              />
+            }
+          }
+        </div>
+        <h3>"Season"</h3>
+        <p class="muted">
+          "Press a month once for common, twice for scarce, and again for absent."
+        </p>
+        <SeasonField draft={edit @draft}/>
+        <h3>"Traits"</h3>
+        <p class="muted">
+          "Choose every form that the species can show. The first is the one drawn."
+        </p>
+        <div class="fields">
+          for trait in @all_traits {
+            if trait.kind is :choice(_) | :free_words {
+              <WordsField draft={edit @draft} trait={trait}/>
+            }
+          }
+        </div>
+      </div>
+      <footer>
+        if original.id != unsaved_id {
+          <button type="button" class="ghost danger" on.click={delete(original.id)}>
+            "Delete species"
+          </button>
+        }
+        <p role="alert" class="danger">
+          if @has_tried and @finished is none { "Not saved. Mend the fields marked in red." }
+        </p>
+        <button type="button" on.click={close()}>"Cancel"</button>
+        <button class="primary">"Save species"</button>
+      </footer>
+    </form>
+  </dialog.AlertDialog>
+}
+
+view Identity(edit draft: Entry, shows_problem: Bool) {
+  live problem = if shows_problem { @draft.name_problem(store.current.species) } else { none }
+
+  <Portrait bird={@draft.bird}/>
+  <label>
+    "Name" <input autofocus aria-invalid={@problem is not none} value={edit @draft.bird.name}/>
+  </label>
+  if @problem is some(problem) { <small class="danger">{problem}</small> }
+  <label>"Scientific name" <input value={edit @draft.bird.latin}/></label>
+  <label>
+    "Drawn as"
+    <select value={edit @draft.bird.build}>
+      for build in Build.all { <option value={build.name}>{build.label}</option> }
+    </select>
+  </label>
+}

@@ -1,0 +1,78 @@
+import test_tabs { css, open_tab, role }
+import ../helpers { callouts, chosen_birds, pair_key }
+
+with test_tabs
+
+test "a new species goes on the plate with its size, season and marks" {
+  tab = open_tab("/")
+  tab.click("New species")
+  tab.type("Name", "Dunlin")
+  tab.type("Length (cm)", "16 to 22")
+  for month in ["Jan: absent", "Feb: absent", "Feb: common"] { tab.click(month) }
+  tab.type(css("input[aria-label='Leg color']"), "bla")
+  tab.click(role(:option, "black"))
+  tab.click("Save species")
+  expect callouts(tab).ends_with("Black legs | unlike A, B, C | D. Dunlin")
+  expect tab.count(css(".paper [aria-label='Dunlin: Jan–Feb'] polygon")) == 2
+}
+
+test "a species with nothing recorded isn't drawn, and is told from no other" {
+  tab = open_tab("/")
+  tab.click("New species")
+  tab.type("Name", "Mystery")
+  tab.click("Save species")
+  expect callouts(tab).ends_with("Not drawn, since its length isn't recorded | D. Mystery")
+  expect pair_key(tab).count(line => line.starts_with("Unresolved")) == 3
+  expect tab.texts(css(".unresolved p"))[0]
+    .starts_with("Not yet recorded for one or both: Bill shape, Bill color, Leg color and")
+}
+
+test "a record that comes to overlap another stops being a mark" {
+  tab = open_tab("/")
+  tab.click("Edit Willet")
+  tab.type(css("input[aria-label='Leg color']"), "yel")
+  tab.click(role(:option, "yellow"))
+  tab.click("Save species")
+  expect pair_key(tab)[6] == "Unresolved: no trait shown here separates them"
+  tab.click(css(".unresolved button", text: "Open Willet"))
+  tab.type("Length (cm)", "33.1-41")
+  tab.click("Save species")
+  expect pair_key(tab)[6] == "Length: 33.1–41 cm vs. 29–33 cm"
+}
+
+test "mistakes are explained, and nothing is saved" {
+  tab = open_tab("/")
+  tab.click("New species")
+  tab.click("Save species")
+  expect tab.is_visible("Give the species a name.")
+  tab.type("Name", "willet ")
+  expect tab.is_visible("Another species has this name.")
+  tab.type("Name", "Dunlin")
+  tab.type("Length (cm)", "22-16")
+  tab.click("Save species")
+  expect tab.is_visible("Write it like 14 or 14.5-18, smaller number first.")
+  tab.click("Cancel")
+  tab.click("Discard")
+  expect chosen_birds(tab).size == 3 and tab.is_disabled("Undo")
+}
+
+test "Escape asks before it throws away a half-filled form" {
+  tab = open_tab("/")
+  tab.click("New species")
+  tab.press("escape")
+  expect not tab.is_visible("Save species")
+  tab.click("New species")
+  tab.type("Name", "Dun")
+  tab.press("escape")
+  tab.click("Keep editing")
+  expect tab.value("Name") == "Dun"
+}
+
+test "a deleted species leaves its plate, and Undo puts it back in its place" {
+  tab = open_tab("/")
+  tab.click("Edit Willet")
+  tab.click("Delete species")
+  expect chosen_birds(tab) == ["A. Whimbrel", "B. Greater Yellowlegs"]
+  tab.click("Undo")
+  expect chosen_birds(tab) == ["A. Whimbrel", "B. Willet", "C. Greater Yellowlegs"]
+}
