@@ -10,7 +10,7 @@
   --bar-height: 3.75rem;
 }
 
-.app { min-height: 100dvh; background: var(--desk) }
+.app { display: flow-root; min-height: 100dvh; background: var(--desk) }
 .app :is(h1, h2, h3, p) { margin: 0 }
 
 /* The bar along the top. */
@@ -35,6 +35,9 @@
 }
 
 .top-bar .row { --gap: 0.125rem; flex-wrap: nowrap; margin-inline-start: auto }
+
+.top-bar [role="tablist"] { flex: none; margin: 0; border: 0; box-shadow: none }
+.app [role="tabpanel"] { margin: 0; padding: 0 }
 
 /* The workbench: a panel, the desk with the plate on it, and another panel. */
 
@@ -108,6 +111,22 @@
 .placed-blocks > li:is(:hover, :focus-within) > button { opacity: 1 }
 .paper-phone .placed-blocks > li > button { width: 1.1rem; min-width: 0; margin: 0; padding: 0 }
 .block > .empty { margin-top: 1rem; padding: 1rem }
+
+/* The lists of species and traits. */
+
+.app .library {
+  --gap: 0.75rem;
+  max-width: 68rem;
+  margin: 1.5rem auto;
+  padding: clamp(0.75rem, 2vw, 1.5rem);
+  border-radius: var(--radius);
+  background: var(--panel);
+}
+
+.library h2 { font-size: 1.5rem }
+.species-name { display: flex; align-items: center; gap: 0.75rem; text-align: start }
+.species-name > span { display: grid; line-height: 1.3 }
+.species-name .portrait { width: 3.5rem; height: 3rem }
 
 /* A species' record. */
 

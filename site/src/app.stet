@@ -1,11 +1,18 @@
 import icons { Icon }
 import widgets/dialog
 import widgets/shortcuts { Command }
+import widgets/tabs
 import widgets/toasts
 import widgets/tooltips
 import ./ui/species_form { SpeciesDialog }
+import ./ui/species_table { SpeciesTable }
 import ./ui/store
 import ./ui/workbench { Workbench }
+
+table Screen | label: Str {
+  plates     | "Plates"
+  species    | "Species"
+}
 
 type Shortcut = undo | redo
 
@@ -15,6 +22,7 @@ const commands = [
 ]
 
 view Page() {
+  var screen = Screen.plates
   var listener = shortcuts.Listener()
 
   fn press(key: KeyEvent) {
@@ -27,6 +35,15 @@ view Page() {
   <div class="app" on.keydown={press(event)}>
     <header class="top-bar">
       <h1><Icon name={icons.bird}/><span>"Bird Plates"</span></h1>
+      <tabs.Tabs
+        id="screens"
+        aria-label="Screens"
+        items={Screen.all}
+        selected={@screen}
+        on.select={@screen = value}
+      >
+        view label(choice) { {choice.label} }
+      </tabs.Tabs>
       <div class="row end">
         <button
           class="ghost"
@@ -46,7 +63,14 @@ view Page() {
         </button>
       </div>
     </header>
-    <main><Workbench/></main>
+    <main>
+      <tabs.Panel id="screens">
+        match @screen {
+          :plates => <Workbench/>
+          :species => <SpeciesTable/>
+        }
+      </tabs.Panel>
+    </main>
     <SpeciesDialog/>
     <dialog.ConfirmDialog/>
     <toasts.ToastList/>

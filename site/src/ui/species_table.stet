@@ -1,0 +1,91 @@
+// The list of every species that has been entered.
+import fields
+import icons { Icon }
+import extra/data_table { DataTable, column }
+import ../rules/guide { Guide }
+import ../rules/species { Species }
+import ../rules/traits { Standard }
+import ./pictures { Portrait }
+import ./species_form
+import ./store
+
+// The length column sorts by `length`, and shows `length_text`.
+data Row {
+  id: Int,
+  name: Text,
+  latin: Text,
+  build: Text,
+  length: Int?,
+  length_text: Text,
+  season: Text,
+  known: Int,
+  plates: Int,
+}
+
+Row is fields.Fields
+
+fn row_for(bird: Species, book: Guide) -> Row {
+  Row {
+    id: bird.id,
+    name: bird.name,
+    latin: bird.latin,
+    build: bird.build.label,
+    length: bird.range(:length).map(range => Int(range.middle())),
+    length_text: described(bird, :length),
+    season: described(bird, :season),
+    known: book.traits().count(trait => bird.value(trait.id).is_known()),
+    plates: book.plates.count(plate => plate.bird_ids.has(bird.id)),
+  }
+}
+
+fn described(bird: Species, trait: Standard) -> Text {
+  trait.as_trait().describe(bird.value(trait.name))
+}
+
+pub view SpeciesTable() {
+  live columns = [
+    column("name", "Name", also_shows: ["latin"]),
+    column("build", "Drawn as", filter: true),
+    column("length", "Length", searchable: false),
+    column("season", "Season", sortable: false),
+    column("known", "Traits recorded", searchable: false),
+    column("plates", "On plates", searchable: false),
+  ]
+  live rows = store.current.species.map(bird => row_for(bird, store.current))
+  live table = data_table.table(@rows, row => "{row.id}", @columns, default_sort: "name")
+
+  <section class="library stack">
+    <h2>"Your species"</h2>
+    <p class="muted">
+      "The samples have rough figures, and seasons for the mid-Atlantic coast of the US. Check them before you publish a plate."
+    </p>
+    <DataTable table={@table} label="All species" empty="There are no species yet.">
+      view buttons() {
+        <button class="primary" on.click={species_form.open_new()}>
+          <Icon name={icons.plus}/>"New species"
+        </button>
+      }
+      view cell(row, field) {
+        match field {
+          "name" => <NameCell id={row.id}/>
+          "length" => "{row.length_text}"
+          "known" => "{row.known} of {store.current.traits().size}"
+          else => "{@table.cell_text(row, field)}"
+        }
+      }
+    </DataTable>
+  </section>
+}
+
+view NameCell(id: Int) {
+  bird = store.current.species.first_where(it => it.id == id) else return
+
+  <button
+    class="plain row-link species-name"
+    aria-label="Edit {bird.name}"
+    on.click={species_form.open(bird)}
+  >
+    <Portrait bird={bird}/>
+    <span><strong>{bird.name}</strong><i class="muted">{bird.latin}</i></span>
+  </button>
+}
