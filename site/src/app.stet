@@ -4,6 +4,7 @@ import widgets/shortcuts { Command }
 import widgets/tabs
 import widgets/toasts
 import widgets/tooltips
+import ./ui/own_traits { OwnTraits }
 import ./ui/species_form { SpeciesDialog }
 import ./ui/species_table { SpeciesTable }
 import ./ui/store
@@ -12,6 +13,7 @@ import ./ui/workbench { Workbench }
 table Screen | label: Str {
   plates     | "Plates"
   species    | "Species"
+  traits     | "Traits"
 }
 
 type Shortcut = undo | redo
@@ -68,6 +70,7 @@ view Page() {
         match @screen {
           :plates => <Workbench/>
           :species => <SpeciesTable/>
+          :traits => <OwnTraits/>
         }
       </tabs.Panel>
     </main>

@@ -1,8 +1,9 @@
 // Everything that the author has entered, and the ways in which it can change.
 import json { Json }
+import ./entry { tidy }
 import ./plate { Plate, Study }
 import ./species { Species }
-import ./traits { Trait }
+import ./traits { Kind, Part, Trait, capitalized }
 
 // The id of a species that isn't in the guide yet.
 pub const unsaved_id = 0
@@ -40,6 +41,11 @@ pub fn Guide.remove_plate(edit self, id: Int) { @plates.retain(plate => plate.id
 pub fn Guide.save_species(edit self, take bird: Species, plate_id: Int?) {
   if bird.id == unsaved_id { bird.id = @take_id() }
   bird_id = bird.id
+
+  // Another tab may have deleted a trait while this species' form was open.
+  trait_ids = @traits().map(trait => trait.id)
+  bird.recorded.retain((id, _) => trait_ids.has(id))
+
   match @species.find_where(other => other.id == bird_id) {
     some(position) => @species[position] = bird
     none => @species.push(bird)
@@ -51,6 +57,23 @@ pub fn Guide.save_species(edit self, take bird: Species, plate_id: Int?) {
 pub fn Guide.remove_species(edit self, id: Int) {
   @species.retain(bird => bird.id != id)
   for edit plate in @plates { plate.remove_bird(id) }
+}
+
+pub fn Guide.has_trait_called(self, label: Str) -> Bool {
+  @traits().any(trait => tidy(trait.label) == tidy(label))
+}
+
+// Does nothing if the label is blank or taken.
+pub fn Guide.add_trait(edit self, label: Str, kind: Kind, part: Part?) {
+  if tidy(label).is_empty() or @has_trait_called(label) { return }
+  id = "own-{@take_id()}"
+  @own_traits.push(Trait { id, label: capitalized(label.trim()), kind, part })
+}
+
+pub fn Guide.remove_trait(edit self, id: Str) {
+  @own_traits.retain(trait => trait.id != id)
+  for edit bird in @species { _ = bird.recorded.swap_remove(id) }
+  for edit plate in @plates { plate.set_usage(id, :auto) }
 }
 
 fn Guide.take_id(edit self) -> Int {

@@ -1,0 +1,58 @@
+import test_tabs { BrowserTab, css, open_tab, role }
+import ../helpers { pair_key }
+
+with test_tabs
+
+fn add_trait(tab: BrowserTab, label: Str, unit: Str = "") {
+  tab.click(role(:tab, "Traits"))
+  tab.type("Trait", label)
+  tab.type("Unit, if it's a measurement", unit)
+  tab.click("Add trait")
+  tab.click(role(:tab, "Plates"))
+  tab.type("Open a plate", "Confusing Flycatchers")
+}
+
+// This doesn't press Enter, since many people won't.
+fn record_song(tab: BrowserTab, bird: Str, song: Str) {
+  tab.click("Edit {bird} Flycatcher")
+  tab.type(css("input[aria-label='Song']"), song)
+  tab.click("Save species")
+}
+
+test "a song resolves a pair once both are recorded and differ by more than capitals" {
+  tab = open_tab("/")
+  add_trait(tab, "Song")
+  record_song(tab, "Alder", "fee-bee-o")
+  expect pair_key(tab)[6].starts_with("Unresolved")
+  record_song(tab, "Willow", "Fee-Bee-O")
+  expect pair_key(tab)[6].starts_with("Unresolved")
+  tab.click("Undo")
+  record_song(tab, "Willow", "fitz-bew")
+  expect pair_key(tab)[6] == "Song: fee-bee-o vs. fitz-bew"
+
+  // A trait that's deleted and added again starts out empty.
+  tab.click(role(:tab, "Traits"))
+  expect tab.is_visible("Recorded for 2 species")
+  tab.click("Delete Song")
+  add_trait(tab, "Song")
+  expect pair_key(tab)[6].starts_with("Unresolved")
+}
+
+test "a trait with a unit is compared as a range" {
+  tab = open_tab("/")
+  add_trait(tab, "Weight", unit: "g")
+  for (bird, weight) in [("Alder", "12-14"), ("Willow", "14.5-16")] {
+    tab.click("Edit {bird} Flycatcher")
+    tab.type("Weight (g)", weight)
+    tab.click("Save species")
+  }
+
+  expect pair_key(tab)[6] == "Weight: 12–14 g vs. 14.5–16 g"
+}
+
+test "a trait's name can't be used twice" {
+  tab = open_tab("/")
+  tab.click(role(:tab, "Traits"))
+  tab.type("Trait", "bill  SHAPE")
+  expect tab.is_disabled("Add trait") and tab.is_visible("There's already a trait with this name.")
+}
