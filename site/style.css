@@ -5,9 +5,16 @@
 :root {
   --font-size: 16px;
   --font-heading: Georgia, "Liberation Serif", serif;
-  --desk: light-dark(#e9e4d6, #1b201d);
-  --panel: light-dark(#f8f6ef, #242a26);
   --bar-height: 3.75rem;
+  --desk: #e9e4d6;
+  --panel: #f8f6ef;
+  --mark: #a5401d;
+  --settled: #dcebdd;
+  --unsettled: #fdeec5;
+}
+
+@media screen and (prefers-color-scheme: dark) {
+  :root { --desk: #1b201d; --panel: #242a26; --mark: #f0a07f; --settled: #27402f; --unsettled: #453818 }
 }
 
 .app { display: flow-root; min-height: 100dvh; background: var(--desk) }
@@ -67,8 +74,8 @@
 
 .verdict, .unresolved { padding: 0.6rem 0.75rem; border-radius: var(--radius); font-size: 0.9rem }
 .verdict { background: var(--desk); font-weight: 600 }
-.verdict.is-complete { background: light-dark(#dcebdd, #27402f) }
-.unresolved { display: grid; gap: 0.35rem; background: light-dark(#fdeec5, #453818); overflow-wrap: anywhere }
+.verdict.is-complete { background: var(--settled) }
+.unresolved { display: grid; gap: 0.35rem; background: var(--unsettled); overflow-wrap: anywhere }
 
 .unresolved button { justify-self: start; text-align: start; white-space: normal }
 
@@ -77,7 +84,7 @@
 .candidates li > div { display: grid; flex: 1; line-height: 1.25; overflow-wrap: anywhere }
 .candidates select { width: auto }
 .candidates .tick { flex: none; width: 1.1rem }
-.candidates .is-shown :is(.tick, .name) { color: light-dark(#a5401d, #f0a07f); font-weight: 700 }
+.candidates .is-shown :is(.tick, .name) { color: var(--mark); font-weight: 700 }
 
 /* The plate. Its padding is a share of its width, as its margins are when it's exported. */
 
@@ -170,4 +177,15 @@
   .workbench { grid-template: calc(100dvh - var(--bar-height)) / 19rem minmax(0, 1fr) 19rem }
   .workbench > * { position: relative; overflow-y: auto }
   .desk { grid-area: auto }
+}
+
+/* A long plate runs on over several sheets, all at one width and so at one scale. */
+@page { margin: 14mm }
+
+@media print {
+  .top-bar, .side-panel, .desk-tools, .paper button, .paper .empty { display: none }
+  .app, .paper, .placed-blocks > li { min-height: 0; background: none }
+  .workbench, .desk, .paper, .placed-blocks { display: block; min-height: 0; padding: 0; box-shadow: none }
+  .block, .pair-key, .strip { break-inside: avoid }
+  .strip:first-child { break-after: avoid }
 }

@@ -66,5 +66,8 @@ pub fn color(chosen: Paint?) -> colors.Color {
   colors.rgb(u8.wrap(paint >> 16), u8.wrap(paint >> 8), u8.wrap(paint))
 }
 
+pub fn hex(paint: Paint) -> Text { "#{paint.hex(6)}" }
+
+expect hex(0x00ff0a) == "#00ff0a"
 expect mix(0xff0000, 0x0000ff, 20) == 0xcc0033
 expect color(0x01ff0a) == colors.rgb(1, 255, 10)

@@ -9,7 +9,9 @@ pub table Format | label: Str | width: F64 | margin: F64 | flight_columns: Int {
   phone          | "Phone"    | 358.0      | 16.0        | 1
 }
 
-pub const gutter = 14.0
+const gutter = 14.0
+
+pub fn Format.outer_width(self) -> F64 { @width + 2.0 * @margin }
 
 pub fn Format.column_width(self, columns: Int) -> F64 { (@width + gutter) / F64(columns) - gutter }
 

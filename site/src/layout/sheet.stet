@@ -1,5 +1,6 @@
 // Lays out a whole plate.
-import ../art/shapes { ink }
+import ../art/geometry { rectangle }
+import ../art/shapes { ink, paper }
 import ../rules/plate { Block, Plate, Study }
 import ./flight
 import ./formats { Format }
@@ -40,4 +41,14 @@ fn note(words: Str, format: Format) -> List<Strip> {
 
 pub fn Sheet.strips(self) -> List<Strip> {
   [@title] + @sections.flat_map(section => section.strips) + @pair_key
+}
+
+// The plate as one strip, with its paper and its margins.
+pub fn Sheet.in_one_piece(self) -> Strip {
+  content = stack(@strips())
+  height = (content.height + 2.0 * @format.margin).ceil()
+  var whole = Strip { height }
+  whole.draw(rectangle(0, 0, @format.outer_width(), height), paper)
+  whole.place(content, @format.margin, @format.margin)
+  whole
 }

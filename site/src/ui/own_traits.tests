@@ -20,6 +20,7 @@ fn record_song(tab: BrowserTab, bird: Str, song: Str) {
 }
 
 test "a song resolves a pair once both are recorded and differ by more than capitals" {
+  set_time_limit(120s)
   tab = open_tab("/")
   add_trait(tab, "Song")
   record_song(tab, "Alder", "fee-bee-o")

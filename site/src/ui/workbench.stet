@@ -6,6 +6,7 @@ import ../layout/sheet
 import ../rules/plate { Plate }
 import ./bird_picker { BirdPicker }
 import ./blocks { Tray }
+import ./export_menu { ExportMenu }
 import ./marks_panel { MarksPanel }
 import ./paper { Paper }
 import ./store
@@ -26,6 +27,14 @@ pub view Workbench() {
 fn start_plate() {
   store.add_plate()
   Window.focus("plate-title")
+}
+
+action print_plate() {
+  skip if running
+
+  @format = :print
+  await next_draw()
+  Window.print()
 }
 
 view PlateEditor(open: Plate) {
@@ -51,20 +60,34 @@ view PlateEditor(open: Plate) {
       <BlockSettings open={open}/>
     </aside>
     <div class="desk">
-      <div class="desk-tools row">
-        <div class="segmented" role="group" aria-label="Layout">
-          for choice in Format.all {
-            <button aria-pressed={choice == @format} on.click={@format = choice}>
-              "{choice.label} layout"
-            </button>
-          }
-        </div>
-      </div>
+      <DeskTools open={open}/>
       <Paper laid_out={@laid_out} has_birds={not @study.birds.is_empty()}/>
     </div>
     <aside class="side-panel marks-panel" aria-label="Marks">
       <MarksPanel open={open} study={@study}/>
     </aside>
+  </div>
+}
+
+view DeskTools(open: Plate) {
+  <div class="desk-tools row">
+    <div class="segmented" role="group" aria-label="Layout">
+      for choice in Format.all {
+        <button aria-pressed={choice == @format} on.click={@format = choice}>
+          "{choice.label} layout"
+        </button>
+      }
+    </div>
+    <div class="row end">
+      <button
+        disabled={open.bird_ids.is_empty()}
+        data-tip="Print, or save as a PDF"
+        on.click={print_plate()}
+      >
+        <Icon name={icons.printer}/>"Print"
+      </button>
+      <ExportMenu open={open}/>
+    </div>
   </div>
 }
 

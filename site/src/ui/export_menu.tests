@@ -1,0 +1,50 @@
+import test_tabs { BrowserTab, TestFile, becomes_true, css, open_tab }
+
+with test_tabs
+
+fn exported(tab: BrowserTab, choice: Str) -> TestFile {
+  tab.click("Export")
+  tab.click(choice)
+  expect becomes_true(30s, () => not tab.downloads().is_empty())
+  tab.downloads()[0]
+}
+
+fn lines_in(svg: Str) -> List<Text> {
+  svg.split_text("<tspan").list()[1..].map(span => "{(span.cut('>').1 else "").cut('<').0}")
+}
+
+test "the phone file says just what the phone layout shows, whichever layout is open" {
+  tab = open_tab("/")
+  tab.type("Open a plate", "Confusing Flycatchers")
+  file = exported(tab, "Phone drawing (SVG)")
+  expect file.name == "Confusing Flycatchers (phone).svg"
+  expect file.text().contains(`viewBox="0 0 390`)
+  tab.click("Phone layout")
+  expect lines_in(file.text()) == tab.texts(css(".paper tspan"))
+  expect lines_in(file.text()).last() == "Unresolved: no trait shown here separates them"
+}
+
+test "a title can't put markup in a file" {
+  tab = open_tab("/")
+  tab.type("Title", "Gulls & <b>terns")
+  expect lines_in(exported(tab, "Print drawing (SVG)").text())[0] == "Gulls &amp; &lt;b&gt;terns"
+}
+
+test "pictures have three pixels to a unit" {
+  set_time_limit(120s)
+  (choice, width) = each(("Phone picture (PNG)", 1170), ("Print picture (PNG)", 2304))
+  picture = exported(open_tab("/"), choice).body
+  expect picture[1..4] == "PNG".bytes
+  expect picture.be32(16) == u32(width)
+}
+
+test "a printout has the plate in its print layout, and none of the controls" {
+  tab = open_tab("/")
+  tab.click("Phone layout")
+  tab.click("Print")
+  controls = ["Undo", "Export", "Title", "Remove Silhouettes", "Use Length"]
+  expect controls.all(control => tab.is_visible(control))
+  tab.set_printing(true)
+  expect not controls.any(control => tab.is_visible(control))
+  expect tab.is_visible(css(".paper-print .pair-key"))
+}
