@@ -4,6 +4,7 @@ import widgets/shortcuts { Command }
 import widgets/tabs
 import widgets/toasts
 import widgets/tooltips
+import ./ui/backup { Backup }
 import ./ui/own_traits { OwnTraits }
 import ./ui/species_form { SpeciesDialog }
 import ./ui/species_table { SpeciesTable }
@@ -63,9 +64,15 @@ view Page() {
         >
           <Icon name={icons.redo_2}/><span class="wide-only">"Redo"</span>
         </button>
+        <Backup/>
       </div>
     </header>
     <main>
+      if store.is_unreadable {
+        <p class="alert warning">
+          "Your saved work couldn't be read, so these are the samples. Restore a backup if you have one."
+        </p>
+      }
       <tabs.Panel id="screens">
         match @screen {
           :plates => <Workbench/>

@@ -8,11 +8,12 @@ import ./traits { Kind, Part, Trait, capitalized }
 // The id of a species that isn't in the guide yet.
 pub const unsaved_id = 0
 
+// No field has a default, or any JSON file would read as an empty guide.
 pub data Guide {
-  species: List<Species> = [],
-  plates: List<Plate> = [],
-  own_traits: List<Trait> = [],
-  last_id: Int = 0,
+  species: List<Species>,
+  plates: List<Plate>,
+  own_traits: List<Trait>,
+  last_id: Int,
 }
 
 pub Guide is Json
@@ -51,7 +52,13 @@ pub fn Guide.save_species(edit self, take bird: Species, plate_id: Int?) {
     none => @species.push(bird)
   }
 
-  if plate_id is some(id) { @change_plate(id, plate => plate.add_bird(bird_id)) }
+  if plate_id is some(id) { @put_on_plate(bird_id, id) }
+}
+
+// Does nothing if another tab has just deleted the species.
+pub fn Guide.put_on_plate(edit self, bird_id: Int, plate_id: Int) {
+  if not @species.any(bird => bird.id == bird_id) { return }
+  @change_plate(plate_id, plate => plate.add_bird(bird_id))
 }
 
 pub fn Guide.remove_species(edit self, id: Int) {

@@ -7,6 +7,7 @@ fn ids(names: [Text]) -> List<Int> { names.map(name => sample_birds.named(name).
 
 pub const first_guide = Guide {
   species: sample_birds.all,
+  own_traits: [],
   last_id: sample_birds.all.size,
   plates: [
     Plate {

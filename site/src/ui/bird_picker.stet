@@ -21,7 +21,8 @@ pub view BirdPicker(birds: [Species]) {
   live options = suggestions(store.current.species, birds, @typed)
 
   fn add(id: Int) {
-    store.change_plate(it => it.add_bird(id))
+    plate_id = store.open_plate?.id else return
+    store.change(book => book.put_on_plate(id, plate_id))
     @typed = ""
   }
 

@@ -2,6 +2,7 @@
 import storage
 import extra/undo
 import ../rules/guide { Guide }
+import ../rules/loading { read_guide }
 import ../rules/plate { Plate }
 import ../samples/sample_guide { first_guide }
 
@@ -11,11 +12,19 @@ var history = undo.History<Guide>.new(max_steps: 200)
 var typed_field = ""
 
 // Undo would erase another tab's work, so a change from there ends the history.
-live saved = storage.slot("guide", first_guide, area: :unsent, on.outside_change: forget_history())
+live saved = storage.slot(
+  "guide",
+  first_guide,
+  from_text: read_guide,
+  area: :unsent,
+  on.outside_change: forget_history(),
+)
+
 live open_id = storage.slot("open-plate", 1, area: :session)
 
 pub live current = @saved.value
 pub live open_plate: Plate? = plate_or_first(@current, @open_id.value)
+pub live is_unreadable = @saved.is_unreadable
 pub live can_undo = @history.can_undo()
 pub live can_redo = @history.can_redo()
 

@@ -1,0 +1,50 @@
+// Reads a guide that was saved, or that someone may have edited by hand.
+import json
+import ./entry { tidy_words }
+import ./guide { Guide }
+import ./plate { Plate }
+import ./species { Species }
+import ./traits { Kind, Trait }
+import ./values { Value }
+
+// Returns none for anything that the page itself couldn't have written.
+pub fn read_guide(text: Str) -> Guide? {
+  book = try json.try_decode<Guide>(text)
+  all_traits = book.traits()
+  is_sound = has_sound_ids(book)
+    and book.own_traits.all(trait => trait.kind is :measure(_) | :free_words)
+    and book.species.all(bird => is_sound_species(bird, all_traits))
+    and book.plates.all(plate => is_sound_plate(plate, book.species))
+
+  if is_sound { book } else { none }
+}
+
+fn has_sound_ids(book: Guide) -> Bool {
+  trait_ids = book.own_traits.map(trait => trait.id.strip_prefix("own-")?.to_int() else 0)
+  lists = [book.species.map(bird => bird.id), book.plates.map(plate => plate.id), trait_ids]
+  Size.of(book.last_id) is not none
+    and lists.all(ids => are_distinct(ids) and ids.all(id => 1 <= id <= book.last_id))
+}
+
+fn are_distinct(numbers: [Int]) -> Bool { Set.of(numbers).size == numbers.size }
+
+fn is_sound_species(bird: Species, traits: [Trait]) -> Bool {
+  bird.recorded.all((id, value) => traits.any(trait => trait.id == id and suits(value, trait.kind)))
+}
+
+// A word such as "Gray" or "grey" would pass for a difference from "gray".
+fn suits(value: Value, kind: Kind) -> Bool {
+  match (value, kind) {
+    (:range(_), :measure(_)) => true
+    (:words(words), :choice(choices)) =>
+      words == tidy_words(words) and words.all(word => choices.has(word))
+    (:words(words), :free_words) => words == tidy_words(words)
+    else => false
+  }
+}
+
+fn is_sound_plate(plate: Plate, library: [Species]) -> Bool {
+  are_distinct(plate.bird_ids)
+    and are_distinct(plate.blocks.map(block => Int(block)))
+    and plate.bird_ids.all(id => library.any(bird => bird.id == id))
+}

@@ -1,0 +1,37 @@
+import test_tabs { BrowserTab, css, open_tab }
+import ../helpers { title }
+
+with test_tabs
+
+fn restore_from(tab: BrowserTab, contents: [u8]) {
+  tab.add_file("backup.json", "application/json", contents)
+  tab.click("Backup")
+  tab.type(css("input[type=file]"), "backup.json")
+}
+
+test "a backup carries the guide to another browser, and restoring it can be undone" {
+  tab = open_tab("/")
+  tab.type("Title", "Waders")
+  tab.click("Backup")
+  tab.click("Save a backup")
+
+  other = open_tab("/", browser: "phone")
+  restore_from(other, tab.downloads()[0].body)
+  expect title(other) == "Waders" and other.is_visible("Restored 21 species and 4 plates.")
+  other.click("Undo")
+  expect title(other) == "Shorebirds of the Mudflats"
+}
+
+test "some other file changes nothing" {
+  tab = open_tab("/")
+  restore_from(tab, `{"recipes": []}`)
+  expect tab.is_visible("That file couldn't be read as a backup, so nothing was changed.")
+  expect tab.is_disabled("Undo")
+}
+
+test "the author is told if what was saved can't be read" {
+  tab = open_tab("/")
+  tab.store(:unsent, "guide", "damaged")
+  tab.reload()
+  expect tab.has_text(css("main .alert"), "couldn't be read")
+}
