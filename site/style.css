@@ -86,11 +86,11 @@
 .candidates .tick { flex: none; width: 1.1rem }
 .candidates .is-shown :is(.tick, .name) { color: var(--mark); font-weight: 700 }
 
-/* The plate. Its padding is a share of its width, as its margins are when it's exported. */
+/* The plate. Its margins are always wide enough for the blocks' buttons. */
 
 .paper {
   display: grid;
-  grid-template-columns: 4.4% minmax(0, 1fr) 4.4%;
+  grid-template-columns: max(4.4%, 1.75rem) minmax(0, 1fr) max(4.4%, 1.75rem);
   align-content: start;
   min-height: 28rem;
   margin-inline: auto;
@@ -102,7 +102,7 @@
 .paper > * { grid-column: 2 }
 .paper > .empty { margin-top: 1.5rem }
 .paper-print { max-width: 860px }
-.paper-phone { max-width: 390px; padding-block: 1.25rem; border-radius: 1.25rem }
+.paper-phone { max-width: 414px; padding-block: 1.25rem; border-radius: 1.25rem }
 .strip { display: block; width: 100%; height: auto; overflow: visible }
 
 /* Blocks, in the tray and on the plate. On the plate, their buttons sit in the margins. */
@@ -116,7 +116,6 @@
 .placed-blocks > li > button { position: absolute; top: 0.6rem; right: 100%; opacity: 0.6 }
 .placed-blocks > li > .remove-block { right: auto; left: 100% }
 .placed-blocks > li:is(:hover, :focus-within) > button { opacity: 1 }
-.paper-phone .placed-blocks > li > button { width: 1.1rem; min-width: 0; margin: 0; padding: 0 }
 .block > .empty { margin-top: 1rem; padding: 1rem }
 
 /* The lists of species and traits. */
@@ -127,9 +126,11 @@
   margin: 1.5rem auto;
   padding: clamp(0.75rem, 2vw, 1.5rem);
   border-radius: var(--radius);
-  background: var(--panel);
+  background: var(--background);
 }
 
+.app .own-traits { max-width: 42rem }
+.own-traits form { padding: 1rem; border: 1px solid var(--border); border-radius: var(--radius) }
 .library h2 { font-size: 1.5rem }
 .species-name { display: flex; align-items: center; gap: 0.75rem; text-align: start }
 .species-name > span { display: grid; line-height: 1.3 }
@@ -158,12 +159,23 @@
 .species-dialog footer p { flex: 1 }
 .fields { display: grid; grid-template-columns: repeat(auto-fill, minmax(13rem, 1fr)); gap: 0.75rem }
 .field { display: grid; grid-template-columns: minmax(0, 1fr); align-content: start; gap: 0.3rem }
+.field .multi-select input { flex: 1 1 1.5rem; width: 1.5rem; min-width: 0 }
 
 .months { display: grid; grid-template-columns: repeat(6, 1fr); gap: 2px }
 .months button { display: grid; grid-template: auto 1.1rem / 1fr; gap: 0; padding-block: 0.3rem; background: var(--panel); text-align: center }
 .months button::after { content: ""; align-self: center; background: var(--primary) }
 .month-common::after { height: 12px }
 .month-scarce::after { height: 3px }
+
+/* On a phone, the plate comes first. */
+@media screen and (width < 760px) {
+  .top-bar { gap: 0.75rem; padding-inline: 0.75rem 0.25rem }
+  .top-bar h1 span { position: absolute; clip-path: inset(50%) }
+  .top-bar .row > button { padding-inline: 0.5rem }
+  .species-dialog footer p { flex-basis: 100%; order: -1 }
+  .species-dialog footer button { padding-inline: 0.4rem; font-size: 0.9rem }
+  .desk { order: -1; padding-bottom: 1.5rem }
+}
 
 @media screen and (width >= 760px) {
   .species-dialog form { grid-template-columns: 18rem minmax(0, 1fr) }
@@ -183,6 +195,7 @@
 @page { margin: 14mm }
 
 @media print {
+  :root, body { background: white }
   .top-bar, .side-panel, .desk-tools, .paper button, .paper .empty { display: none }
   .app, .paper, .placed-blocks > li { min-height: 0; background: none }
   .workbench, .desk, .paper, .placed-blocks { display: block; min-height: 0; padding: 0; box-shadow: none }

@@ -1,4 +1,4 @@
-import test_tabs { css, open_tab }
+import test_tabs { css, open_tab, role }
 import ./helpers { add_bird, callouts, chosen_birds, pair_key, title }
 
 with test_tabs
@@ -87,4 +87,43 @@ test "two tabs keep each other's work, and neither can undo the other's" {
   add_bird(second, "Marbled Godwit")
   expect chosen_birds(first) == ["A. Whimbrel", "B. Greater Yellowlegs", "C. Marbled Godwit"]
   expect first.is_disabled("Undo")
+}
+
+test "every screen fits a phone" {
+  set_time_limit(120s)
+  tab = open_tab("/")
+  tab.resize(360, 740)
+  for screen in ["Traits", "Species", "Plates"] {
+    tab.click(role(:tab, screen))
+    expect not tab.overflows_horizontally(css("html"))
+  }
+
+  tab.click("Edit Willet")
+  expect not tab.overflows_horizontally(css("dialog"))
+}
+
+test "as the browser draws them, the birds measure their recorded sizes against the scale bar" {
+  set_time_limit(120s)
+  tab = open_tab("/")
+  tab.type("Open a plate", "Hawks at the Feeder")
+  tab.click(each("Print layout", "Phone layout"))
+  bars = tab.bounding_boxes(css("[aria-label='Scale bar, 20 cm']"))
+  expect bars.size == 2 and (bars[0].width - bars[1].width).abs() < 0.1
+
+  // These are the middles of the recorded ranges. A box includes the outline, hence the 3%.
+  centimeter = bars[0].width / 20.0
+  for (name, length, span) in [("Sharp-shinned", 29.0, 55.5), ("Cooper", 41.0, 76.0)] {
+    [perched, flying] =
+      tab.bounding_boxes(css(".paper g[aria-label^={name}]")) else panic("a bird is missing")
+    expect (flying.width / centimeter / span - 1.0).abs() < 0.03
+    expect (flying.height / centimeter / length - 1.0).abs() < 0.03
+
+    // A hawk's posture is 101 tall for a length of 108.5.
+    expect (perched.height / centimeter / length - 0.93).abs() < 0.03
+  }
+}
+
+test "random use never breaks the page" {
+  set_time_limit(180s)
+  open_tab("/").run_random_steps(40)
 }

@@ -20,7 +20,11 @@ table plan_for(build: Build) -> Plan {
   :duck                    => Plan { head: 0.09, wings: 0.42, chord: 0.26, tail: 0.84, girth: 0.21, is_pointed: true }
 }
 
-const rounded_wing = smooth(points("0,0 0.4,-0.14 0.8,-0.02 1,0.35 0.88,0.8 0.5,1 0,0.95"))
+// The zigzag is the spread feathers at the tip.
+const rounded_wing = smooth(points("""
+  0,0.05 0.2,0 0.42,-0.18 0.7,-0.14 0.95,-0.08 0.86,0.04 1,0.1 0.87,0.2 0.99,0.31
+  0.85,0.37 0.94,0.51 0.81,0.53 0.85,0.68 0.72,0.72 0.55,0.9 0.3,1.02 0.1,0.94 0,0.85
+  """))
 const pointed_wing = smooth(points("0,0 0.38,-0.3 0.7,-0.05 1,0.9 1,0.9 0.66,0.8 0.38,0.82 0,1"))
 
 // The shapes are exactly `span` wide and `length` tall, and start at zero.
@@ -29,14 +33,14 @@ pub fn draw(bird: Species, length: F64, span: F64) -> List<Shape> {
   tail = Axis {
     from: at(0, plan.tail * length),
     to: at(0, length),
-    width: plan.girth * length * 0.8,
+    width: plan.girth * length * 1.15,
   }
 
   right_wing = wing(plan, length, span / 2.0)
   outlines = [
     right_wing,
     mirrored(right_wing),
-    tail.place(points(tail_outline(appearance.of(bird).tail))),
+    tail.place(fanned(points(tail_outline(appearance.of(bird).tail)))),
     body(plan).map(point => point.times(length)),
     [at(0, 0), at(0.016, plan.head + 0.02), at(-0.016, plan.head + 0.02)].map(
       point => point.times(length)
@@ -44,6 +48,10 @@ pub fn draw(bird: Species, length: F64, span: F64) -> List<Shape> {
   ]
 
   outlines.map(outline => filled(outline, ink).moved(at(span / 2.0, 0)))
+}
+
+fn fanned(tail: [Point]) -> List<Point> {
+  tail.map(point => at(point.x, point.y * (0.7 + 0.4 * point.x)))
 }
 
 fn mirrored(outline: [Point]) -> List<Point> {
@@ -59,12 +67,12 @@ fn wing(plan: Plan, length: F64, reach: F64) -> List<Point> {
 fn body(plan: Plan) -> List<Point> {
   skull = plan.head + 0.05
   right_side: List<Point> = [
-    at(0.012, plan.head),
-    at(plan.girth * 0.27, skull),
-    at(plan.girth * 0.28, (skull + plan.wings) / 2.0),
+    at(0.02, plan.head),
+    at(plan.girth * 0.3, skull),
+    at(plan.girth * 0.32, (skull + plan.wings) / 2.0),
     at(plan.girth * 0.5, plan.wings + 0.06),
-    at(plan.girth * 0.45, plan.wings + plan.chord - 0.02),
-    at(plan.girth * 0.26, plan.tail + 0.04),
+    at(plan.girth * 0.42, plan.wings + plan.chord - 0.05),
+    at(plan.girth * 0.2, plan.tail + 0.08),
   ]
 
   smooth(right_side + mirrored(right_side))

@@ -11,7 +11,7 @@ import ../rules/species { Species }
 import ../rules/traits { Part }
 import ./strips { Align, Strip, accent, muted, stack, text }
 
-const narrowest_flag = 96.0
+const narrowest_flag = 84.0
 const pole_spacing = 7.0
 const text_indent = 5.0
 

@@ -29,7 +29,7 @@ pub fn lay_out(plate: Plate, study: Study, format: Format) -> Sheet {
     Section { block, strips: drawn }
   })
 
-  title = stack([text(plate.name(), :title, format.width), gap(6), rule(format.width, ink)])
+  title = stack([text(plate.name(), :title, format.width), gap(6), rule(format.width, ink), gap(1)])
   Sheet { format, title, sections, pair_key: pair_key.lay_out(study, format) }
 }
 

@@ -30,5 +30,5 @@ pub fn remedy(study: Study, pair: Pair, traits: [Trait]) -> Text {
 
   named = missing[..min(missing.size, 3)].map(trait => trait.label).join(", ")
   more = if missing.size > 3 { " and {missing.size - 3} more" } else { "" }
-  "Not yet recorded for one or both: {named}{more}."
+  "Not yet recorded for one or both: {named}{more}. A trait of your own may help too."
 }

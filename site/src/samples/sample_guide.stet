@@ -21,13 +21,14 @@ pub const first_guide = Guide {
       title: "White Egrets",
       bird_ids: ids(["Great Egret", "Snowy Egret", "Cattle Egret"]),
       blocks: [:silhouettes, :comparison, :seasons],
+      pinned: ["bill_color"],
     },
     Plate {
       id: 3,
       title: "Hawks at the Feeder",
       bird_ids: ids(["Sharp-shinned Hawk", "Cooper's Hawk"]),
       blocks: [:silhouettes, :flight, :note],
-      pinned: ["length"],
+      pinned: ["tail_shape", "length"],
       note: "Females are much larger than males, so a big Sharp-shinned comes close to a small Cooper's. Look at the tail first.",
     },
     Plate {

@@ -52,3 +52,11 @@ test "a note keeps its words while it's off the plate" {
   tab.click("Add Note")
   expect tab.texts(css(".paper .block-note text")) == ["NOTES", "Come at low tide."]
 }
+
+test "solid ink paints a bird in one color" {
+  tab = open_tab("/")
+  colored = css(".paper [aria-label=Willet] polygon:not([fill='#26302bff'])")
+  expect tab.count(colored) > 0
+  tab.click("Solid ink silhouettes")
+  expect tab.count(colored) == 0
+}

@@ -11,8 +11,10 @@ import ../rules/plate { Plate }
 import ./store
 
 pub view ExportMenu(open: Plate) {
-  <Menu class="primary" disabled={open.bird_ids.is_empty()}>
-    view label() { <Icon name={icons.download}/>"Export" }
+  <Menu aria-label="Export" class="primary" disabled={open.bird_ids.is_empty()}>
+    view label() {
+      <Icon name={icons.download}/><span class="wide-only">"Export"</span>
+    }
     for format in Format.all {
       <MenuItem on.click={save_png(open, format)}>"{format.label} picture (PNG)"</MenuItem>
       <MenuItem on.click={save_svg(open, format)}>"{format.label} drawing (SVG)"</MenuItem>

@@ -8,7 +8,7 @@ pub view OwnTraits() {
   <section class="library own-traits stack">
     <h2>"Your traits"</h2>
     <p class="muted">
-      "Every species can record its {traits.standard.map(it => it.label.lower_ascii()).join(", ")}."
+      "These are built in: {traits.standard.map(it => it.label.lower_ascii()).join(", ")}."
     </p>
     <p>
       "When those aren't enough, add a trait such as song or eye color. It gets a field in each species' record."
@@ -50,7 +50,7 @@ view NewTrait() {
   }
 
   <form on.submit={add()}>
-    <label>"Trait" <input placeholder="Song" value={edit @label}/></label>
+    <label>"Trait" <input value={edit @label}/></label>
     if @is_taken {
       <p class="danger">"There's already a trait with this name."</p>
     }

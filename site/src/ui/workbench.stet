@@ -81,10 +81,11 @@ view DeskTools(open: Plate) {
     <div class="row end">
       <button
         disabled={open.bird_ids.is_empty()}
+        aria-label="Print"
         data-tip="Print, or save as a PDF"
         on.click={print_plate()}
       >
-        <Icon name={icons.printer}/>"Print"
+        <Icon name={icons.printer}/><span class="wide-only">"Print"</span>
       </button>
       <ExportMenu open={open}/>
     </div>
