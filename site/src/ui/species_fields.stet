@@ -1,7 +1,7 @@
 // The fields in which a species' traits and seasons are entered.
 import text_search
 import widgets/combobox { MultiSelect, Option }
-import ../rules/entry { Entry, tidy_words }
+import ../rules/entry { Entry, tidy, tidy_words }
 import ../rules/species { Presence }
 import ../rules/traits { Trait, months }
 import ./store
@@ -39,6 +39,14 @@ pub view WordsField(edit draft: Entry, trait: Trait) {
   var typed = ""
   live offered = words_for(trait).filter(word => text_search.contains(word, @typed.trim()))
 
+  // A choice that was typed in full but never picked would otherwise be lost without a word.
+  fn keep_typed_choice() {
+    if trait.kind is :choice(choices) and choices.has(tidy(@typed)) {
+      @draft.set_words(trait.id, @draft.bird.words(trait.id) + [@typed])
+      @typed = ""
+    }
+  }
+
   <div class="field">
     <span aria-hidden="true">{trait.label}</span>
     <MultiSelect
@@ -47,6 +55,7 @@ pub view WordsField(edit draft: Entry, trait: Trait) {
       placeholder={if @draft.bird.words(trait.id).is_empty() { "Not recorded" } else { "" }}
       chosen={as_options(@draft.bird.words(trait.id))}
       options={as_options(@offered)}
+      on.blur={keep_typed_choice()}
       on.search={@typed = value}
       on.change={@draft.set_words(trait.id, value.map(it => it.value))}
     />

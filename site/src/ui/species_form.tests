@@ -77,11 +77,11 @@ test "a deleted species leaves its plate, and Undo puts it back in its place" {
   expect chosen_birds(tab) == ["A. Whimbrel", "B. Willet", "C. Greater Yellowlegs"]
 }
 
-test "Enter picks the word that's being typed, and doesn't save the form without it" {
+test "a choice that's typed in full is kept, with or without Enter" {
   tab = open_tab("/")
   tab.click("Edit Whimbrel")
   tab.type(css("input[aria-label='Leg color']"), "blue")
-  tab.press("enter")
+  if each(true, false) { tab.press("enter") }
   tab.click("Save species")
   expect callouts(tab).contains("Gray or blue legs | unlike C")
 }
