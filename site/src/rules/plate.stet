@@ -84,6 +84,14 @@ pub fn Plate.study(self, library: [Species], traits: [Trait]) -> Study {
     }
   }
 
+  // The study is of just the birds that were chosen.
+  claim every bird in result.birds { @bird_ids.has(bird.id) }
+  claim every bird in library {
+    if @bird_ids.has(bird.id) {
+      any shown in result.birds { shown.id == bird.id }
+    }
+  }
+
   claim every mark in result.marks { traits.has(mark) and not @left_out.has(mark.id) }
 
   birds = @bird_ids.filter_map(id => library.first_where(bird => bird.id == id))

@@ -13,6 +13,8 @@ pub data Range { low: Tenths, high: Tenths } where low <= high
 pub type Value = unknown | range(Range) | words(List<Text>)
 
 pub fn Value.is_known(self) -> Bool {
+  claim result == (self != :unknown and self != :words([]))
+
   match self {
     :unknown => false
     :range(_) => true
