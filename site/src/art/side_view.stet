@@ -59,12 +59,12 @@ fn bill_axis(bird: Species, pose: Posture) -> Axis {
 
 fn anchor(part: Part, pose: Posture, bill: Axis) -> Point {
   match part {
-    :bill => bill.point(at(0.45, 0.3))
+    :bill => bill.point(at(0.4, 0))
     :crown => parts.on_head(pose, at(0.3, -0.9))
     :face => parts.on_head(pose, at(0.15, 0))
-    :throat => parts.on_head(pose, at(-0.45, 0.8))
+    :throat => parts.on_head(pose, at(-0.4, 0.65))
     :breast => pose.breast.point(at(0.35, 0.1))
-    :back => pose.wing.point(at(0.25, -0.48))
+    :back => pose.wing.point(at(0.22, -0.4))
     :wing => pose.wing.point(at(0.42, -0.05))
     :tail => pose.tail.point(at(0.9, 0.2))
     :legs => parts.far_shin(pose)

@@ -1,5 +1,6 @@
 // Writes a plate as an SVG file.
 import markup
+import ../art/geometry { at }
 import ../art/shapes { Paint, Shape, edge_width, hex }
 import ../layout/sheet { Sheet }
 import ../layout/strips { Item, Label }
@@ -46,4 +47,10 @@ fn lettering(label: Label) -> Html {
       fill="{hex(label.paint)}">{lines}</text>
 
     """
+}
+
+test "a shape keeps its points and its colors" {
+  triangle = Shape { points: [at(0, 0), at(2, 0), at(1, 1.5)], fill: 0xcf352b }
+  expect polygon(triangle).text().trim()
+    == "<polygon points='0.00,0.00 2.00,0.00 1.00,1.50' fill='#cf352b' stroke='none'/>"
 }
