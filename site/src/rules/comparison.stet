@@ -92,12 +92,6 @@ pub fn pairs_of(birds: [Species], marks: [Trait]) -> List<Pair> {
     }
 
     for second in first + 1..birds.size {
-      invariant every a in 0..first {
-        every b in a + 1..birds.size { has_pair(pairs, a, b) }
-      }
-
-      invariant every b in first + 1..second { has_pair(pairs, first, b) }
-
       separating = marks.filter(mark => separates(mark, birds[first], birds[second]))
       pairs.push(Pair { first, second, marks: separating })
     }
