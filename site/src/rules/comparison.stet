@@ -15,6 +15,8 @@ pub fn Pair.is_unresolved(self) -> Bool { @marks.is_empty() }
 pub data Callout { trait: Trait, unlike: List<Size> }
 
 pub fn tell_apart(traits: [Trait], a: Species, b: Species) -> Bool {
+  claim result == any trait in traits { separates(trait, a, b) }
+
   traits.any(trait => separates(trait, a, b))
 }
 
@@ -119,6 +121,13 @@ pub fn callouts_of(bird: Species, birds: [Species], marks: [Trait]) -> List<Call
   claim every callout in result {
     marks.has(callout.trait) and not callout.unlike.is_empty() and every other in callout.unlike {
       other < birds.size and separates(callout.trait, bird, birds[other])
+    }
+  }
+
+  // A callout names every bird that it rules out.
+  claim every callout in result {
+    every other in 0..birds.size {
+      if separates(callout.trait, bird, birds[other]) { callout.unlike.has(other) }
     }
   }
 

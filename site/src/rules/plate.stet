@@ -93,6 +93,9 @@ pub fn Plate.study(self, library: [Species], traits: [Trait]) -> Study {
   }
 
   claim every mark in result.marks { traits.has(mark) and not @left_out.has(mark.id) }
+  claim every trait in traits {
+    if @pinned.has(trait.id) and not @left_out.has(trait.id) { result.marks.has(trait) }
+  }
 
   birds = @bird_ids.filter_map(id => library.first_where(bird => bird.id == id))
   marks = choose_marks(birds, @usable(traits), @pinned)

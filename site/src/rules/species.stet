@@ -1,7 +1,7 @@
 // One species, and what has been recorded about it.
 import ./looks { Build }
 import ./traits { Standard, Trait }
-import ./values { Range, Value, are_apart }
+import ./values { Range, Value, allows_size, allows_word, are_apart }
 
 pub type Presence = absent | scarce | common
 
@@ -24,7 +24,20 @@ pub fn Species.value(self, trait_id: Str) -> Value {
 }
 
 // A scarce bird may still be the one in front of you, so its scarce months count.
+spec fn is_seen_in(bird: Species, month: Int) -> Bool {
+  bird.year.get(month) is some(:scarce | :common)
+}
+
+spec fn has_season(bird: Species) -> Bool {
+  any month in 0..12 { is_seen_in(bird, month) }
+}
+
 pub fn Species.season(self) -> Value {
+  claim result is :words(names) and every name in names { traits.months.has(name) }
+  claim every month in 0..12 {
+    allows_word(result, traits.months[month]) == is_seen_in(self, month)
+  }
+
   var present = List<Text>()
   for month, presence in @year {
     if presence != :absent { present.push(traits.months[month]) }
@@ -41,10 +54,40 @@ pub fn Species.words(self, trait_id: Str) -> List<Text> {
   if @value(trait_id) is :words(words) { words } else { [] }
 }
 
+// The claims read a species' fields for themselves, so that they don't share a slip in `value`.
+spec fn record(bird: Species, trait: Trait) -> Value {
+  bird.recorded.get(trait.id) else Value.unknown
+}
+
+// Every mark, callout and verdict goes by this.
 pub fn separates(trait: Trait, a: Species, b: Species) -> Bool {
   // Leaving a trait off a species' record can never make it a mark.
   claim if result and trait.id != Standard.season.name {
     a.recorded.has(trait.id) and b.recorded.has(trait.id)
+  }
+
+  // No measurement or word that would fit both birds' records is ever called a difference.
+  claim if result and trait.id != "season" {
+    every size: Int {
+      not (allows_size(record(a, trait), size) and allows_size(record(b, trait), size))
+    }
+  }
+
+  claim if result and trait.id != "season" {
+    every word: Text {
+      not (allows_word(record(a, trait), word) and allows_word(record(b, trait), word))
+    }
+  }
+
+  // Every trait goes by the one rule of overlap.
+  claim if trait.id != "season" { result == are_apart(record(a, trait), record(b, trait)) }
+
+  // Seasons differ just when both are recorded, and there's no month in which both birds are seen.
+  claim if trait.id == "season" {
+    result
+      == (has_season(a)
+        and has_season(b)
+        and every month in 0..12 { not (is_seen_in(a, month) and is_seen_in(b, month)) })
   }
 
   are_apart(a.value(trait.id), b.value(trait.id))
@@ -59,4 +102,14 @@ test "seasons separate birds only if they share no month, however scarce" {
   expect separates(season, winter, summer)
   summer.year[0] = :scarce
   expect not separates(season, winter, summer)
+}
+
+test "measurements that only touch don't separate birds, whichever trait they're of" {
+  trait = each(Standard.length, Standard.wingspan, Standard.bill_length).as_trait()
+  var small = Species { id: 1, name: "Small" }, large = Species { id: 2, name: "Large" }
+  small.recorded[trait.id] = :range(Range { low: 600, high: 700 })
+  large.recorded[trait.id] = :range(Range { low: 700, high: 880 })
+  expect not separates(trait, small, large) and not separates(trait, large, small)
+  large.recorded[trait.id] = :range(Range { low: 701, high: 880 })
+  expect separates(trait, small, large) and separates(trait, large, small)
 }

@@ -46,6 +46,9 @@ pub fn are_apart(a: Value, b: Value) -> Bool {
     every word: Text { not (allows_word(a, word) and allows_word(b, word)) }
   }
 
+  // A measurement can't be compared with words.
+  claim if result { (a is :range(_)) == (b is :range(_)) }
+
   // A real difference is never missed.
   claim if not result and a is :range(x) and b is :range(y) {
     allows_size(a, max(x.low, y.low)) and allows_size(b, max(x.low, y.low))
