@@ -3,6 +3,7 @@ import unicode
 import ./species { Species }
 import ./traits { Trait }
 import ./values { Range, Tenths, Value, max_tenths }
+import ./wording { tidy, tidy_words }
 
 // Measurements are kept in `typed`, by their traits' ids, since half of one may not be a range.
 pub data Entry { bird: Species, typed: Map<Text, Text> }
@@ -33,18 +34,6 @@ fn Entry.record(edit self, trait_id: Str, value: Value) {
   } else {
     _ = @bird.recorded.swap_remove(trait_id)
   }
-}
-
-// Capitals and spacing are evened out, or "Trill" would count as different from "trill".
-pub fn tidy(word: Str) -> Text { unicode.name_key(word).words().list().join(" ") }
-
-pub fn tidy_words(words: [Text]) -> List<Text> {
-  var kept = List<Text>()
-  for word in words.map(it => tidy(it)) {
-    if not word.is_empty() and not kept.has(word) { kept.push(word) }
-  }
-
-  kept
 }
 
 pub fn Entry.name_problem(self, library: [Species]) -> Text? {

@@ -13,12 +13,6 @@ test "what isn't plainly a measurement is refused" {
 
 test "a range reads back as it's shown" (range: Range) { expect read_range(range.text()) == range }
 
-test "tidy words stay as they are" (words: List<Text>) {
-  expect tidy_words(tidy_words(words)) == tidy_words(words)
-}
-
-expect tidy_words([" Dry  Trill", "dry trill", " "]) == ["dry trill"]
-
 test "clearing a field makes its trait unknown, and a slip can't be saved" {
   var entry = Entry(Species { id: 1, name: " Wren " })
   entry.set_text("length", "10-12")

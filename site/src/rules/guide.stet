@@ -1,9 +1,9 @@
 // Everything that the author has entered, and the ways in which it can change.
 import json { Json }
-import ./entry { tidy }
 import ./plate { Plate, Study }
 import ./species { Species }
 import ./traits { Kind, Part, Trait, capitalized }
+import ./wording { tidy }
 
 // The id of a species that isn't in the guide yet.
 pub const unsaved_id = 0

@@ -1,15 +1,16 @@
 // Reads a guide that was saved, or that someone may have edited by hand.
 import json
-import ./entry { tidy_words }
 import ./guide { Guide }
 import ./plate { Plate }
 import ./species { Species }
 import ./traits { Kind, Trait }
 import ./values { Value }
+import ./wording { tidy_words }
 
-// Returns none for anything that the page itself couldn't have written.
+// Returns none for anything that the page itself couldn't have written, but for untidy words.
 pub fn read_guide(text: Str) -> Guide? {
-  book = try json.try_decode<Guide>(text)
+  var book = try json.try_decode<Guide>(text)
+  tidy_own_words(edit book)
   all_traits = book.traits()
   is_sound = has_sound_ids(book)
     and book.own_traits.all(trait => trait.kind is :measure(_) | :free_words)
@@ -17,6 +18,15 @@ pub fn read_guide(text: Str) -> Guide? {
     and book.plates.all(plate => is_sound_plate(plate, book.species))
 
   if is_sound { book } else { none }
+}
+
+// Earlier versions saved "bog or thicket" as one form. Refusing that would lose the author's work.
+fn tidy_own_words(edit book: Guide) {
+  for edit bird in book.species {
+    for trait in book.own_traits {
+      if edit bird.recorded.get(trait.id) is some(:words(words)) { words = tidy_words(words) }
+    }
+  }
 }
 
 fn has_sound_ids(book: Guide) -> Bool {

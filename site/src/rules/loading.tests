@@ -17,6 +17,15 @@ test "a file that isn't a sound guide is refused" {
 
 expect read_guide(`{}`) is none
 
+test "alternatives that were saved as one form are read as several" {
+  var book = first_guide
+  book.add_trait("Habitat", :free_words, none)
+  book.species[0].recorded["own-22"] = :words(["bog or thicket", "marsh"])
+  saved = json.encode(book)
+  book.species[0].recorded["own-22"] = :words(["bog", "thicket", "marsh"])
+  expect read_guide(saved) == book
+}
+
 type Step =
   | add_trait(Text)
   | remove_traits

@@ -39,6 +39,18 @@ test "a song resolves a pair once both are recorded and differ by more than capi
   expect pair_key(tab)[6].starts_with("Unresolved")
 }
 
+test "a bird that has either of two songs isn't told from one that has one of them" {
+  set_time_limit(120s)
+  tab = open_tab("/")
+  add_trait(tab, "Song")
+  record_song(tab, "Alder", each("buzz or trill", "buzz, trill"))
+  record_song(tab, "Willow", "trill")
+  expect pair_key(tab)[6].starts_with("Unresolved")
+  tab.click("Undo")
+  record_song(tab, "Willow", "whistle")
+  expect pair_key(tab)[6] == "Song: buzz or trill vs. whistle"
+}
+
 test "a trait with a unit is compared as a range" {
   tab = open_tab("/")
   add_trait(tab, "Weight", unit: "g")

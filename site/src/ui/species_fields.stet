@@ -1,9 +1,10 @@
 // The fields in which a species' traits and seasons are entered.
 import text_search
 import widgets/combobox { MultiSelect, Option }
-import ../rules/entry { Entry, tidy, tidy_words }
+import ../rules/entry { Entry }
 import ../rules/species { Presence }
 import ../rules/traits { Trait, months }
+import ../rules/wording { tidy, tidy_words }
 import ./store
 
 pub view MeasureField(edit draft: Entry, trait: Trait, unit: Str, shows_problem: Bool) {
