@@ -47,9 +47,30 @@ pub fn Entry.is_misread(self, trait: Trait) -> Bool {
   not @text(trait.id).is_blank() and read_range(@text(trait.id)) is none
 }
 
+// The words that were typed for a trait, but aren't among its choices.
+pub fn Entry.stray_words(self, trait: Trait) -> List<Text> {
+  :choice(choices) = trait.kind else return []
+  @bird.words(trait.id).filter(word => not choices.has(word))
+}
+
 // The species to save, or none while anything is wrong.
 pub fn Entry.finish(self, library: [Species], traits: [Trait]) -> Species? {
-  if @name_problem(library) is not none or traits.any(trait => @is_misread(trait)) { return none }
+  // A form that went missing could hide an overlap, so nothing is dropped to make a record fit.
+  claim if result is some(saved) {
+    identical(saved.recorded, @bird.recorded) and saved.year == @bird.year
+  }
+
+  // No misspelled choice is saved, to pass for a difference later.
+  claim if result is some(saved) {
+    every trait in traits {
+      if trait.kind is :choice(choices) {
+        every word in saved.words(trait.id) { choices.has(word) }
+      }
+    }
+  }
+
+  if @name_problem(library) is not none { return none }
+  if traits.any(trait => @is_misread(trait) or not @stray_words(trait).is_empty()) { return none }
   Species { ..@bird, name: unicode.trim(@bird.name), latin: unicode.trim(@bird.latin) }
 }
 

@@ -22,3 +22,11 @@ test "clearing a field makes its trait unknown, and a slip can't be saved" {
   expect entry.finish([], standard) == Species { id: 1, name: "Wren" }
   expect entry.finish([Species { id: 2, name: "WREN" }], standard) is none
 }
+
+test "a word that isn't a choice stops the save until it's mended" {
+  var entry = Entry(Species { id: 1, name: "Wren" })
+  entry.set_words("leg_color", ["yellow", "slate"])
+  expect entry.finish([], standard) is none
+  entry.set_words("leg_color", ["yellow", "Grey or black"])
+  expect entry.finish([], standard)?.value("leg_color") == Value.words(["yellow", "gray", "black"])
+}

@@ -3,7 +3,7 @@ import json
 import ./guide { Guide }
 import ./plate { Plate }
 import ./species { Species }
-import ./traits { Kind, Trait }
+import ./traits { Trait }
 import ./values { Value }
 import ./wording { tidy_words }
 
@@ -39,18 +39,12 @@ fn has_sound_ids(book: Guide) -> Bool {
 fn are_distinct(numbers: [Int]) -> Bool { Set.of(numbers).size == numbers.size }
 
 fn is_sound_species(bird: Species, traits: [Trait]) -> Bool {
-  bird.recorded.all((id, value) => traits.any(trait => trait.id == id and suits(value, trait.kind)))
+  bird.recorded.all((id, value) => traits.any(trait => trait.id == id and trait.admits(value)))
+    and bird.recorded.all((_, value) => not repeats_a_word(value))
 }
 
-// A word such as "Gray" or "grey" would pass for a difference from "gray".
-fn suits(value: Value, kind: Kind) -> Bool {
-  match (value, kind) {
-    (:range(_), :measure(_)) => true
-    (:words(words), :choice(choices)) =>
-      words == tidy_words(words) and words.all(word => choices.has(word))
-    (:words(words), :free_words) => words == tidy_words(words)
-    else => false
-  }
+fn repeats_a_word(value: Value) -> Bool {
+  value is :words(words) and Set.of(words).size < words.size
 }
 
 fn is_sound_plate(plate: Plate, library: [Species]) -> Bool {

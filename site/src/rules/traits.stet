@@ -59,6 +59,16 @@ pub const months: List<Text> = [
   "Jan", "Feb", "Mar", "Apr", "May", "Jun", "Jul", "Aug", "Sep", "Oct", "Nov", "Dec",
 ]
 
+// Whether the value can be recorded for this trait. A word that isn't one of the choices, such as
+// "Gray", would pass for a difference from "gray".
+pub fn Trait.admits(self, value: Value) -> Bool {
+  match (value, @kind) {
+    (:range(_), :measure(_)) | (:words(_), :free_words) => true
+    (:words(words), :choice(choices)) => words.all(word => choices.has(word))
+    else => false
+  }
+}
+
 // The value as it reads in a table, such as "black or yellow".
 pub fn Trait.describe(self, value: Value) -> Text {
   if not value.is_known() { return "not recorded" }

@@ -36,7 +36,7 @@ fn split_at_or(text: Str) -> List<Text> {
   var forms = List<Text>(), form = List<Text>()
   for word in "{text} or".words() {
     if word is not "or" | "and/or" | "either" {
-      form.push(word)
+      form.push(respelled(word))
     } else if not form.is_empty() {
       forms.push(form.join(" "))
       form.clear()
@@ -44,6 +44,10 @@ fn split_at_or(text: Str) -> List<Text> {
   }
 
   forms
+}
+
+fn respelled(word: Str) -> Text {
+  word.split('-').list().map(part => if part == "grey" { "gray" } else { part }).join("-")
 }
 
 // With a number, as in "5 notes/sec", a slash doesn't offer a choice.

@@ -5,6 +5,9 @@ test "tidy words stay as they are" (words: List<Text>) {
 expect tidy_words([" Dry  Trill", "dry trill", " "]) == ["dry trill"]
 expect tidy_words(["dry\u{a0}trill", "dry trill\u{200b}"]) == ["dry trill"]
 
+expect tidy_words(["Grey", "gray", "pale blue-grey", "greylag"])
+  == ["gray", "pale blue-gray", "greylag"]
+
 test "alternatives are separate forms, however they're joined" {
   typed = each(
     "bog or thicket",

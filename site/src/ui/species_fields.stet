@@ -4,7 +4,7 @@ import widgets/combobox { MultiSelect, Option }
 import ../rules/entry { Entry }
 import ../rules/species { Presence }
 import ../rules/traits { Trait, months }
-import ../rules/wording { tidy, tidy_words }
+import ../rules/wording { tidy_words }
 import ./store
 
 pub view MeasureField(edit draft: Entry, trait: Trait, unit: Str, shows_problem: Bool) {
@@ -39,27 +39,24 @@ fn as_options(words: [Text]) -> List<Option> {
 pub view WordsField(edit draft: Entry, trait: Trait) {
   var typed = ""
   live offered = words_for(trait).filter(word => text_search.contains(word, @typed.trim()))
+  live strays = @draft.stray_words(trait)
 
-  // A choice that was typed in full but never picked would otherwise be lost without a word.
-  fn keep_typed_choice() {
-    if trait.kind is :choice(choices) and choices.has(tidy(@typed)) {
-      @draft.set_words(trait.id, @draft.bird.words(trait.id) + [@typed])
-      @typed = ""
-    }
-  }
-
+  // Even a fixed list takes any word, since the field would otherwise drop what it doesn't know.
   <div class="field">
     <span aria-hidden="true">{trait.label}</span>
     <MultiSelect
       aria-label={trait.label}
-      allows_custom={trait.kind == :free_words}
+      allows_custom={true}
+      aria-invalid={not @strays.is_empty()}
       placeholder={if @draft.bird.words(trait.id).is_empty() { "Not recorded" } else { "" }}
       chosen={as_options(@draft.bird.words(trait.id))}
       options={as_options(@offered)}
-      on.blur={keep_typed_choice()}
       on.search={@typed = value}
       on.change={@draft.set_words(trait.id, value.map(it => it.value))}
     />
+    if @strays.first() is some(stray) {
+      <small class="danger">"Replace “{stray}” with one of these: {words_for(trait).join(", ")}."</small>
+    }
   </div>
 }
 

@@ -85,3 +85,41 @@ test "a choice that's typed in full is kept, with or without Enter" {
   tab.click("Save species")
   expect callouts(tab).contains("Gray or blue legs | unlike C")
 }
+
+test "grey is gray, and so overlaps it" {
+  set_time_limit(120s)
+  tab = open_tab("/")
+  tab.click("Edit Greater Yellowlegs")
+  tab.type(css("input[aria-label='Leg color']"), "grey")
+  if each(true, false) { tab.press("enter") }
+  tab.click("Save species")
+  expect pair_key(tab)[5..]
+    == ["Willet vs. Greater Yellowlegs", "Unresolved: no trait shown here separates them"]
+}
+
+test "a species isn't saved without a color that was typed but not understood" {
+  set_time_limit(120s)
+  tab = open_tab("/")
+  tab.click("Edit Greater Yellowlegs")
+  tab.type(css("input[aria-label='Leg color']"), "slate")
+  if each(true, false) { tab.press("enter") }
+  tab.click("Save species")
+  expect tab.is_visible("Not saved. Mend the fields marked in red.")
+  expect tab.has_text(css(".field .danger"), "Replace “slate” with one of these: black, gray,")
+  expect tab.stored(:unsent, "guide") is none
+
+  tab.click("Remove: slate")
+  tab.type(css("input[aria-label='Leg color']"), "orange")
+  tab.click("Save species")
+  expect pair_key(tab)[6] == "Leg color: gray vs. yellow or orange"
+  expect tab.stored(:unsent, "guide") is not none
+}
+
+test "Enter completes a choice that's half typed" {
+  tab = open_tab("/")
+  tab.click("Edit Whimbrel")
+  tab.type(css("input[aria-label='Leg color']"), "blu")
+  tab.press("enter")
+  tab.click("Save species")
+  expect callouts(tab).contains("Gray or blue legs | unlike C")
+}
