@@ -51,6 +51,23 @@ test "a bird that has either of two songs isn't told from one that has one of th
   expect pair_key(tab)[6] == "Song: buzz or trill vs. whistle"
 }
 
+test "Enter keeps a song that's typed in full, though a longer one contains it" {
+  set_time_limit(120s)
+  tab = open_tab("/")
+  add_trait(tab, "Song")
+  for (bird, song) in [
+    ("Eastern Phoebe", "dry trill,"), ("Alder Flycatcher", "trill,"),
+    ("Willow Flycatcher", "trill"),
+  ] {
+    tab.click("Edit {bird}")
+    tab.type(css("input[aria-label='Song']"), song)
+    if not song.ends_with(",") { tab.press("enter") }
+    tab.click("Save species")
+  }
+
+  expect pair_key(tab)[6].starts_with("Unresolved")
+}
+
 test "a trait with a unit is compared as a range" {
   tab = open_tab("/")
   add_trait(tab, "Weight", unit: "g")

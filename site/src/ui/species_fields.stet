@@ -4,7 +4,7 @@ import widgets/combobox { MultiSelect, Option }
 import ../rules/entry { Entry }
 import ../rules/species { Presence }
 import ../rules/traits { Trait, months }
-import ../rules/wording { tidy_words }
+import ../rules/wording { tidy, tidy_words }
 import ./store
 
 pub view MeasureField(edit draft: Entry, trait: Trait, unit: Str, shows_problem: Bool) {
@@ -32,13 +32,18 @@ fn words_for(trait: Trait) -> List<Text> {
   tidy_words(store.current.species.flat_map(bird => bird.words(trait.id)))
 }
 
+// Enter picks the first, so "trill" has to come ahead of "dry trill".
+fn matching(words: [Text], typed: Str) -> List<Text> {
+  words.filter(word => text_search.contains(word, typed)).sorted_by(word => word != typed)
+}
+
 fn as_options(words: [Text]) -> List<Option> {
   words.map(word => Option { value: word, label: word })
 }
 
 pub view WordsField(edit draft: Entry, trait: Trait) {
   var typed = ""
-  live offered = words_for(trait).filter(word => text_search.contains(word, @typed.trim()))
+  live offered = matching(words_for(trait), tidy(@typed))
   live strays = @draft.stray_words(trait)
 
   // Even a fixed list takes any word, since the field would otherwise drop what it doesn't know.
