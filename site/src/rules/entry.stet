@@ -29,10 +29,10 @@ pub fn Entry.set_words(edit self, trait_id: Str, words: [Text]) {
 }
 
 fn Entry.record(edit self, trait_id: Str, value: Value) {
-  if value.is_known() {
-    @bird.recorded[trait_id] = value
-  } else {
+  if value == :unknown or value == :words([]) {
     _ = @bird.recorded.swap_remove(trait_id)
+  } else {
+    @bird.recorded[trait_id] = value
   }
 }
 

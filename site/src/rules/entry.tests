@@ -1,4 +1,5 @@
 import ./traits { standard }
+import ./values { are_apart }
 
 test "a measurement can be written in the usual ways" {
   expect read_range(each("14.5-18", " 14,5 – 18 ", "14.5 to 18.0")) == Range { low: 145, high: 180 }
@@ -30,3 +31,17 @@ test "a word that isn't a choice stops the save until it's mended" {
   entry.set_words("leg_color", ["yellow", "Grey or black"])
   expect entry.finish([], standard)?.value("leg_color") == Value.words(["yellow", "gray", "black"])
 }
+
+fn song(typed: Text) -> Value {
+  var entry = Entry(Species { id: 1, name: "Wren" })
+  entry.set_words("own-1", [typed])
+  entry.bird.value("own-1")
+}
+
+test "a value that's typed as unknown never counts" {
+  typed = each("Unknown", "not recorded", "N/A", "?", "buzz or unknown")
+  expect not are_apart(song(typed), song("trill"))
+}
+
+expect are_apart(song("buzz"), song("trill"))
+expect song("buzz or unknown") == :words(["buzz", "unknown"])

@@ -12,13 +12,20 @@ pub data Range { low: Tenths, high: Tenths } where low <= high
 // that may be either.
 pub type Value = unknown | range(Range) | words(List<Text>)
 
+// What people type when they could have left a field blank. Beside other words, as in "trill or
+// unknown", one of these still means that the bird might show anything.
+pub const words_for_unknown: List<Text> = [
+  "unknown", "not known", "not recorded", "don't know", "not sure", "unsure", "n/a", "?", "-",
+]
+
 pub fn Value.is_known(self) -> Bool {
-  claim result == (self != :unknown and self != :words([]))
+  spec says_unknown = any word in words_for_unknown { allows_word(self, word) }
+  claim result == (self != :unknown and self != :words([]) and not says_unknown)
 
   match self {
     :unknown => false
     :range(_) => true
-    :words(words) => not words.is_empty()
+    :words(words) => not words.is_empty() and not words.any(word => words_for_unknown.has(word))
   }
 }
 
