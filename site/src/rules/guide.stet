@@ -43,9 +43,9 @@ pub fn Guide.save_species(edit self, take bird: Species, plate_id: Int?) {
   if bird.id == unsaved_id { bird.id = @take_id() }
   bird_id = bird.id
 
-  // Another tab may have deleted a trait while this species' form was open.
-  trait_ids = @traits().map(trait => trait.id)
-  bird.recorded.retain((id, _) => trait_ids.has(id))
+  // Another tab may have deleted or replaced a trait while this species' form was open.
+  current = @traits()
+  bird.recorded.retain((id, value) => current.any(trait => trait.id == id and trait.admits(value)))
 
   match @species.find_where(other => other.id == bird_id) {
     some(position) => @species[position] = bird

@@ -26,6 +26,18 @@ test "alternatives that were saved as one form are read as several" {
   expect read_guide(saved) == book
 }
 
+test "a form that outlives its trait can't make the guide unreadable" {
+  var draft = Entry(first_guide.species[0])
+  draft.set_words("own-22", ["trill"])
+
+  // Another tab has undone adding the song, so its id goes to the next trait.
+  var book = first_guide
+  book.add_trait("Weight", :measure("g"), none)
+  book.save_species(draft.bird, none)
+  expect book.own_traits[0].id == "own-22"
+  expect read_guide(json.encode(book)) == book
+}
+
 type Step =
   | add_trait(Text)
   | remove_traits
