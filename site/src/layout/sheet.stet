@@ -1,7 +1,12 @@
 // Lays out a whole plate.
+import ../art/flight_view
 import ../art/geometry { rectangle }
 import ../art/shapes { ink, paper }
+import ../art/side_view
 import ../rules/plate { Block, Plate, Study }
+import ../rules/scale { Scale }
+import ../rules/species { Species }
+import ../rules/traits { Standard }
 import ./flight
 import ./formats { Format }
 import ./headings { heading }
@@ -14,8 +19,27 @@ import ./strips { Strip, gap, rule, stack, text }
 pub data Section { key block: Block, strips: List<Strip> }
 pub data Sheet { format: Format, title: Strip, sections: List<Section>, pair_key: List<Strip> }
 
+spec fn is_to_scale(drawn: F64, bird: Species, measure: Standard, by: Scale) -> Bool {
+  bird.range(measure) is some(recorded) and identical(drawn, by.units(recorded.middle()))
+}
+
 pub fn lay_out(plate: Plate, study: Study, format: Format) -> Sheet {
-  // This is the only Scale that's made, and every block draws by it.
+  // A plate has just one scale, and every bird and every scale bar is drawn by it.
+  claim Scale.fitting.calls.size <= 1
+  claim before side_view.draw(bird, length) {
+    last Scale.fitting returned one and is_to_scale(length, bird, :length, one)
+  }
+
+  claim before flight_view.draw(bird, length, span) {
+    last Scale.fitting returned one
+      and is_to_scale(length, bird, :length, one)
+      and is_to_scale(span, bird, :wingspan, one)
+  }
+
+  claim before headings.heading_with_scale(_, _, used) {
+    last Scale.fitting returned one and used == one
+  }
+
   scale = format.scale_for(study.birds, plate.blocks.has(:flight))
   sections = plate.blocks.map(block => {
     drawn = match block {

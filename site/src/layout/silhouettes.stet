@@ -56,7 +56,13 @@ fn cell(study: Study, position: Size, room: F64, scale: Scale, is_solid: Bool) -
   Cell { drawing, ground: rise + figure.height, caption: caption(bird, position, unplaced, room) }
 }
 
-fn solid(parts: [Shape]) -> List<Shape> { parts.map(part => filled(part.points, ink)) }
+fn solid(parts: [Shape]) -> List<Shape> {
+  // Ink changes a bird's color, and not its outline.
+  claim result.size == parts.size
+  claim every layer in 0..parts.size { identical(result[layer].points, parts[layer].points) }
+
+  parts.map(part => filled(part.points, ink))
+}
 
 // A bird of unknown size isn't drawn, since any drawing would suggest one.
 pub fn placeholder(missing: Str, room: F64) -> Strip {

@@ -41,6 +41,9 @@ pub proof fn keeps_proportions(scale: Scale, a: Tenths, b: Tenths) {
 
 // How long a real size is on the page.
 pub fn Scale.units(self, millimeters: Tenths) -> F64 {
+  spec exact = F64(@steps(millimeters))
+  claim (result * F64(steps_per_unit) - exact).abs() <= exact * 1e-12
+
   F64(@steps(millimeters)) / F64(steps_per_unit)
 }
 

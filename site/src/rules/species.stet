@@ -47,6 +47,10 @@ pub fn Species.season(self) -> Value {
 }
 
 pub fn Species.range(self, measure: Standard) -> Range? {
+  claim if measure != :season {
+    result == if @recorded.get(measure.name) is some(:range(range)) { some(range) } else { none }
+  }
+
   if @value(measure.name) is :range(range) { range } else { none }
 }
 

@@ -75,6 +75,7 @@ pub fn are_apart(a: Value, b: Value) -> Bool {
 // The size at which a species is drawn.
 pub fn Range.middle(self) -> Tenths {
   claim @low <= result <= @high
+  claim 0 <= (@high - result) - (result - @low) <= 1
 
   (@low + @high) / 2
 }

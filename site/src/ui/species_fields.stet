@@ -60,7 +60,9 @@ pub view WordsField(edit draft: Entry, trait: Trait) {
       on.change={@draft.set_words(trait.id, value.map(it => it.value))}
     />
     if @strays.first() is some(stray) {
-      <small class="danger">"Replace “{stray}” with one of these: {words_for(trait).join(", ")}."</small>
+      <small class="danger">
+        "Replace “{stray}” with one of these: {words_for(trait).join(", ")}."
+      </small>
     }
   </div>
 }
