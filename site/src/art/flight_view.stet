@@ -47,7 +47,12 @@ pub fn draw(bird: Species, length: F64, span: F64) -> List<Shape> {
     ),
   ]
 
-  outlines.map(outline => filled(outline, ink).moved(at(span / 2.0, 0)))
+  outlines.map(outline => filled(trimmed(outline, span / 2.0), ink).moved(at(span / 2.0, 0)))
+}
+
+// A wingspan that was mistyped, as in meters, can be narrower than the usual body.
+fn trimmed(outline: [Point], reach: F64) -> List<Point> {
+  outline.map(point => at(min(max(point.x, -reach), reach), point.y))
 }
 
 fn fanned(tail: [Point]) -> List<Point> {
@@ -82,4 +87,9 @@ test "a flying bird measures just its wingspan and its length" {
   bounds = shapes.extent(draw(Species { id: 1, name: "Any", build: each(Build.all) }, 100, 170))
   expect bounds.left.abs() + bounds.top.abs() < 0.001
   expect (bounds.right - 170.0).abs() + (bounds.bottom - 100.0).abs() < 0.001
+}
+
+test "it's no wider than even a very small wingspan" {
+  bounds = shapes.extent(draw(Species { id: 1, name: "Any", build: each(Build.all) }, 50, 10))
+  expect bounds.left.abs() + (bounds.right - 10.0).abs() < 0.001
 }

@@ -1,5 +1,6 @@
 import ../rules/looks { Build }
 import ../rules/traits { Standard }
+import ../rules/values { Range }
 import ../samples/sample_birds { named }
 
 fn longest_reach(figure: Figure) -> F64 {
@@ -10,6 +11,40 @@ fn longest_reach(figure: Figure) -> F64 {
 
 test "a bird with a straight neck measures its length from bill to tail" {
   expect (longest_reach(draw(named("Field Sparrow"), 200.0)) - 200.0).abs() < 3.0
+}
+
+fn path_length(path: [Point]) -> F64 {
+  var length = 0.0
+  for index in 1..path.size { length += path[index - 1].distance(path[index]) }
+
+  length
+}
+
+// The point of a part that's furthest from the bird's face.
+fn tip_of(figure: Figure, part: Part) -> Point {
+  shape =
+    figure.bird.first_where(it => contains(it, figure.anchor(part))) else panic("a part is missing")
+  shape.points.max_by(point => point.distance(figure.anchor(:face))) else panic("a part is empty")
+}
+
+test "every build measures its length along its neck, whether or not its bill is recorded" {
+  var bird = Species { id: 1, name: "Any", build: each(Build.all) }
+  bird.recorded["bill_shape"] = :words(["dagger"])
+  bird.recorded["tail_shape"] = :words(["rounded"])
+  pose = postures.of(bird.build)
+  spine = [pose.bill.from] + pose.bends + [pose.tail.to]
+  var bill_tip = pose.bill.to
+  if each(false, true) {
+    // A bill of 100 mm on a bird of 40 cm is a third as long as the rest of it.
+    bird.recorded["length"] = :range(Range { low: 400, high: 400 })
+    bird.recorded["bill_length"] = :range(Range { low: 1000, high: 1000 })
+    bill_tip = pose.bill.point(at(path_length(spine) / 3.0 / spine[0].distance(bill_tip), 0))
+  }
+
+  // A bent neck brings the two tips nearer than the bird's length, by this much.
+  bend = bill_tip.distance(pose.tail.to) / path_length([bill_tip] + spine)
+  figure = draw(bird, 100.0)
+  expect (tip_of(figure, :bill).distance(tip_of(figure, :tail)) / bend - 100.0).abs() < 1.5
 }
 
 test "every build takes up about as much room as its length" {
