@@ -1,13 +1,7 @@
-import test_tabs { BrowserTab, TestFile, becomes_true, css, open_tab }
+import test_tabs { css, open_tab }
+import ../helpers { exported }
 
 with test_tabs
-
-fn exported(tab: BrowserTab, choice: Str) -> TestFile {
-  tab.click("Export")
-  tab.click(choice)
-  expect becomes_true(30s, () => not tab.downloads().is_empty())
-  tab.downloads()[0]
-}
 
 fn lines_in(svg: Str) -> List<Text> {
   svg.split_text("<tspan").list()[1..].map(span => "{(span.cut('>').1 else "").cut('<').0}")
