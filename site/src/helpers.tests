@@ -31,7 +31,9 @@ pub fn exported(tab: BrowserTab, choice: Str) -> TestFile {
 
 // It has every block and as many birds as fit, and its last pair is unresolved.
 pub fn full_plate() -> Plate {
-  names = ["Cooper's Hawk", "Willet", "Least Tern", "Snowy Egret", "Alder Flycatcher", "Willow Flycatcher"]
+  names = [
+    "Cooper's Hawk", "Willet", "Least Tern", "Snowy Egret", "Alder Flycatcher", "Willow Flycatcher",
+  ]
   Plate {
     id: 1,
     title: "A Day Out",

@@ -2,7 +2,7 @@
 import browser
 import ../art/shapes { Shape, edge_width, hex }
 import ../layout/sheet { Sheet }
-import ../layout/strips { Label }
+import ../layout/strips { Item, Label }
 
 // This makes the phone layout 1,170 pixels wide, and the print layout about 300 dots to the inch.
 const pixels_per_unit = 3.0
@@ -16,16 +16,25 @@ pub fn paint(laid_out: Sheet, name: Str) -> File? {
   pen.scale(pixels_per_unit, pixels_per_unit)
   pen.line_join = :round
   pen.line_width = edge_width
-  for item in whole.items {
+  paint_items(pen, whole.items)
+
+  picture = await canvas.convert_to_blob() catch _ { return none }
+  File([picture], name, type: "image/png")
+}
+
+fn paint_items(pen: OffscreenCanvasRenderingContext2D, items: [Item]) {
+  // No text is left out of a picture, and so no flag is.
+  claim every item in items {
+    if item is :label(text) { paint_label(label: text) called }
+  }
+
+  for item in items {
     match item {
       :shape(shape) => paint_shape(pen, shape)
       :picture(_, parts) => for part in parts { paint_shape(pen, part) }
       :label(label) => paint_label(pen, label)
     }
   }
-
-  picture = await canvas.convert_to_blob() catch _ { return none }
-  File([picture], name, type: "image/png")
 }
 
 fn paint_shape(pen: OffscreenCanvasRenderingContext2D, shape: Shape) {
@@ -44,6 +53,9 @@ fn paint_shape(pen: OffscreenCanvasRenderingContext2D, shape: Shape) {
 }
 
 fn paint_label(pen: OffscreenCanvasRenderingContext2D, label: Label) {
+  claim every text in label.lines { paint_line(line: text) called }
+  claim paint_line.calls.size == label.lines.size
+
   style = label.style
   pen.font = "{style.slant()} {style.weight()} {style.size}px {style.family()}"
   pen.fill_style = hex(label.paint)
@@ -53,5 +65,10 @@ fn paint_label(pen: OffscreenCanvasRenderingContext2D, label: Label) {
     :end => :right
   }
 
-  for index, line in label.lines { pen.fill_text(line, label.place.x, label.baseline(index)) }
+  for index, line in label.lines { paint_line(pen, line, label.place.x, label.baseline(index)) }
+}
+
+// A claim can't name one of the browser's methods, but it can name this.
+fn paint_line(pen: OffscreenCanvasRenderingContext2D, line: Str, x: F64, y: F64) {
+  pen.fill_text(line, x, y)
 }
