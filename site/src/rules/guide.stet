@@ -20,6 +20,10 @@ pub Guide is Json
 
 // The author's own traits come before measurements and seasons, which are harder to judge.
 pub fn Guide.traits(self) -> List<Trait> {
+  // A trait that was missing here could never settle a pair.
+  claim every trait in traits.standard { result.has(trait) }
+  claim every trait in @own_traits { result.has(trait) }
+
   by_sight = traits.standard.filter(trait => trait.kind is :choice(_))
   by_sight + @own_traits + traits.standard.filter(trait => trait.kind is not :choice(_))
 }

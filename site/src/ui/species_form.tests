@@ -40,6 +40,15 @@ test "a record that comes to overlap another stops being a mark" {
   expect pair_key(tab)[6] == "Length: 33.1–41 cm vs. 29–33 cm"
 }
 
+test "a record opens with its measurements, and saving it untouched changes nothing" {
+  tab = open_tab("/")
+  tab.click("Edit Willet")
+  fields = ["Length (cm)", "Bill length (mm)", "Wingspan (cm)"]
+  expect fields.map(field => tab.value(field)) == ["33–41", "50–67", "60–70"]
+  tab.click("Save species")
+  expect not tab.is_visible("Save species") and tab.is_disabled("Undo")
+}
+
 test "mistakes are explained, and nothing is saved" {
   tab = open_tab("/")
   tab.click("New species")
