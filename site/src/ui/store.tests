@@ -1,6 +1,8 @@
 // Two tabs share one guide, and a form may stay open in one while the other changes it.
-import test_tabs { BrowserTab, open_tab }
+import json
+import test_tabs { BrowserTab, css, open_tab, role }
 import ../helpers { chosen_birds, title }
+import ../samples/sample_guide { first_guide }
 
 with test_tabs
 
@@ -41,4 +43,64 @@ test "a form that was left open doesn't replace a different species" {
   add_species(first, "Sanderling")
   second.click("Save species")
   expect chosen_birds(first)[3..] == ["D. Sanderling"]
+}
+
+fn add_trait(tab: BrowserTab, label: Str) {
+  tab.click(role(:tab, "Traits"))
+  tab.type("Trait", label)
+  tab.click("Add trait")
+  tab.click(role(:tab, "Plates"))
+}
+
+fn saved_in(tab: BrowserTab) -> Guide {
+  read_guide(tab.stored(:unsent, "guide") else "") else panic("the saved guide can't be read")
+}
+
+type Work = undo | add_species | add_trait | edit_newest | delete_newest | restore_samples
+
+fn carry_out(tab: BrowserTab, work: Work, name: Str) {
+  newest = saved_in(tab).species.last()?.name else panic("there are no species")
+  match work {
+    :undo => tab.click("Undo")
+    :add_species => add_species(tab, name)
+    :add_trait => add_trait(tab, name)
+    :edit_newest | :delete_newest => {
+      tab.click(role(:tab, "Species"))
+      tab.type(css(".library input[type=search]"), newest)
+      tab.click("Edit {newest}")
+      tab.type("Scientific name", name)
+      tab.click(if work == :edit_newest { "Save species" } else { "Delete species" })
+      tab.click(role(:tab, "Plates"))
+    }
+    :restore_samples => {
+      tab.add_file("{name}.json", "application/json", json.encode(first_guide))
+      tab.click("Backup")
+      tab.type(css("input[type=file]"), "{name}.json")
+    }
+  }
+}
+
+test "whatever another tab does while a form is open, saving it loses the work of neither" {
+  set_time_limit(300s)
+  (first, second) = (open_tab("/"), open_tab("/"))
+  add_species(first, "Dunlin")
+  add_trait(first, "Song")
+  second.click("Edit Dunlin")
+  second.type("Name", "Red-backed Sandpiper")
+  second.type(css("input[aria-label='Song']"), "trill,")
+  opened = saved_in(first).species.last()
+
+  carry_out(first, each(Work.all), "One")
+  carry_out(first, each(Work.all), "Two")
+  before = saved_in(first)
+  second.click("Save species")
+  after = saved_in(first)
+
+  expect after.plates == before.plates and after.own_traits == before.own_traits
+  [typed] = after.species.filter(it => not before.species.has(it)) else panic("it wasn't saved")
+  expect after.species.filter(it => it != typed) == before.species.filter(it => it != opened)
+  expect typed.name == "Red-backed Sandpiper"
+  for trait in after.own_traits {
+    expect typed.words(trait.id) == if trait.label == "Song" { ["trill"] } else { [] }
+  }
 }
