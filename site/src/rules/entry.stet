@@ -36,10 +36,10 @@ fn Entry.record(edit self, trait_id: Str, value: Value) {
   }
 }
 
-pub fn Entry.name_problem(self, library: [Species]) -> Text? {
+pub fn Entry.name_problem(self, others: [Species]) -> Text? {
   name = tidy(@bird.name)
   if name.is_empty() { return "Give the species a name." }
-  is_taken = library.any(other => other.id != @bird.id and tidy(other.name) == name)
+  is_taken = others.any(other => tidy(other.name) == name)
   if is_taken { "Another species has this name." } else { none }
 }
 
@@ -54,7 +54,7 @@ pub fn Entry.stray_words(self, trait: Trait) -> List<Text> {
 }
 
 // The species to save, or none while anything is wrong.
-pub fn Entry.finish(self, library: [Species], traits: [Trait]) -> Species? {
+pub fn Entry.finish(self, others: [Species], traits: [Trait]) -> Species? {
   // A form that went missing could hide an overlap, so nothing is dropped to make a record fit.
   claim if result is some(saved) {
     identical(saved.recorded, @bird.recorded) and saved.year == @bird.year
@@ -69,7 +69,7 @@ pub fn Entry.finish(self, library: [Species], traits: [Trait]) -> Species? {
     }
   }
 
-  if @name_problem(library) is not none { return none }
+  if @name_problem(others) is not none { return none }
   if traits.any(trait => @is_misread(trait) or not @stray_words(trait).is_empty()) { return none }
   Species { ..@bird, name: unicode.trim(@bird.name), latin: unicode.trim(@bird.latin) }
 }

@@ -42,16 +42,28 @@ pub fn Guide.add_plate(edit self) {
 
 pub fn Guide.remove_plate(edit self, id: Int) { @plates.retain(plate => plate.id != id) }
 
-// Adds or replaces a species, and puts it on a plate if one is given.
-pub fn Guide.save_species(edit self, take bird: Species, plate_id: Int?) {
-  if bird.id == unsaved_id { bird.id = @take_id() }
-  bird_id = bird.id
+// Saves a species in place of the record that its form was `opened` on. If that isn't here, as when
+// another tab has changed it, the species is a new one. It's put on a plate if one is given.
+pub fn Guide.save_species(edit self, take bird: Species, plate_id: Int?, opened: Species? = none) {
+  // No record is overwritten unless the author had it in front of them.
+  claim every other in old @species { other == opened or @species.has(other) }
+
+  // What was typed is never turned away instead.
+  claim any saved in @species { saved.name == old bird.name }
+
+  // An id that was never handed out here would make the guide unreadable.
+  claim every saved in @species {
+    saved.id == @last_id or any other in old @species { other.id == saved.id }
+  }
 
   // Another tab may have deleted or replaced a trait while this species' form was open.
   current = @traits()
   bird.recorded.retain((id, value) => current.any(trait => trait.id == id and trait.admits(value)))
 
-  match @species.find_where(other => other.id == bird_id) {
+  place = @species.find_where(other => other == opened)
+  bird_id = if place is some(position) { @species[position].id } else { @take_id() }
+  bird.id = bird_id
+  match place {
     some(position) => @species[position] = bird
     none => @species.push(bird)
   }
@@ -85,6 +97,11 @@ pub fn Guide.remove_trait(edit self, id: Str) {
   @own_traits.retain(trait => trait.id != id)
   for edit bird in @species { _ = bird.recorded.swap_remove(id) }
   for edit plate in @plates { plate.set_usage(id, :auto) }
+}
+
+// For Undo and backups. No id is handed out twice, since a form in another tab may still hold it.
+pub fn Guide.replace_with(edit self, other: Guide) {
+  self = Guide { ..other, last_id: max(@last_id, other.last_id) }
 }
 
 fn Guide.take_id(edit self) -> Int {

@@ -30,10 +30,10 @@ test "a form that outlives its trait can't make the guide unreadable" {
   var draft = Entry(first_guide.species[0])
   draft.set_words("own-22", ["trill"])
 
-  // Another tab has undone adding the song, so its id goes to the next trait.
+  // Another tab has restored a backup in which the song's id is another trait's.
   var book = first_guide
   book.add_trait("Weight", :measure("g"), none)
-  book.save_species(draft.bird, none)
+  book.save_species(draft.bird, none, opened: first_guide.species[0])
   expect book.own_traits[0].id == "own-22"
   expect read_guide(json.encode(book)) == book
 }

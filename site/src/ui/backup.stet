@@ -24,7 +24,7 @@ action restore(file: File) {
     return
   }
 
-  store.change(book => book = restored)
+  store.change(book => book.replace_with(restored))
   toasts.show(
     "Restored {restored.species.size} species and {restored.plates.size.with_noun("plate", "plates")}."
   )

@@ -33,13 +33,15 @@ view Form(original: Species) {
   var draft = Entry(original)
   var has_tried = false
   live all_traits = store.current.traits()
-  live finished = @draft.finish(store.current.species, @all_traits)
+  live others = store.current.species.filter(it => it != original)
+  live is_in_guide = store.current.species.has(original)
+  live finished = @draft.finish(@others, @all_traits)
 
   fn save() {
     @has_tried = true
     bird = @finished else return
-    plate_id = @destination
-    store.change(book => book.save_species(bird, plate_id))
+    (plate_id, seen) = (@destination, copy @opened)
+    store.change(book => book.save_species(bird, plate_id, opened: seen))
     @opened = none
   }
 
@@ -69,7 +71,12 @@ view Form(original: Species) {
         <h2>
           if original.id == unsaved_id { "New species" } else { "Edit species" }
         </h2>
-        <Identity draft={edit @draft} shows_problem={@has_tried}/>
+        if original.id != unsaved_id and not @is_in_guide {
+          <p role="alert" class="alert warning">
+            "Another tab has changed or deleted {original.name}, so this would be saved as a new species. To work on the latest record, cancel and open it again."
+          </p>
+        }
+        <Identity draft={edit @draft} others={@others} shows_problem={@has_tried}/>
       </div>
       <div class="record stack">
         <h3>"Size"</h3>
@@ -106,7 +113,7 @@ view Form(original: Species) {
         </div>
       </div>
       <footer>
-        if original.id != unsaved_id {
+        if @is_in_guide {
           <button type="button" class="ghost danger" on.click={delete(original.id)}>
             "Delete species"
           </button>
@@ -121,8 +128,8 @@ view Form(original: Species) {
   </dialog.AlertDialog>
 }
 
-view Identity(edit draft: Entry, shows_problem: Bool) {
-  live problem = if shows_problem { @draft.name_problem(store.current.species) } else { none }
+view Identity(edit draft: Entry, others: [Species], shows_problem: Bool) {
+  live problem = if shows_problem { @draft.name_problem(others) } else { none }
 
   <Portrait bird={@draft.bird}/>
   <label>

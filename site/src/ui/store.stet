@@ -80,6 +80,6 @@ fn restore(book: Guide) {
   plates = copy @current.plates
   changed = book.plates.filter(it => not plates.has(it)).map(it => it.id)
   if not changed.has(@open_id.value) and changed.first() is some(id) { open(id) }
-  @saved.set(book)
+  @saved.change(it => it.replace_with(book))
   @typed_field = ""
 }

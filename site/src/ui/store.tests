@@ -2,7 +2,7 @@
 import json
 import test_tabs { BrowserTab, css, open_tab, role }
 import ../helpers { chosen_birds, title }
-import ../samples/sample_guide { first_guide }
+import ../rules/species { Species }
 
 with test_tabs
 
@@ -31,6 +31,9 @@ test "a form that was left open doesn't take back what another tab has saved" {
   first.click("Save species")
   second.type("Scientific name", "Catoptrophorus")
   second.click("Save species")
+  expect second.has_text(css("dialog .alert"), "Another tab has changed or deleted Willet")
+  expect second.is_visible("Another species has this name.")
+  expect not second.is_visible("Delete species")
   first.click("Edit Willet")
   expect first.value("Length (cm)") == "30–45"
 }
@@ -56,7 +59,15 @@ fn saved_in(tab: BrowserTab) -> Guide {
   read_guide(tab.stored(:unsent, "guide") else "") else panic("the saved guide can't be read")
 }
 
-type Work = undo | add_species | add_trait | edit_newest | delete_newest | restore_samples
+// Birds with nothing recorded aren't drawn, which keeps the test below quick.
+const small_guide = Guide {
+  species: [Species { id: 1, name: "Knot" }, Species { id: 2, name: "Ruff" }],
+  plates: [Plate { id: 1, bird_ids: [1, 2] }],
+  own_traits: [],
+  last_id: 2,
+}
+
+type Work = undo | add_species | add_trait | edit_newest | delete_newest | restore_backup
 
 fn carry_out(tab: BrowserTab, work: Work, name: Str) {
   newest = saved_in(tab).species.last()?.name else panic("there are no species")
@@ -65,15 +76,12 @@ fn carry_out(tab: BrowserTab, work: Work, name: Str) {
     :add_species => add_species(tab, name)
     :add_trait => add_trait(tab, name)
     :edit_newest | :delete_newest => {
-      tab.click(role(:tab, "Species"))
-      tab.type(css(".library input[type=search]"), newest)
       tab.click("Edit {newest}")
       tab.type("Scientific name", name)
       tab.click(if work == :edit_newest { "Save species" } else { "Delete species" })
-      tab.click(role(:tab, "Plates"))
     }
-    :restore_samples => {
-      tab.add_file("{name}.json", "application/json", json.encode(first_guide))
+    :restore_backup => {
+      tab.add_file("{name}.json", "application/json", json.encode(small_guide))
       tab.click("Backup")
       tab.type(css("input[type=file]"), "{name}.json")
     }
@@ -82,7 +90,9 @@ fn carry_out(tab: BrowserTab, work: Work, name: Str) {
 
 test "whatever another tab does while a form is open, saving it loses the work of neither" {
   set_time_limit(300s)
-  (first, second) = (open_tab("/"), open_tab("/"))
+  first = open_tab("/")
+  first.store(:unsent, "guide", json.encode(small_guide))
+  second = open_tab("/")
   add_species(first, "Dunlin")
   add_trait(first, "Song")
   second.click("Edit Dunlin")
