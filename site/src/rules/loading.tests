@@ -74,3 +74,10 @@ test "whatever the author does, the guide can be read back" (steps: [Step; 6]) {
   for step in steps { apply(edit book, step) }
   expect read_guide(json.encode(book)) == book
 }
+
+test "a guide whose last id is too low loses nothing" {
+  var book = first_guide
+  if each(false, true) { book.add_plate() }
+  if each(false, true) { book.add_trait("Song", :free_words, none) }
+  expect read_guide(json.encode(Guide { ..book, last_id: each(0, book.last_id - 1) })) == book
+}

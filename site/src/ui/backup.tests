@@ -35,3 +35,16 @@ test "the author is told if what was saved can't be read" {
   tab.reload()
   expect tab.has_text(css("main .alert"), "couldn't be read")
 }
+
+test "work that couldn't be read can still be saved to a file, even after more changes" {
+  tab = open_tab("/")
+  tab.click("Backup")
+  expect tab.is_visible("Save a backup") and not tab.is_visible("Save the unreadable work")
+  tab.store(:unsent, "guide", "damaged")
+  tab.reload()
+  if each(false, true) { tab.click("Take off Willet") }
+  if each(false, true) { tab.reload() }
+  tab.click("Backup")
+  tab.click("Save the unreadable work")
+  expect tab.downloads()[0].text() == "damaged"
+}
