@@ -70,7 +70,7 @@ view Page() {
     <main>
       if store.is_unreadable {
         <p class="alert warning">
-          "Your saved work couldn't be read, so these are the samples. Restore a backup if you have one."
+          "Your saved work couldn't be read, so these are the samples. It's kept under Backup, where you can also restore an earlier copy."
         </p>
       }
       <tabs.Panel id="screens">

@@ -7,10 +7,11 @@ import ./traits { Trait }
 import ./values { Value }
 import ./wording { tidy_words }
 
-// Returns none for anything that the page itself couldn't have written, but for untidy words.
+// Returns none for anything that the page itself couldn't have written, unless it can be mended.
 pub fn read_guide(text: Str) -> Guide? {
   var book = try json.try_decode<Guide>(text)
   tidy_own_words(edit book)
+  book.last_id = max(book.last_id, id_lists(book).flat_map(ids => ids).max() else 0)
   all_traits = book.traits()
   is_sound = has_sound_ids(book)
     and book.own_traits.all(trait => trait.kind is :measure(_) | :free_words)
@@ -29,11 +30,14 @@ fn tidy_own_words(edit book: Guide) {
   }
 }
 
-fn has_sound_ids(book: Guide) -> Bool {
+fn id_lists(book: Guide) -> List<List<Int>> {
   trait_ids = book.own_traits.map(trait => trait.id.strip_prefix("own-")?.to_int() else 0)
-  lists = [book.species.map(bird => bird.id), book.plates.map(plate => plate.id), trait_ids]
+  [book.species.map(bird => bird.id), book.plates.map(plate => plate.id), trait_ids]
+}
+
+fn has_sound_ids(book: Guide) -> Bool {
   Size.of(book.last_id) is not none
-    and lists.all(ids => are_distinct(ids) and ids.all(id => 1 <= id <= book.last_id))
+    and id_lists(book).all(ids => are_distinct(ids) and ids.all(id => id >= 1))
 }
 
 fn are_distinct(numbers: [Int]) -> Bool { Set.of(numbers).size == numbers.size }

@@ -10,7 +10,8 @@ test "a file that isn't a sound guide is refused" {
     (`"bird_ids":[1,3,4]`, `"bird_ids":[1,3,3]`),
     (`"bird_ids":[1,3,4]`, `"bird_ids":[1,3,400]`),
     (`"bird_ids":[1,3,4]`, `"bird_ids":[1,2,3,4,5,6,7]`),
-    (`"last_id":21`, `"last_id":20`),
+    (`"id":21`, `"id":20`),
+    (`"id":21`, `"id":0`),
   )
   expect read_guide(json.encode(first_guide).replace(from, to)) is none
 }

@@ -7,11 +7,9 @@ import widgets/toasts
 import ../rules/loading { read_guide }
 import ./store
 
-fn save_copy() {
+fn download(name: Str, text: Str) {
   menus.close_popover()
-  Files.download(
-    Files.from_bytes("bird-plates.json", "application/json", json.encode(store.current))
-  )
+  Files.download(Files.from_bytes(name, "application/json", text))
 }
 
 action restore(file: File) {
@@ -37,10 +35,18 @@ pub view Backup() {
     }
     <div class="stack">
       <p>"Your work is kept in this browser only. Restoring a backup replaces all of it."</p>
-      <button on.click={save_copy()}>"Save a backup"</button>
+      <button on.click={download("bird-plates.json", json.encode(store.current))}>
+        "Save a backup"
+      </button>
       <FileButton accept=".json" multiple={false} on.files={for file in value { restore(file) }}>
         "Restore a backup"
       </FileButton>
+      if store.has_unread_work {
+        <p>"Some earlier work couldn't be read. Save it to a file, and try restoring that."</p>
+        <button on.click={download("bird-plates-unread.json", store.unread_work())}>
+          "Save the unreadable work"
+        </button>
+      }
     </div>
   </Popover>
 }

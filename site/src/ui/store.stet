@@ -20,16 +20,26 @@ live saved = storage.slot(
   on.outside_change: forget_history(),
 )
 
+// A save first moves any text that couldn't be read to here.
+live set_aside = storage.slot("guide.unread", "", from_text: as_it_is, area: :unsent)
+
 live open_id = storage.slot("open-plate", 1, area: :session)
 
 pub live current = @saved.value
 pub live open_plate: Plate? = plate_or_first(@current, @open_id.value)
 pub live is_unreadable = @saved.is_unreadable
+pub live has_unread_work = @saved.is_unreadable or @set_aside.found is not none
 pub live can_undo = @history.can_undo()
 pub live can_redo = @history.can_redo()
 
 fn plate_or_first(book: Guide, id: Int) -> Plate? {
   book.plates.get(book.plates.find_where(it => it.id == id) else 0)
+}
+
+fn as_it_is(text: Str) -> Text? { text }
+
+pub fn unread_work() -> Text {
+  if @is_unreadable { Storage.get(:unsent, "guide") else "" } else { @set_aside.value }
 }
 
 fn forget_history() {

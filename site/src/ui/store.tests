@@ -56,7 +56,10 @@ fn add_trait(tab: BrowserTab, label: Str) {
 }
 
 fn saved_in(tab: BrowserTab) -> Guide {
-  read_guide(tab.stored(:unsent, "guide") else "") else panic("the saved guide can't be read")
+  text = tab.stored(:unsent, "guide") else panic("nothing is saved")
+  book = read_guide(text) else panic("the saved guide can't be read")
+  expect book == json.try_decode<Guide>(text)  // It needed no mending.
+  book
 }
 
 // Birds with nothing recorded aren't drawn, which keeps the test below quick.
