@@ -86,3 +86,12 @@ test "a trait's name can't be used twice" {
   tab.type("Trait", "bill  SHAPE")
   expect tab.is_disabled("Add trait") and tab.is_visible("There's already a trait with this name.")
 }
+
+test "a song that the author doesn't know tells no birds apart, whichever apostrophe he types" {
+  set_time_limit(120s)
+  tab = open_tab("/")
+  add_trait(tab, "Song")
+  record_song(tab, "Alder", "Don’t know")
+  record_song(tab, "Willow", "fitz-bew")
+  expect pair_key(tab)[6] == "Unresolved: no trait shown here separates them"
+}
