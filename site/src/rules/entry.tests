@@ -1,5 +1,5 @@
 import ./traits { standard }
-import ./values { are_apart }
+import ./values { are_apart, words_for_unknown }
 
 test "a measurement can be written in the usual ways" {
   expect read_range(each("14.5-18", " 14,5 – 18 ", "14.5 to 18.0")) == Range { low: 145, high: 180 }
@@ -41,6 +41,20 @@ fn song(typed: Text) -> Value {
 test "a value that's typed as unknown never counts" {
   typed = each("Unknown", "not recorded", "N/A", "?", "buzz or unknown")
   expect not are_apart(song(typed), song("trill"))
+}
+
+test "nor does one that says so with any punctuation, or among other words" {
+  words = each(words_for_unknown + ["NA", "n.a", "dont know", "not yet recorded", "no data", "TBD"])
+  restyled = each(words, words.replace("'", "’").replace(" ", "-").replace("-", "—"))
+  (before, after) =
+    each(("", "."), ("", "??"), ("(", ")"), ("“", "”"), ("", "…"), ("buzz or ", "!"))
+  expect not song("{before}{restyled}{after}").is_known()
+}
+
+expect not song("3 notes/unknown").is_known() and not song("not sure yet").is_known()
+
+test "a value that only looks like an unknown one still counts" {
+  expect song(each("na na na", "none", "no song", "not streaked", "sure-sure", "0", "↑")).is_known()
 }
 
 expect are_apart(song("buzz"), song("trill"))
