@@ -1,5 +1,6 @@
+import ./phrases { words_for_unknown }
 import ./traits { standard }
-import ./values { are_apart, words_for_unknown }
+import ./values { are_apart }
 
 test "a measurement can be written in the usual ways" {
   expect read_range(each("14.5-18", " 14,5 – 18 ", "14.5 to 18.0")) == Range { low: 145, high: 180 }

@@ -33,7 +33,7 @@ spec fn has_season(bird: Species) -> Bool {
 }
 
 pub fn Species.season(self) -> Value {
-  claim result is :words(names) and every name in names { traits.months.has(name) }
+  claim result is :months(names) and every name in names { traits.months.has(name) }
   claim every month in 0..12 {
     allows_word(result, traits.months[month]) == is_seen_in(self, month)
   }
@@ -43,7 +43,7 @@ pub fn Species.season(self) -> Value {
     if presence != :absent { present.push(traits.months[month]) }
   }
 
-  :words(present)
+  :months(present)
 }
 
 pub fn Species.range(self, measure: Standard) -> Range? {

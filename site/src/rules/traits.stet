@@ -75,7 +75,7 @@ pub fn Trait.describe(self, value: Value) -> Text {
   match (@kind, value) {
     (:measure(unit), :range(range)) => "{range.text()} {unit}"
     (_, :range(range)) => range.text()
-    (:season, :words(words)) => season_text(words)
+    (_, :months(names)) => season_text(names)
     (_, :words(words)) => words.join(" or ")
     (_, :unknown) => "not recorded"
   }

@@ -1,4 +1,5 @@
 // What can be recorded about one trait of one bird, and when two such records tell birds apart.
+import ./phrases { says_unknown }
 
 pub const max_tenths = 9_999_999
 
@@ -9,23 +10,19 @@ pub type Tenths = Int where 1 <= it <= max_tenths
 pub data Range { low: Tenths, high: Tenths } where low <= high
 
 // `words` lists every form that the trait takes in a species, such as "black" and "yellow" for legs
-// that may be either.
-pub type Value = unknown | range(Range) | words(List<Text>)
-
-// What people type when they could have left a field blank. Beside other words, as in "trill or
-// unknown", one of these still means that the bird might show anything.
-pub const words_for_unknown: List<Text> = [
-  "unknown", "not known", "not recorded", "don't know", "not sure", "unsure", "n/a", "?", "-",
-]
+// that may be either. `months` names those of a season.
+pub type Value = unknown | range(Range) | words(List<Text>) | months(List<Text>)
 
 pub fn Value.is_known(self) -> Bool {
-  spec says_unknown = any word in words_for_unknown { allows_word(self, word) }
-  claim result == (self != :unknown and self != :words([]) and not says_unknown)
+  spec is_doubted = self is :words(forms) and any form in forms { says_unknown(form) }
+  claim result
+    == (self != :unknown and self != :words([]) and self != :months([]) and not is_doubted)
 
   match self {
     :unknown => false
     :range(_) => true
-    :words(words) => not words.is_empty() and not words.any(word => words_for_unknown.has(word))
+    :words(words) => not words.is_empty() and not words.any(word => says_unknown(word))
+    :months(names) => not names.is_empty()
   }
 }
 
@@ -34,9 +31,9 @@ pub spec fn allows_size(value: Value, size: Int) -> Bool {
   value is :range(range) and range.low <= size <= range.high
 }
 
-// Whether a bird with this record could be described by `word`.
+// Whether a bird with this record could be described by `word`, or be seen in that month.
 pub spec fn allows_word(value: Value, word: Text) -> Bool {
-  value is :words(words) and words.has(word)
+  value is :words(words) | :months(words) and words.has(word)
 }
 
 // Whether both values are recorded, and have nothing in common.
@@ -65,9 +62,14 @@ pub fn are_apart(a: Value, b: Value) -> Bool {
     any word in xs { allows_word(b, word) }
   }
 
+  claim if not result and a is :months(xs) and b is :months(_) and a.is_known() and b.is_known() {
+    any name in xs { allows_word(b, name) }
+  }
+
   match (a, b) {
     (:range(x), :range(y)) => x.high < y.low or y.high < x.low
-    (:words(xs), :words(ys)) => a.is_known() and b.is_known() and not xs.any(word => ys.has(word))
+    (:words(xs), :words(ys)) | (:months(xs), :months(ys)) =>
+      a.is_known() and b.is_known() and not xs.any(word => ys.has(word))
     else => false
   }
 }
