@@ -95,3 +95,14 @@ test "a song that the author doesn't know tells no birds apart, whichever apostr
   record_song(tab, "Willow", "fitz-bew")
   expect pair_key(tab)[6] == "Unresolved: no trait shown here separates them"
 }
+
+test "values that overlap aren't a mark just because they're written differently" {
+  set_time_limit(120s)
+  (alder, willow) =
+    each(("3-5 notes", "4-6 notes"), ("Trill.", "trill"), ("slow or fast trill", "slow trill"))
+  tab = open_tab("/")
+  add_trait(tab, "Song")
+  record_song(tab, "Alder", alder)
+  record_song(tab, "Willow", willow)
+  expect pair_key(tab)[6] == "Unresolved: no trait shown here separates them"
+}
