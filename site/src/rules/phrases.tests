@@ -1,0 +1,78 @@
+// Types two values of an own trait as the form would, and asks whether that tells two birds apart.
+import ./entry { Entry }
+import ./species { Species, separates }
+import ./traits { Trait }
+import ./values
+
+fn singing(typed: Text) -> Species {
+  var entry = Entry(Species { id: 1, name: "Wren" })
+  entry.set_words("own-1", [typed])
+  entry.bird
+}
+
+fn differ(a: Text, b: Text) -> Bool {
+  song = Trait { id: "own-1", label: "Song", kind: :free_words, part: none }
+  expect separates(song, singing(a), singing(b)) == separates(song, singing(b), singing(a))
+  separates(song, singing(a), singing(b))
+}
+
+type Digit = Int where 0 <= it <= 9
+type Link = hyphen | dash | spaced | word
+data Count { from: Digit, to: Digit, link: Link } where from <= to
+
+// Counting in steps of 2.5 gives decimals, and numbers of two lengths.
+fn Count.text(self) -> Text {
+  (low, high) = (values.tenths_text(@from * 25), values.tenths_text(@to * 25))
+  if low == high { low } else { "{low}{["-", "–", " - ", " to "][Int(@link)]}{high}" }
+}
+
+test "numbers differ just when no number fits both" (a: Count, b: Count) {
+  (before, after) = each(("", ""), ("", " notes"), ("about ", "."))
+  fits_both = a.from <= b.to and b.from <= a.to
+  expect differ("{before}{a.text()}{after}", "{before}{b.text()}{after}") == not fits_both
+}
+
+expect not differ("1-2 bars", "1 bar") and not differ("4", "4.0") and not differ(".5-1", "0.7")
+expect differ("2 white bars", "2 buff bars") and differ("1.5", "15")
+
+type Word = fee | bee | gray
+
+fn punctuated(words: (Word, Word), style: Int) -> Text {
+  (a, b) = (words.0.name, words.1.name)
+  [
+    "{a} {b}",
+    "{a}-{b}",
+    "{a}–{b}",
+    "{a}{b}",
+    "{a} {b}.",
+    "“{a} {b}!”",
+    "{a} ({b})",
+    "{a}’{b}?",
+    "{a} {b}…".replace("gray", "grey"),
+  ][style]
+}
+
+test "words differ by what they are, and not by their punctuation" {
+  a = (Word.fee, each(Word.all))
+  b = (each(Word.all), Word.gray)
+  expect differ(punctuated(a, each(0..9)), punctuated(b, each(0..9))) == (a != b)
+}
+
+expect not differ("black & white", "black-and-white")
+expect differ("↑", "↓") and differ("<5", ">5") and differ("white rump", "no white rump")
+
+test "a word that two alternatives share belongs to both" {
+  typed = each(
+    "dark or pale brown",
+    "dark, rich or pale brown",
+    "dark/pale brown",
+    "(dark or pale) brown",
+    "dark brown or red",
+    "pale or dark brown",
+  )
+  expect not differ(typed, "dark brown") and not differ(typed, "dark (brown or gray)")
+  expect differ(typed, "dark gray") and differ(typed, "light brown")
+}
+
+expect not differ("trill (fast or slow)", "trill (slow)") and not differ("1 or 2 bars", "1 bar")
+expect differ("dark brown, pale red", "dark red")
