@@ -31,3 +31,74 @@ fn unpunctuated(form: Str) -> Text {
 
   plain.words().list().join(" ")
 }
+
+// Whether a form in one list could be read as saying the same as a form in the other. A doubtful
+// case counts, since a pair that's flagged misleads nobody, and a false mark does.
+pub fn could_overlap(these: [Text], those: [Text]) -> Bool {
+  others = readings(those)
+  readings(these).any(reading => others.any(other => reading.meets(other)))
+}
+
+// A number by itself has equal ends.
+data Span { low: F64, high: F64 }
+data Reading { letters: Text, numbers: List<Span> }
+
+fn Reading.meets(self, other: Reading) -> Bool {
+  self == other or @has_range_over(other) or other.has_range_over(self)
+}
+
+fn Reading.has_range_over(self, other: Reading) -> Bool {
+  @numbers.any(a => a.low < a.high and other.numbers.any(b => a.low <= b.high and b.low <= a.high))
+}
+
+// A short form may share words with a longer neighbor. So "dark or pale brown" is also read as
+// "dark brown", and "dark brown or red" as "dark red".
+fn readings(forms: [Text]) -> List<Reading> {
+  var found = forms.map(form => read(form))
+  for at, form in forms {
+    size = words_in(form).size
+    if forms[at..].first_where(it => words_in(it).size > size) is some(next) {
+      found.push(read("{form} {words_in(next)[size..].join(" ")}"))
+    }
+
+    if forms[..at].last_where(it => words_in(it).size > size) is some(previous) {
+      words = words_in(previous)
+      found.push(read("{words[..words.size - size].join(" ")} {form}"))
+    }
+  }
+
+  found
+}
+
+fn words_in(form: Str) -> List<Str> { form.words().list() }
+
+fn read(form: Str) -> Reading {
+  var letters = ""
+  for character in unpunctuated(form).replace("&", "and").replace("grey", "gray").chars {
+    if character is not ' ' | '0'..='9' { letters.push_char(character) }
+  }
+
+  // A last "s" may only be a plural, as in "1 or 2 bars".
+  Reading { letters: letters.strip_suffix("s") else letters[..], numbers: numbers_in(form) }
+}
+
+const numeral = ascii_set("0123456789.")
+
+fn numbers_in(form: Str) -> List<Span> {
+  var spans = List<Span>(), at = 0
+  while form.bytes[at..].find_in(numeral) is some(gap) {
+    (between, end) = (form[at..at + gap].trim(), form.bytes.skip(at + gap, numeral))
+    digits = form[at + gap..end]
+    at = end
+    if digits == "." { continue }
+    number = "0{digits.strip_suffix(".") else digits}".to_float() else continue
+    is_joined = between == "to" or (not between.is_empty() and dashes.contains(between))
+    if is_joined and edit spans.last() is some(span) {
+      span = Span { low: min(span.low, number), high: max(span.high, number) }
+    } else {
+      spans.push(Span { low: number, high: number })
+    }
+  }
+
+  spans
+}

@@ -76,3 +76,12 @@ test "a word that two alternatives share belongs to both" {
 
 expect not differ("trill (fast or slow)", "trill (slow)") and not differ("1 or 2 bars", "1 bar")
 expect differ("dark brown, pale red", "dark red")
+
+test "any text can be read, and overlaps itself" (form: Text, others: List<Text>) {
+  expect could_overlap(others + [form], [form])
+}
+
+test "no built-in choice is taken for an unknown" {
+  :choice(choices) = each(traits.standard).kind else return
+  expect not choices.any(choice => says_unknown(choice))
+}

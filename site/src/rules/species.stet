@@ -1,5 +1,6 @@
 // One species, and what has been recorded about it.
 import ./looks { Build }
+import ./phrases { could_overlap }
 import ./traits { Standard, Trait }
 import ./values { Range, Value, allows_size, allows_word, are_apart }
 
@@ -83,8 +84,10 @@ pub fn separates(trait: Trait, a: Species, b: Species) -> Bool {
     }
   }
 
-  // Every trait goes by the one rule of overlap.
-  claim if trait.id != "season" { result == are_apart(record(a, trait), record(b, trait)) }
+  // Every trait goes by the one rule of overlap, and only the author's own words have another.
+  claim if trait.id != "season" and (result or trait.kind != :free_words) {
+    result == are_apart(record(a, trait), record(b, trait))
+  }
 
   // Seasons differ just when both are recorded, and there's no month in which both birds are seen.
   claim if trait.id == "season" {
@@ -94,7 +97,12 @@ pub fn separates(trait: Trait, a: Species, b: Species) -> Bool {
         and every month in 0..12 { not (is_seen_in(a, month) and is_seen_in(b, month)) })
   }
 
-  are_apart(a.value(trait.id), b.value(trait.id))
+  (this, that) = (a.value(trait.id), b.value(trait.id))
+  if trait.kind == :free_words and (this, that) is (:words(these), :words(those)) {
+    return are_apart(this, that) and not could_overlap(these, those)
+  }
+
+  are_apart(this, that)
 }
 
 test "seasons separate birds only if they share no month, however scarce" {
