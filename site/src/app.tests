@@ -43,6 +43,20 @@ test "a pair that nothing separates is flagged" {
     == ["Alder Flycatcher vs. Willow Flycatcher", "Unresolved: no trait shown here separates them"]
 }
 
+test "Enter adds the bird whose name was typed, though a longer name contains it" {
+  tab = open_tab("/")
+  for name in ["Common Snipe", "Snipe"] {
+    tab.click("New species")
+    tab.type("Name", name)
+    tab.click("Save species")
+    tab.click("Take off {name}")
+  }
+
+  tab.type("Add a bird", "snipe")
+  tab.press("enter")
+  expect chosen_birds(tab)[3..] == ["D. Snipe"]
+}
+
 test "a full plate takes no more birds" {
   tab = open_tab("/")
   for name in ["Marbled Godwit", "Least Tern", "Great Egret"] { add_bird(tab, name) }

@@ -106,3 +106,15 @@ test "values that overlap aren't a mark just because they're written differently
   record_song(tab, "Willow", willow)
   expect pair_key(tab)[6] == "Unresolved: no trait shown here separates them"
 }
+
+test "Enter keeps a new song, though it's part of one that's on offer" {
+  set_time_limit(120s)
+  tab = open_tab("/")
+  add_trait(tab, "Song")
+  record_song(tab, "Alder", "quick chirrup")
+  tab.click("Edit Willow Flycatcher")
+  tab.type(css("input[aria-label='Song']"), "chirr")
+  tab.press("enter")
+  tab.click("Save species")
+  expect pair_key(tab)[6] == "Song: quick chirrup vs. chirr"
+}
