@@ -1,5 +1,9 @@
+import json
 import test_tabs { BrowserTab, css, open_tab, role }
 import ../helpers { pair_key }
+import ../rules/guide { Guide, unsaved_id }
+import ../rules/species { Species }
+import ../rules/wording { tidy_words }
 
 with test_tabs
 
@@ -117,4 +121,24 @@ test "Enter keeps a new song, though it's part of one that's on offer" {
   tab.press("enter")
   tab.click("Save species")
   expect pair_key(tab)[6] == "Song: quick chirrup vs. chirr"
+}
+
+test "what's typed for an own trait is what's recorded, whatever is on offer and however it ends" {
+  set_time_limit(120s)
+  var book = Guide { species: [], plates: [], own_traits: [], last_id: 0 }
+  book.add_plate()
+  book.add_trait("Song", :free_words, none)
+  for name in ["Knot", "Ruff"] {
+    var bird = Species { id: unsaved_id, name }
+    bird.recorded["own-2"] = :words(tidy_words([each("dry trill", "trill", "trilled buzz, trill")]))
+    book.save_species(bird, 1)
+  }
+
+  tab = open_tab("/")
+  tab.store(:unsent, "guide", json.encode(book))
+  tab.click("Edit Ruff")
+  tab.type(css("input[aria-label='Song']"), "trill")
+  tab.press(each("enter", "tab"))
+  wanted = Set.of(book.species[1].words("own-2") + ["trill"])
+  expect Set.of(tab.texts(css(".chip > :first-child"))) == wanted
 }
