@@ -5,15 +5,17 @@ import widgets/combobox { Combobox }
 import ../rules/comparison { max_birds }
 import ../rules/plate { letter }
 import ../rules/species { Species }
+import ../rules/wording { tidy }
 import ./pictures { Portrait }
 import ./species_form
 import ./store
 
-// Birds of the same build as one that's chosen come first, since they're the likely lookalikes.
+// Enter picks the first, so that's any bird whose whole name was typed. Those of the same build as
+// one that's chosen come next, since they're the likely lookalikes.
 fn suggestions(library: [Species], chosen: [Species], typed: Str) -> List<Species> {
   others = library.filter(bird => not chosen.any(it => it.id == bird.id))
   matching = others.filter(bird => text_search.contains("{bird.name} {bird.latin}", typed.trim()))
-  matching.sorted_by(bird => (not chosen.any(it => it.build == bird.build), bird.name[..]))
+  matching.sorted_by(bird => (tidy(bird.name) != tidy(typed), not chosen.any(it => it.build == bird.build), bird.name[..]))
 }
 
 pub view BirdPicker(birds: [Species]) {

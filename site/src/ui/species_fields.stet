@@ -32,9 +32,12 @@ fn words_for(trait: Trait) -> List<Text> {
   tidy_words(store.current.species.flat_map(bird => bird.words(trait.id)))
 }
 
-// Enter picks the first, so "trill" has to come ahead of "dry trill".
-fn matching(words: [Text], typed: Str) -> List<Text> {
-  words.filter(word => text_search.contains(word, typed)).sorted_by(word => word != typed)
+// Enter picks the first that isn't chosen. That may complete one of a fixed list, but the author's
+// own "trill" isn't short for "dry trill".
+fn matching(trait: Trait, typed: Text, chosen: [Text]) -> List<Text> {
+  words = words_for(trait).filter(word => text_search.contains(word, typed))
+  if trait.kind != :free_words or typed.is_empty() { return words }
+  if chosen.has(typed) { [] } else { [typed] + words.filter(word => word != typed) }
 }
 
 fn as_options(words: [Text]) -> List<Option> {
@@ -43,7 +46,7 @@ fn as_options(words: [Text]) -> List<Option> {
 
 pub view WordsField(edit draft: Entry, trait: Trait) {
   var typed = ""
-  live offered = matching(words_for(trait), tidy(@typed))
+  live offered = matching(trait, tidy(@typed), @draft.bird.words(trait.id))
   live strays = @draft.stray_words(trait)
 
   // Even a fixed list takes any word, since the field would otherwise drop what it doesn't know.
