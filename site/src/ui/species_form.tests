@@ -132,3 +132,13 @@ test "Enter completes a choice that's half typed" {
   tab.click("Save species")
   expect callouts(tab).contains("Gray or blue legs | unlike C")
 }
+
+test "the browser asks before it leaves a half-filled form, and at no other time" {
+  tab = open_tab("/")
+  tab.click("Edit Willet")
+  (is_changed, is_saved) = each((true, false), (true, true), (false, false))
+  if is_changed { tab.type("Length (cm)", "30-45") }
+  if is_saved { tab.click("Save species") }
+  tab.reload()
+  expect tab.browser_messages() == if is_changed and not is_saved { ["Leave site?"] } else { [] }
+}
