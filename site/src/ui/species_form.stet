@@ -1,4 +1,5 @@
 // The dialog in which a species is added, changed or deleted.
+import router
 import widgets/dialog
 import widgets/toasts
 import ../rules/entry { Entry }
@@ -36,6 +37,13 @@ view Form(original: Species) {
   live others = store.current.species.filter(it => it != original)
   live is_in_guide = store.current.species.has(original)
   live finished = @draft.finish(@others, @all_traits)
+  live has_changes = @draft != Entry(original)
+
+  task guard_changes {
+    run while @has_changes
+
+    await router.ask_before_leaving("Discard your changes?")
+  }
 
   fn save() {
     @has_tried = true
@@ -48,7 +56,7 @@ view Form(original: Species) {
   action close() {
     skip if running
 
-    if @draft == Entry(original)
+    if not @has_changes
         or await dialog.confirm(
           "Discard your changes?",
           accept: "Discard",
