@@ -15,7 +15,10 @@ import ./store
 fn suggestions(library: [Species], chosen: [Species], typed: Str) -> List<Species> {
   others = library.filter(bird => not chosen.any(it => it.id == bird.id))
   matching = others.filter(bird => text_search.contains("{bird.name} {bird.latin}", typed.trim()))
-  matching.sorted_by(bird => (tidy(bird.name) != tidy(typed), not chosen.any(it => it.build == bird.build), bird.name[..]))
+  matching.sorted_by(bird => {
+    is_alike = chosen.any(it => it.build == bird.build)
+    (tidy(bird.name) != tidy(typed), not is_alike, bird.name[..])
+  })
 }
 
 pub view BirdPicker(birds: [Species]) {
