@@ -17,11 +17,13 @@ fn add_trait(tab: BrowserTab, label: Str, unit: Str = "") {
 }
 
 // This doesn't press Enter, since many people won't.
-fn record_song(tab: BrowserTab, bird: Str, song: Str) {
+fn record_words(tab: BrowserTab, label: Str, bird: Str, words: Str) {
   tab.click("Edit {bird} Flycatcher")
-  tab.type(css("input[aria-label='Song']"), song)
+  tab.type(css("input[aria-label='{label}']"), words)
   tab.click("Save species")
 }
+
+fn record_song(tab: BrowserTab, bird: Str, song: Str) { record_words(tab, "Song", bird, song) }
 
 test "a song resolves a pair once both are recorded and differ by more than capitals" {
   set_time_limit(120s)
@@ -141,4 +143,13 @@ test "what's typed for an own trait is what's recorded, whatever is on offer and
   tab.press(each("enter", "tab"))
   wanted = Set.of(book.species[1].words("own-2") + ["trill"])
   expect Set.of(tab.texts(css(".chip > :first-child"))) == wanted
+}
+
+test "a phrase isn't a mark against its own part, since a bird in a thicket could be either" {
+  set_time_limit(120s)
+  tab = open_tab("/")
+  add_trait(tab, "Habitat")
+  record_words(tab, "Habitat", "Alder", "bog and thicket")
+  record_words(tab, "Habitat", "Willow", "thicket")
+  expect pair_key(tab)[6] == "Unresolved: no trait shown here separates them"
 }
