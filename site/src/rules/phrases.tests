@@ -1,4 +1,5 @@
 // Types two values of an own trait as the form would, and asks whether that tells two birds apart.
+import random
 import ./entry { Entry }
 import ./species { Species, separates }
 import ./traits { Trait }
@@ -76,6 +77,86 @@ test "a word that two alternatives share belongs to both" {
 
 expect not differ("trill (fast or slow)", "trill (slow)") and not differ("1 or 2 bars", "1 bar")
 expect differ("dark brown, pale red", "dark red")
+
+// Each of these is one word, which can be spelled in any of these ways.
+table Term | spellings: Str {
+  no       | "no No"
+  not_     | "not NOT"
+  gray     | "gray Grey greys"
+  pip      | "pip pips"
+  pipit    | "pipit Pipits"
+  decimal  | "1.5"
+  five     | "5"
+}
+
+fn phrases_of(size: Int) -> List<List<Term>> {
+  if size == 0 { return [[]] }
+  phrases_of(size - 1).flat_map(start => Term.all.map(term => start + [term]))
+}
+
+fn written(phrase: [Term], edit rng: random.Rng) -> Text {
+  gaps = [" ", "  ", ". ", ": ", "…", " (", "’", "_", " & ", "·"]
+  var text = ""
+  for term in phrase {
+    spellings = term.spellings.words().list()
+    if not text.is_empty() { text.add(gaps[rng.below(gaps.size)]) }
+    text.add(spellings[rng.below(spellings.size)])
+  }
+
+  text + ["", ".", "!"][rng.below(3)]
+}
+
+test "a phrase never differs from words that it contains, unless it only puts no or not first" {
+  set_time_limit(120s)
+  var rng = random.new(1)
+  short = each(phrases_of(1) + phrases_of(2))
+  for long in phrases_of(each(short.size..=3)) {
+    is_contained = short.all(term => long.has(term)) or long.all(term => short.has(term))
+    is_denied = long[0] is :no | :not_ and long[1..] == short
+    (a, b) = (written(short, edit rng), written(long, edit rng))
+    expect (a, b, differ(a, b)) == (a, b, is_denied or not is_contained)
+  }
+}
+
+test "a phrase that contains any form of another value doesn't differ from it" {
+  (a, b) = each(
+    ("bog and thicket", "thicket"),
+    ("dry trill", "trill"),
+    ("4 eggs", "4"),
+    ("thicket and bog", "bog and thicket"),
+    ("wet alder thicket", "thickets, marsh"),
+    ("trill with no buzz", "trill"),
+    ("fee-bee", "fee-bee-o"),
+    ("black and white", "black"),
+    ("dark or pale brown", "dark gray"),
+    ("no white rump", "rump"),
+    ("no white rump", "white rump, white tail"),
+    ("no white rump or white", "white rump"),
+    ("cooper's", "coopers hawk"),
+    ("wet moss", "mos"),
+    ("(.5) wide", ".5"),
+    ("notes...5", "5"),
+    ("bog+thicket", "thicket"),
+  )
+  expect not differ(a, b)
+}
+
+test "phrases still differ if each has a word of its own, or one only denies the other" {
+  (a, b) = each(
+    ("no white rump", "white rump"),
+    ("streaked", "not streaked"),
+    ("Not-streaked.", "streaked"),
+    ("dry trill", "wet trill"),
+    ("pip", "pipit"),
+    ("1.5", "5"),
+    (".5", "5"),
+    ("fee-bee-o", "fitz-bew"),
+    ("S-shaped", "C-shaped"),
+    ("over 3", "4"),
+    ("May–July", "June"),
+  )
+  expect differ(a, b)
+}
 
 test "any text can be read, and overlaps itself" (form: Text, others: List<Text>) {
   expect could_overlap(others + [form], [form])
