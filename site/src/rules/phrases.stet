@@ -1,5 +1,6 @@
 // Reads the author's own words for what they say, however they're punctuated. They've been through
 // `tidy`, so they're in lower case.
+import unicode
 
 // What people type when they could have left a field blank. Beside other words, as in "trill or
 // unknown", one of these still means that the bird might show anything.
@@ -35,8 +36,61 @@ fn unpunctuated(form: Str) -> Text {
 // Whether a form in one list could be read as saying the same as a form in the other. A doubtful
 // case counts, since a pair that's flagged misleads nobody, and a false mark does.
 pub fn could_overlap(these: [Text], those: [Text]) -> Bool {
-  others = readings(those)
+  (others, other_terms) = (readings(those), those.map(form => terms_in(form)))
   readings(these).any(reading => others.any(other => reading.meets(other)))
+    or these.map(form => terms_in(form)).any(a => other_terms.any(b => one_contains_other(a, b)))
+}
+
+// "bog and thicket" overlaps "thicket", but "not streaked" doesn't overlap "streaked".
+fn one_contains_other(a: [Text], b: [Text]) -> Bool {
+  (has_all(a, b) or has_all(b, a)) and not denies(a, b) and not denies(b, a)
+}
+
+fn has_all(whole: [Text], part: [Text]) -> Bool {
+  part.all(term => whole.any(other => is_same_term(term, other)))
+}
+
+fn denies(denial: [Text], terms: [Text]) -> Bool {
+  if denial.size != terms.size + 1 or denial[0] is not "no" | "not" { return false }
+  for at, term in terms {
+    if not is_same_term(term, denial[at + 1]) { return false }
+  }
+
+  true
+}
+
+fn is_same_term(a: Str, b: Str) -> Bool {
+  a == b or a.strip_suffix("s") == b or b.strip_suffix("s") == a
+}
+
+// A form's words, parted by spaces and punctuation. A sign such as "+" is a word by itself.
+fn terms_in(form: Str) -> List<Text> {
+  characters = " {form.replace("grey", "gray")}  ".chars.list()
+  var spaced = ""
+  for at in 1..characters.size - 2 {
+    (before, character, after) = (characters[at - 1], characters[at], characters[at + 1])
+    is_decimal_point =
+      character == '.' and after.is_digit() and before != '.' and not unicode.is_letter(before)
+    is_apostrophe = apostrophes.contains("{character}")
+
+    // The "s" of "cooper's" is that word's last, and not another word.
+    if is_apostrophe and after == 's' and not unicode.is_word_char(characters[at + 2]) { continue }
+    if is_decimal_point {
+      spaced.add(".")
+    } else if is_apostrophe or is_punctuation(character) {
+      spaced.add(" ")
+    } else if unicode.is_punctuation_or_symbol(character) {
+      spaced.add(" {character} ")
+    } else {
+      spaced.push_char(character)
+    }
+  }
+
+  words_in(spaced).map(word => "{word}")
+}
+
+fn is_punctuation(character: Char) -> Bool {
+  dashes.contains("{character}") or unicode.category(character).label.starts_with("P")
 }
 
 // A number by itself has equal ends.

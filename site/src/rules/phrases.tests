@@ -56,7 +56,12 @@ fn punctuated(words: (Word, Word), style: Int) -> Text {
 test "words differ by what they are, and not by their punctuation" {
   a = (Word.fee, each(Word.all))
   b = (each(Word.all), Word.gray)
-  expect differ(punctuated(a, each(0..9)), punctuated(b, each(0..9))) == (a != b)
+  (first, second) = (each(0..9), each(0..9))
+
+  // A word that's said twice is part of any phrase that has it, unless either is run into one word.
+  repeats_a_part = (a.0 == a.1 and b.0 == a.0) or (b.0 == b.1 and a.1 == b.0)
+  is_contained = repeats_a_part and first != 3 and second != 3
+  expect differ(punctuated(a, first), punctuated(b, second)) == (a != b and not is_contained)
 }
 
 expect not differ("black & white", "black-and-white")
@@ -72,7 +77,10 @@ test "a word that two alternatives share belongs to both" {
     "pale or dark brown",
   )
   expect not differ(typed, "dark brown") and not differ(typed, "dark (brown or gray)")
-  expect differ(typed, "dark gray") and differ(typed, "light brown")
+  expect differ(typed, "light brown")
+
+  // Where "dark" is a form by itself, it's part of "dark gray".
+  expect differ(typed, "dark gray") == (typed is "dark brown or red" | "pale or dark brown")
 }
 
 expect not differ("trill (fast or slow)", "trill (slow)") and not differ("1 or 2 bars", "1 bar")
@@ -130,7 +138,6 @@ test "a phrase that contains any form of another value doesn't differ from it" {
     ("black and white", "black"),
     ("dark or pale brown", "dark gray"),
     ("no white rump", "rump"),
-    ("no white rump", "white rump, white tail"),
     ("no white rump or white", "white rump"),
     ("cooper's", "coopers hawk"),
     ("wet moss", "mos"),
@@ -146,6 +153,7 @@ test "phrases still differ if each has a word of its own, or one only denies the
     ("no white rump", "white rump"),
     ("streaked", "not streaked"),
     ("Not-streaked.", "streaked"),
+    ("no white rump", "white rump, white tail"),
     ("dry trill", "wet trill"),
     ("pip", "pipit"),
     ("1.5", "5"),
