@@ -66,6 +66,11 @@ view Candidate(trait: Trait, usage: Usage, study: Study) {
       <small class="muted">
         "{advice.count_separated(study, trait)} of {study.pairs.size.with_noun("pair", "pairs")}"
       </small>
+      if trait.kind == :free_words {
+        <small class="remark muted">
+          "Only its words are compared, so check that they mean different things."
+        </small>
+      }
     </div>
     <select aria-label="Use {trait.label}" value={usage} on.change={choose(trait.id, value)}>
       for choice in Usage.all { <option value={choice.name}>{choice.label}</option> }

@@ -1,6 +1,6 @@
 import json
 import test_tabs { BrowserTab, css, open_tab, role }
-import ../helpers { pair_key }
+import ../helpers { exported, pair_key }
 import ../rules/guide { Guide, unsaved_id }
 import ../rules/species { Species }
 import ../rules/wording { tidy_words }
@@ -152,4 +152,29 @@ test "a phrase isn't a mark against its own part, since a bird in a thicket coul
   record_words(tab, "Habitat", "Alder", "bog and thicket")
   record_words(tab, "Habitat", "Willow", "thicket")
   expect pair_key(tab)[6] == "Unresolved: no trait shown here separates them"
+}
+
+test "Marks says that only words are compared beside an own trait of words, and the plate doesn't" {
+  set_time_limit(120s)
+  tab = open_tab("/")
+  add_trait(tab, "Habitat")
+  add_trait(tab, "Weight", unit: "g")
+  for (bird, habitat, weight) in [("Alder", "over 3", "12"), ("Willow", "4", "15")] {
+    tab.click("Edit {bird} Flycatcher")
+    tab.type("Weight (g)", weight)
+    tab.type(css("input[aria-label='Habitat']"), habitat)
+    tab.click("Save species")
+  }
+
+  expect pair_key(tab)[6] == "Habitat: over 3 vs. 4"
+  remark = "Only its words are compared, so check that they mean different things."
+  expect tab.is_visible("Use Weight") and tab.is_visible("Use Wing pattern")
+  expect tab.texts(css(".remark")) == [remark]
+  expect tab.texts(css(".candidates li:has(.remark) .name")) == ["Habitat"]
+
+  // A PNG is painted from the same layout as the SVG.
+  svg = exported(tab, "Print drawing (SVG)").text()
+  expect svg.contains("Habitat") and not svg.contains("compared")
+  tab.set_printing(true)
+  expect not tab.is_visible(remark)
 }
