@@ -1,5 +1,7 @@
 import test_tabs { BrowserTab, css, open_tab }
 import ../helpers { title }
+import ../rules/guide { Guide }
+import ../samples/sample_guide { first_guide }
 
 with test_tabs
 
@@ -47,4 +49,14 @@ test "work that couldn't be read can still be saved to a file, even after more c
   tab.click("Backup")
   tab.click("Save the unreadable work")
   expect tab.downloads()[0].text() == "damaged"
+}
+
+const old_backup = Guide { ..first_guide, species: first_guide.species[..2], plates: [] }
+
+test "choosing an old backup and then reloading doesn't lose the work" {
+  tab = open_tab("/")
+  tab.type("Title", "Waders")
+  restore_from(tab, json.encode(old_backup))
+  tab.reload()
+  expect title(tab) == "Waders"
 }
