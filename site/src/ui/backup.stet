@@ -15,6 +15,9 @@ fn download(name: Str, text: Str) {
 action restore(file: File) {
   queue if running
 
+  // Choosing a file isn't agreeing to it.
+  claim never uses Storage
+
   menus.close_popover()
   text = await Files.read_text(file)
   restored = read_guide(text else "") else {

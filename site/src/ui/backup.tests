@@ -1,4 +1,4 @@
-import test_tabs { BrowserTab, css, open_tab }
+import test_tabs { BrowserTab, css, open_tab, wait }
 import ../helpers { title }
 import ../rules/guide { Guide }
 import ../samples/sample_guide { first_guide }
@@ -59,4 +59,32 @@ test "choosing an old backup and then reloading doesn't lose the work" {
   restore_from(tab, json.encode(old_backup))
   tab.reload()
   expect title(tab) == "Waders"
+}
+
+type Response = cancel | escape | enter | save_first | reload | click_outside
+
+fn respond(tab: BrowserTab, response: Response) {
+  match response {
+    :cancel => tab.click("Cancel")
+    :escape => tab.press("escape")
+    :enter => tab.press("enter")
+    :save_first => tab.click("Save a backup first")
+    :reload => tab.reload()
+    :click_outside => tab.fire_event(css("dialog"), "click")
+  }
+}
+
+test "whatever the backup, nothing but Replace changes what's saved" {
+  set_time_limit(180s)
+  work = Guide { ..first_guide, species: first_guide.species[2..5], plates: [] }
+  tab = open_tab("/")
+  tab.store(:unsent, "guide", json.encode(work))
+
+  // A backup that's larger than the work, or just as large, can still lose some of it.
+  species = each([], first_guide.species[..3], first_guide.species[..])
+  restore_from(tab, json.encode(Guide { ..work, species }))
+  expect tab.stored(:unsent, "guide") == json.encode(work)
+  respond(tab, each(Response.all))
+  wait(1m)
+  expect tab.stored(:unsent, "guide") == json.encode(work) and tab.is_disabled("Undo")
 }
