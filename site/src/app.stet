@@ -4,7 +4,7 @@ import widgets/shortcuts { Command }
 import widgets/tabs
 import widgets/toasts
 import widgets/tooltips
-import ./ui/backup { Backup }
+import ./ui/backup { Backup, RestoreDialog }
 import ./ui/own_traits { OwnTraits }
 import ./ui/species_form { SpeciesDialog }
 import ./ui/species_table { SpeciesTable }
@@ -82,6 +82,7 @@ view Page() {
       </tabs.Panel>
     </main>
     <SpeciesDialog/>
+    <RestoreDialog/>
     <dialog.ConfirmDialog/>
     <toasts.ToastList/>
     <tooltips.Tooltips/>

@@ -1,6 +1,5 @@
-import test_tabs { BrowserTab, css, open_tab, wait }
+import test_tabs { BrowserTab, css, open_tab, role, wait }
 import ../helpers { title }
-import ../rules/guide { Guide }
 import ../samples/sample_guide { first_guide }
 
 with test_tabs
@@ -19,6 +18,7 @@ test "a backup carries the guide to another browser, and restoring it can be und
 
   other = open_tab("/", browser: "phone")
   restore_from(other, tab.downloads()[0].body)
+  other.click("Replace")
   expect title(other) == "Waders" and other.is_visible("Restored 21 species and 4 plates.")
   other.click("Undo")
   expect title(other) == "Shorebirds of the Mudflats"
@@ -28,7 +28,7 @@ test "some other file changes nothing" {
   tab = open_tab("/")
   restore_from(tab, `{"recipes": []}`)
   expect tab.is_visible("That file couldn't be read as a backup, so nothing was changed.")
-  expect tab.is_disabled("Undo")
+  expect tab.is_disabled("Undo") and not tab.is_visible("Replace")
 }
 
 test "the author is told if what was saved can't be read" {
@@ -59,6 +59,41 @@ test "choosing an old backup and then reloading doesn't lose the work" {
   restore_from(tab, json.encode(old_backup))
   tab.reload()
   expect title(tab) == "Waders"
+}
+
+fn species_count(tab: BrowserTab) -> Int {
+  tab.click(role(:tab, "Species"))
+  tab.count(css(".species-name"))
+}
+
+test "the question counts both guides, and offers to cancel, save a backup or replace" {
+  set_time_limit(120s)
+  question = "You have 21 species and 4 plates here. The file has 2 species and 0 plates."
+  tab = open_tab("/")
+  restore_from(tab, json.encode(old_backup))
+  expect tab.is_visible(question)
+  if each(true, false) { tab.click("Cancel") } else { tab.press("escape") }
+  expect not tab.is_visible(question)
+  if each(true, false) { tab.reload() }
+  expect tab.count(css("select[aria-label='Open a plate'] option")) == 4
+  expect species_count(tab) == 21
+
+  restore_from(tab, json.encode(old_backup))
+  tab.click("Save a backup first")
+  expect read_guide(tab.downloads()[0].text()) == first_guide and tab.is_visible(question)
+  tab.click("Replace")
+  expect not tab.is_visible("Replace") and species_count(tab) == 2
+  tab.click("Undo")
+  expect species_count(tab) == 21
+}
+
+test "the question and its backup keep up with work in another tab" {
+  (first, second) = (open_tab("/"), open_tab("/"))
+  restore_from(first, json.encode(old_backup))
+  second.click("New plate")
+  expect first.has_text(css("dialog"), "You have 21 species and 5 plates here.")
+  first.click("Save a backup first")
+  expect read_guide(first.downloads()[0].text())?.plates.size == 5
 }
 
 type Response = cancel | escape | enter | save_first | reload | click_outside

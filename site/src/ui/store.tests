@@ -87,6 +87,7 @@ fn carry_out(tab: BrowserTab, work: Work, name: Str) {
       tab.add_file("{name}.json", "application/json", json.encode(small_guide))
       tab.click("Backup")
       tab.type(css("input[type=file]"), "{name}.json")
+      tab.click("Replace")
     }
   }
 }
