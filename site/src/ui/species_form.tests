@@ -1,4 +1,4 @@
-import test_tabs { css, open_tab, role }
+import test_tabs { BrowserTab, css, open_tab, role }
 import ../helpers { callouts, chosen_birds, pair_key }
 
 with test_tabs
@@ -141,4 +141,20 @@ test "the browser asks before it leaves a half-filled form, and at no other time
   if is_saved { tab.click("Save species") }
   tab.reload()
   expect tab.browser_messages() == if is_changed and not is_saved { ["Leave site?"] } else { [] }
+}
+
+fn measurement_problem(tab: BrowserTab, field: Str, typed: Str) -> Text {
+  tab.type(field, typed)
+  tab.click("Save species")
+  [problem] = tab.texts(css(".field .danger")) else panic("one field should be marked")
+  problem
+}
+
+test "five different mistakes in a length get five different messages" {
+  tab = open_tab("/")
+  tab.click("Edit Willet")
+  problems = ["5.75", "14 cm", "18-14", "0-2", "99999999"].map(
+    typed => measurement_problem(tab, "Length (cm)", typed)
+  )
+  expect Set.of(problems).size == 5
 }
