@@ -158,3 +158,27 @@ test "five different mistakes in a length get five different messages" {
   )
   expect Set.of(problems).size == 5
 }
+
+// A message names a mistake by its `sign`. Each example has just that one mistake.
+table Mistake    | sign: Str        | examples: Str {
+  second_decimal | "one decimal"    | "5.75;1,200;3-5.75;3.25 to 6;5.50"
+  other_text     | "other text"     | "14 cm;14.5 cm;14.5cm-18;long;-3;14-;1-2-3;1.2.3;.5"
+  larger_first   | "smaller number" | "18-14;5.1 to 5;100–99.9"
+  zero           | "above zero"     | "0;0-2;0.0;00 to 0,4"
+  too_large      | "too large"      | "99999999;1000000;3-1000000.5;99999999999999999999"
+}
+
+test "a refusal names its own reason and no other, in each built-in measurement" {
+  set_time_limit(120s)
+  tab = open_tab("/")
+  tab.click("New species")
+  tab.type("Name", "Dunlin")
+  field = each("Length (cm)", "Bill length (mm)", "Wingspan (cm)")
+  mistake = each(Mistake.all)
+  for typed in mistake.examples.split(';') {
+    problem = measurement_problem(tab, field, typed)
+    expect (typed, Mistake.all.filter(it => problem.contains(it.sign))) == (typed, [mistake])
+  }
+
+  expect tab.stored(:unsent, "guide") is none
+}
