@@ -2,7 +2,7 @@
 import unicode
 import ./species { Species }
 import ./traits { Trait }
-import ./values { Range, Tenths, Value, max_tenths }
+import ./values { Range, Tenths, Value }
 import ./wording { tidy, tidy_words }
 
 // Measurements are kept in `typed`, by their traits' ids, since half of one may not be a range.
@@ -21,7 +21,7 @@ pub fn Entry.text(self, trait_id: Str) -> Text { @typed.get(trait_id) else "" }
 
 pub fn Entry.set_text(edit self, trait_id: Str, text: Str) {
   @typed[trait_id] = text
-  @record(trait_id, if read_range(text) is some(range) { :range(range) } else { :unknown })
+  @record(trait_id, Value.range(read_range(text)) catch _ { Value.unknown })
 }
 
 pub fn Entry.set_words(edit self, trait_id: Str, words: [Text]) {
@@ -43,8 +43,11 @@ pub fn Entry.name_problem(self, others: [Species]) -> Text? {
   if is_taken { "Another species has this name." } else { none }
 }
 
-pub fn Entry.is_misread(self, trait: Trait) -> Bool {
-  not @text(trait.id).is_blank() and read_range(@text(trait.id)) is none
+// Why what was typed for a measurement can't be saved, if it can't.
+pub fn Entry.refusal(self, trait: Trait) -> Refusal? {
+  if @text(trait.id).is_blank() { return none }
+  _ = read_range(@text(trait.id)) catch reason { return reason }
+  none
 }
 
 // The words that were typed for a trait, but aren't among its choices.
@@ -70,24 +73,37 @@ pub fn Entry.finish(self, others: [Species], traits: [Trait]) -> Species? {
   }
 
   if @name_problem(others) is not none { return none }
-  if traits.any(trait => @is_misread(trait) or not @stray_words(trait).is_empty()) { return none }
+  if traits.any(trait => @refusal(trait) is not none) { return none }
+  if traits.any(trait => not @stray_words(trait).is_empty()) { return none }
   Species { ..@bird, name: unicode.trim(@bird.name), latin: unicode.trim(@bird.latin) }
 }
 
+pub table Refusal | message: Str {
+  second_decimal  | "Use at most one decimal place, as in 5.8."
+  other_text      | "Write just a number or a range, like 14 or 0.5-18, with no unit or other text."
+  larger_first    | "The larger number is first. Put the smaller number first."
+  zero            | "This measurement has to be above zero. Leave it blank if it's unknown."
+  too_large       | "That number is too large. It has to be under a million."
+}
+
 // Reads "14", "14.5-18" or "14 to 18".
-pub fn read_range(text: Str) -> Range? {
+pub fn read_range(text: Str) -> Range fails Refusal {
   plain = text.replace("–", "-").replace("to", "-")
   (first, second) = plain.cut('-')
-  (low, high) = (try read_tenths(first), try read_tenths(second else first))
-  if low <= high { Range { low, high } } else { none }
+  (low, high) = (read_tenths(first), read_tenths(second else first))
+  if low > high { fail Refusal.larger_first }
+  Range { low, high }
 }
 
 // A second decimal is refused rather than rounded, since rounding could make or hide an overlap.
-fn read_tenths(text: Str) -> Tenths? {
+fn read_tenths(text: Str) -> Tenths fails Refusal {
   plain = text.trim().replace(",", ".")
   (before, after) = plain.cut('.')
   decimals = after else "0"
-  whole = try before.parse_digits(10)
-  if decimals.size != 1 or whole > max_tenths { return none }
-  Tenths.of(whole * 10 + try decimals.parse_digits(10))
+  whole = before.parse_size_clamped() else fail Refusal.other_text
+  tenth = decimals.parse_size_clamped() else fail Refusal.other_text
+  if decimals.size > 1 { fail Refusal.second_decimal }
+  tenths = whole * 10 + tenth
+  if tenths == 0 { fail Refusal.zero }
+  Tenths.of(tenths) else fail Refusal.too_large
 }

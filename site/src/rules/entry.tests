@@ -10,8 +10,11 @@ test "a measurement can be written in the usual ways" {
 test "what isn't plainly a measurement is refused" {
   expect read_range(
     each("", "0", "-3", "18-14", "14-", "1,200", "1.25", "1-2-3", "6 in", "9999999999999999999")
-  ) is none
+  ) fails _
 }
+
+expect read_range("999999.9").high == values.max_tenths
+expect read_range("1000000") fails Refusal.too_large
 
 test "a range reads back as it's shown" (range: Range) { expect read_range(range.text()) == range }
 

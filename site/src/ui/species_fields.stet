@@ -8,21 +8,19 @@ import ../rules/wording { tidy, tidy_words }
 import ./store
 
 pub view MeasureField(edit draft: Entry, trait: Trait, unit: Str, shows_problem: Bool) {
-  live is_wrong = shows_problem and @draft.is_misread(trait)
+  live refusal = if shows_problem { @draft.refusal(trait) } else { none }
 
   <div class="field">
     <label>
       "{trait.label} ({unit})"
       <input
         placeholder="Not recorded"
-        aria-invalid={@is_wrong}
+        aria-invalid={@refusal is not none}
         value={@draft.text(trait.id)}
         on.input={@draft.set_text(trait.id, value)}
       />
     </label>
-    if @is_wrong {
-      <small class="danger">"Write it like 14 or 14.5-18, smaller number first."</small>
-    }
+    if @refusal is some(refusal) { <small class="danger">{refusal.message}</small> }
   </div>
 }
 

@@ -59,7 +59,7 @@ test "mistakes are explained, and nothing is saved" {
   tab.type("Name", "Dunlin")
   tab.type("Length (cm)", "22-16")
   tab.click("Save species")
-  expect tab.is_visible("Write it like 14 or 14.5-18, smaller number first.")
+  expect tab.is_visible("The larger number is first. Put the smaller number first.")
   tab.click("Cancel")
   tab.click("Discard")
   expect chosen_birds(tab).size == 3 and tab.is_disabled("Undo")
