@@ -29,6 +29,12 @@ pub fn exported(tab: BrowserTab, choice: Str) -> TestFile {
   tab.downloads()[0]
 }
 
+pub fn restore_from(tab: BrowserTab, contents: [u8]) {
+  tab.add_file("backup.json", "application/json", contents)
+  tab.click("Backup")
+  tab.type(css("input[type=file]"), "backup.json")
+}
+
 // It has every block and as many birds as fit, and its last pair is unresolved.
 pub fn full_plate() -> Plate {
   names = [

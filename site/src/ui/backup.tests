@@ -1,14 +1,8 @@
 import test_tabs { BrowserTab, css, open_tab, role, wait }
-import ../helpers { title }
+import ../helpers { restore_from, title }
 import ../samples/sample_guide { first_guide }
 
 with test_tabs
-
-fn restore_from(tab: BrowserTab, contents: [u8]) {
-  tab.add_file("backup.json", "application/json", contents)
-  tab.click("Backup")
-  tab.type(css("input[type=file]"), "backup.json")
-}
 
 test "a backup carries the guide to another browser, and restoring it can be undone" {
   tab = open_tab("/")

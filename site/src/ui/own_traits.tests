@@ -1,6 +1,6 @@
 import json
 import test_tabs { BrowserTab, css, open_tab, role }
-import ../helpers { exported, pair_key }
+import ../helpers { exported, pair_key, restore_from }
 import ../rules/guide { Guide, unsaved_id }
 import ../rules/species { Species }
 import ../rules/wording { tidy_words }
@@ -177,4 +177,45 @@ test "Marks says that only words are compared beside an own trait of words, and 
   expect svg.contains("Habitat") and not svg.contains("compared")
   tab.set_printing(true)
   expect not tab.is_visible(remark)
+}
+
+fn record_eye_rings(alder: Str, willow: Str) -> BrowserTab {
+  tab = open_tab("/")
+  add_trait(tab, "Eye ring width", unit: "mm")
+  for (bird, width) in [("Alder", alder), ("Willow", willow)] {
+    tab.click("Edit {bird} Flycatcher")
+    tab.type("Eye ring width (mm)", width)
+    tab.click("Save species")
+    expect not tab.is_visible("Save species")
+  }
+
+  tab
+}
+
+test "an own measurement can be zero or start at zero, and only a blank is unknown" {
+  set_time_limit(120s)
+  (alder, willow, verdict) = each(
+    ("0-0.4", "0.5-1", "Eye ring width: 0–0.4 mm vs. 0.5–1 mm"),
+    ("0", "1", "Eye ring width: 0 mm vs. 1 mm"),
+    ("0", "0-1", "Unresolved: no trait shown here separates them"),
+    ("", "1", "Unresolved: no trait shown here separates them"),
+  )
+  expect pair_key(record_eye_rings(alder, willow))[6] == verdict
+}
+
+test "a zero is still there after a reload, in its form and in a restored backup" {
+  set_time_limit(120s)
+  tab = record_eye_rings("0", "1")
+  tab.reload()
+  expect pair_key(tab)[6] == "Eye ring width: 0 mm vs. 1 mm"
+  tab.click("Backup")
+  tab.click("Save a backup")
+
+  other = open_tab("/", browser: "phone")
+  restore_from(other, tab.downloads()[0].body)
+  other.click("Replace")
+  other.type("Open a plate", "Confusing Flycatchers")
+  expect pair_key(other)[6] == "Eye ring width: 0 mm vs. 1 mm"
+  other.click("Edit Alder Flycatcher")
+  expect other.value("Eye ring width (mm)") == "0"
 }
