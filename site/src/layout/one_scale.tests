@@ -103,7 +103,9 @@ test "so is each sample, with all of its markings" {
   expect_one_scale(birds, [:silhouettes], each(false, true), each(Format.all))
 }
 
-type Flock = List<(Build, Range, Range)> where 1 <= it.size <= max_birds
+// The form and backups refuse a length or a wingspan of zero.
+type BodySize = Range where it.low >= 1
+type Flock = List<(Build, BodySize, BodySize)> where 1 <= it.size <= max_birds
 
 test "and so are birds of any size" (flock: Flock, is_solid: Bool, format: Format) {
   set_time_limit(120s)

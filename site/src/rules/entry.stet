@@ -1,7 +1,7 @@
 // A species while it's being entered, and the checks that it has to pass.
 import unicode
 import ./species { Species }
-import ./traits { Trait }
+import ./traits { Trait, allows_zero }
 import ./values { Range, Tenths, Value }
 import ./wording { tidy, tidy_words }
 
@@ -21,7 +21,7 @@ pub fn Entry.text(self, trait_id: Str) -> Text { @typed.get(trait_id) else "" }
 
 pub fn Entry.set_text(edit self, trait_id: Str, text: Str) {
   @typed[trait_id] = text
-  @record(trait_id, Value.range(read_range(text)) catch _ { Value.unknown })
+  @record(trait_id, Value.range(read_measurement(trait_id, text)) catch _ { Value.unknown })
 }
 
 pub fn Entry.set_words(edit self, trait_id: Str, words: [Text]) {
@@ -46,7 +46,7 @@ pub fn Entry.name_problem(self, others: [Species]) -> Text? {
 // Why what was typed for a measurement can't be saved, if it can't.
 pub fn Entry.refusal(self, trait: Trait) -> Refusal? {
   if @text(trait.id).is_blank() { return none }
-  _ = read_range(@text(trait.id)) catch reason { return reason }
+  _ = read_measurement(trait.id, @text(trait.id)) catch reason { return reason }
   none
 }
 
@@ -86,6 +86,12 @@ pub table Refusal | message: Str {
   too_large       | "That number is too large. It has to be under a million."
 }
 
+fn read_measurement(trait_id: Str, text: Str) -> Range fails Refusal {
+  range = read_range(text)
+  if range.low == 0 and not allows_zero(trait_id) { fail Refusal.zero }
+  range
+}
+
 // Reads "14", "14.5-18" or "14 to 18".
 pub fn read_range(text: Str) -> Range fails Refusal {
   plain = text.replace("–", "-").replace("to", "-")
@@ -103,7 +109,5 @@ fn read_tenths(text: Str) -> Tenths fails Refusal {
   whole = before.parse_size_clamped() else fail Refusal.other_text
   tenth = decimals.parse_size_clamped() else fail Refusal.other_text
   if decimals.size > 1 { fail Refusal.second_decimal }
-  tenths = whole * 10 + tenth
-  if tenths == 0 { fail Refusal.zero }
-  Tenths.of(tenths) else fail Refusal.too_large
+  Tenths.of(whole * 10 + tenth) else fail Refusal.too_large
 }

@@ -9,7 +9,7 @@ test "a measurement can be written in the usual ways" {
 
 test "what isn't plainly a measurement is refused" {
   expect read_range(
-    each("", "0", "-3", "18-14", "14-", "1,200", "1.25", "1-2-3", "6 in", "9999999999999999999")
+    each("", "-3", "18-14", "14-", "1,200", "1.25", "1-2-3", "6 in", "9999999999999999999")
   ) fails _
 }
 
@@ -26,6 +26,14 @@ test "clearing a field makes its trait unknown, and a slip can't be saved" {
   entry.set_text("length", "")
   expect entry.finish([], standard) == Species { id: 1, name: "Wren" }
   expect entry.finish([Species { id: 2, name: "WREN" }], standard) is none
+}
+
+test "a built-in measurement of zero is refused, and never reaches the form's drawing" {
+  trait = each(standard.filter(it => it.kind is :measure(_)))
+  var entry = Entry(Species { id: 1, name: "Wren" })
+  entry.set_text(trait.id, each("0", "0-2"))
+  expect entry.refusal(trait) == Refusal.zero and entry.finish([], standard) is none
+  expect entry.bird.recorded.is_empty()
 }
 
 test "a word that isn't a choice stops the save until it's mended" {

@@ -1,7 +1,7 @@
 // Everything that the author has entered, and the ways in which it can change.
 import json { Json }
 import ./plate { Plate, Study }
-import ./species { Species }
+import ./species { Species, has_no_zero_size }
 import ./traits { Kind, Part, Trait, capitalized }
 import ./wording { tidy }
 
@@ -55,6 +55,9 @@ pub fn Guide.save_species(edit self, take bird: Species, plate_id: Int?, opened:
   claim every saved in @species {
     saved.id == @last_id or any other in old @species { other.id == saved.id }
   }
+
+  // A bird whose size was zero couldn't be drawn to scale.
+  claim every saved in @species { (old @species).has(saved) or has_no_zero_size(saved) }
 
   // Another tab may have deleted or replaced a trait while this species' form was open.
   current = @traits()

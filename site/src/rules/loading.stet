@@ -2,13 +2,17 @@
 import json
 import ./guide { Guide }
 import ./plate { Plate }
-import ./species { Species }
+import ./species { Species, has_no_zero_size }
 import ./traits { Trait }
 import ./values { Value }
 import ./wording { tidy_words }
 
 // Returns none for anything that the page itself couldn't have written, unless it can be mended.
 pub fn read_guide(text: Str) -> Guide? {
+  claim if result is some(loaded) {
+    every bird in loaded.species { has_no_zero_size(bird) }
+  }
+
   var book = try json.try_decode<Guide>(text)
   tidy_own_words(edit book)
   book.last_id = max(book.last_id, id_lists(book).flat_map(ids => ids).max() else 0)

@@ -7,8 +7,11 @@ const steps_per_unit = max_tenths + 1
 
 pub type Room = Int where 1 <= it <= 10_000
 
-// Something of a real size, in millimeters, that has to fit in so many units of the page.
-pub data Demand { millimeters: Tenths, room: Room }
+// Nothing that's drawn has a size of zero.
+pub type Millimeters = Tenths where it >= 1
+
+// Something of a real size that has to fit in so many units of the page.
+pub data Demand { millimeters: Millimeters, room: Room }
 
 pub type Scale { steps_per_millimeter: Int }
   where 1 <= steps_per_millimeter <= 10_000 * steps_per_unit
@@ -31,7 +34,7 @@ fn largest_for(demand: Demand) -> Int { demand.room * steps_per_unit / demand.mi
 
 fn Scale.steps(self, millimeters: Tenths) -> Int { millimeters * @steps_per_millimeter }
 
-pub proof fn keeps_proportions(scale: Scale, a: Tenths, b: Tenths) {
+pub proof fn keeps_proportions(scale: Scale, a: Millimeters, b: Millimeters) {
   claim scale.steps(a) * b == scale.steps(b) * a
 
   // No bird vanishes, and the smaller of two never looks as large as the other.
@@ -48,11 +51,11 @@ pub fn Scale.units(self, millimeters: Tenths) -> F64 {
 }
 
 // The longest round length, such as 5 cm or 20 cm, whose bar fits in `room`.
-pub fn Scale.bar_millimeters(self, room: Room) -> Tenths {
-  var best: Tenths = 1
+pub fn Scale.bar_millimeters(self, room: Room) -> Millimeters {
+  var best: Millimeters = 1
   for power in 0..7 {
     for digit in [1, 2, 5] {
-      length = Tenths(digit * 10.pow(power))
+      length = Millimeters(digit * 10.pow(power))
       if @steps(length) <= room * steps_per_unit { best = length }
     }
   }

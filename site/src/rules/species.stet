@@ -55,6 +55,12 @@ pub fn Species.range(self, measure: Standard) -> Range? {
   if @value(measure.name) is :range(range) { range } else { none }
 }
 
+pub spec fn has_no_zero_size(bird: Species) -> Bool {
+  every id, value in bird.recorded {
+    if id is "length" | "bill_length" | "wingspan" { not allows_size(value, 0) }
+  }
+}
+
 pub fn Species.words(self, trait_id: Str) -> List<Text> {
   if @value(trait_id) is :words(words) { words } else { [] }
 }

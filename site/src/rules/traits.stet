@@ -59,11 +59,15 @@ pub const months: List<Text> = [
   "Jan", "Feb", "Mar", "Apr", "May", "Jun", "Jul", "Aug", "Sep", "Oct", "Nov", "Dec",
 ]
 
+// A bird is drawn from its built-in measurements, so only the author's own can be zero.
+pub fn allows_zero(trait_id: Str) -> Bool { Standard.from_name(trait_id) is none }
+
 // Whether the value can be recorded for this trait. A word that isn't one of the choices, such as
 // "Gray", would pass for a difference from "gray".
 pub fn Trait.admits(self, value: Value) -> Bool {
   match (value, @kind) {
-    (:range(_), :measure(_)) | (:words(_), :free_words) => true
+    (:range(range), :measure(_)) => range.low > 0 or allows_zero(@id)
+    (:words(_), :free_words) => true
     (:words(words), :choice(choices)) => words.all(word => choices.has(word))
     else => false
   }

@@ -4,7 +4,7 @@ import ./phrases { says_unknown }
 pub const max_tenths = 9_999_999
 
 // Measurements are whole tenths of their unit, so that rounding never decides an overlap.
-pub type Tenths = Int where 1 <= it <= max_tenths
+pub type Tenths = Int where 0 <= it <= max_tenths
 
 // Both ends belong to the range.
 pub data Range { low: Tenths, high: Tenths } where low <= high
