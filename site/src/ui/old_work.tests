@@ -1,0 +1,49 @@
+// Work that was saved before there were plumages.
+import codec
+import sha256 { sha256 }
+import test_tabs { BrowserTab, open_tab, role }
+import ../helpers { exported, restore_from }
+
+with test_tabs
+
+// The last release without plumages saved this backup of its samples.
+const old_backup: Str = embed "before_plumages.json"
+
+fn open_old_work(is_backup: Bool) -> BrowserTab {
+  tab = open_tab("/")
+  if is_backup {
+    restore_from(tab, old_backup)
+    tab.click("Replace")
+    expect tab.is_visible("Restored 21 species and 4 plates.")
+  } else {
+    tab.store(:unsent, "guide", old_backup)
+    tab.reload()
+  }
+
+  tab
+}
+
+// Each digest is the start of the SHA-256 of the file that the same release exported.
+test "each old plate exports the same SVG as it did" {
+  set_time_limit(120s)
+  (title, layout, digest) = each(
+    ("Shorebirds of the Mudflats", "Print", "8c8053ebd7737560"),
+    ("Shorebirds of the Mudflats", "Phone", "8cc9a70f89bfe0bc"),
+    ("White Egrets", "Print", "af1860e0ac5205c8"),
+    ("White Egrets", "Phone", "d58675a08178e8b3"),
+    ("Hawks at the Feeder", "Print", "b64a36b1bb448bc2"),
+    ("Hawks at the Feeder", "Phone", "dea88e0a91d95251"),
+    ("Confusing Flycatchers", "Print", "f5afbb5598caffbc"),
+    ("Confusing Flycatchers", "Phone", "ee7360032faee806"),
+  )
+  tab = open_old_work(is_backup: true)
+  tab.type("Open a plate", title)
+  expect codec.hex(sha256(exported(tab, "{layout} drawing (SVG)").body))[..16] == digest
+}
+
+test "the old Mallard keeps its name, in a backup and in the browser" {
+  set_time_limit(120s)
+  tab = open_old_work(is_backup: each(true, false))
+  tab.click(role(:tab, "Species"))
+  expect tab.is_visible("Edit Mallard, male")
+}
