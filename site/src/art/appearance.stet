@@ -1,6 +1,6 @@
-// How a species is drawn. Where a trait takes several forms, the first that was recorded is used.
+// How a plumage is drawn. Where a trait takes several forms, the first that was recorded is used.
 import ../rules/looks { Bill, Breast, Color, Face, Head, Tail, Wing, case_name_for }
-import ../rules/species { Species }
+import ../rules/plumage { Plumage }
 import ../rules/traits { Standard }
 import ./shapes { Paint, paint_of }
 
@@ -20,7 +20,7 @@ pub data Appearance {
   back_paint: Paint,
 }
 
-pub fn of(bird: Species) -> Appearance {
+pub fn of(bird: Plumage) -> Appearance {
   Appearance {
     bill: Bill.from_name(form(bird, :bill_shape)),
     head: Head.from_name(form(bird, :head_shape)) else :rounded,
@@ -39,9 +39,9 @@ pub fn of(bird: Species) -> Appearance {
 }
 
 // The name of the case to draw, which is empty if the trait is unknown.
-fn form(bird: Species, trait: Standard) -> Text {
+fn form(bird: Plumage, trait: Standard) -> Text {
   words = bird.words(trait.name)
   case_name_for(words.first() else return "")
 }
 
-fn paint(bird: Species, trait: Standard) -> Paint { paint_of(Color.from_name(form(bird, trait))) }
+fn paint(bird: Plumage, trait: Standard) -> Paint { paint_of(Color.from_name(form(bird, trait))) }

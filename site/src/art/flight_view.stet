@@ -1,6 +1,6 @@
 // A bird in flight, seen from below with its head at the top.
 import ../rules/looks { Build }
-import ../rules/species { Species }
+import ../rules/plumage { Plumage }
 import ./appearance
 import ./geometry { Axis, Point, at, bounds_of, points, smooth }
 import ./parts { tail_outline }
@@ -28,7 +28,7 @@ const rounded_wing = smooth(points("""
 const pointed_wing = smooth(points("0,0 0.38,-0.3 0.7,-0.05 1,0.9 1,0.9 0.66,0.8 0.38,0.82 0,1"))
 
 // The shapes are exactly `span` wide and `length` tall, and start at zero.
-pub fn draw(bird: Species, length: F64, span: F64) -> List<Shape> {
+pub fn draw(bird: Plumage, length: F64, span: F64) -> List<Shape> {
   plan = plan_for(bird.build)
   tail = Axis {
     from: at(0, plan.tail * length),
@@ -84,12 +84,12 @@ fn body(plan: Plan) -> List<Point> {
 }
 
 test "a flying bird measures just its wingspan and its length" {
-  bounds = shapes.extent(draw(Species { id: 1, name: "Any", build: each(Build.all) }, 100, 170))
+  bounds = shapes.extent(draw(Plumage { build: each(Build.all) }, 100, 170))
   expect bounds.left.abs() + bounds.top.abs() < 0.001
   expect (bounds.right - 170.0).abs() + (bounds.bottom - 100.0).abs() < 0.001
 }
 
 test "it's no wider than even a very small wingspan" {
-  bounds = shapes.extent(draw(Species { id: 1, name: "Any", build: each(Build.all) }, 50, 10))
+  bounds = shapes.extent(draw(Plumage { build: each(Build.all) }, 50, 10))
   expect bounds.left.abs() + (bounds.right - 10.0).abs() < 0.001
 }

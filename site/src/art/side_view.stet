@@ -1,5 +1,5 @@
 // A whole bird, seen from the side.
-import ../rules/species { Species }
+import ../rules/plumage { Plumage }
 import ../rules/traits { Part }
 import ./appearance
 import ./geometry { Axis, Point, at }
@@ -14,7 +14,7 @@ pub fn Figure.anchor(self, part: Part) -> Point { @anchors[Int(part)] }
 
 // Draws a bird that measures `length` from the tip of its bill, along its neck, to the tip of its
 // tail.
-pub fn draw(bird: Species, length: F64) -> Figure {
+pub fn draw(bird: Plumage, length: F64) -> Figure {
   pose = postures.of(bird.build)
   bill = bill_axis(bird, pose)
   factor = length / (bill.from.distance(bill.to) + pose.body_length())
@@ -32,7 +32,7 @@ pub fn draw(bird: Species, length: F64) -> Figure {
 }
 
 // The shapes go from back to front.
-fn assemble(bird: Species, pose: Posture, bill: Axis) -> List<Shape> {
+fn assemble(bird: Plumage, pose: Posture, bill: Axis) -> List<Shape> {
   look = appearance.of(bird)
   var layers = parts.leg(pose, mix(look.leg_paint, ink, 25), parts.far_stride)
   layers.append(parts.leg(pose, mix(look.leg_paint, ink, 8), 0.0))
@@ -47,7 +47,7 @@ fn assemble(bird: Species, pose: Posture, bill: Axis) -> List<Shape> {
 const largest_bill_share = 0.5
 
 // A bill whose length is recorded takes its true share of the bird's length.
-fn bill_axis(bird: Species, pose: Posture) -> Axis {
+fn bill_axis(bird: Plumage, pose: Posture) -> Axis {
   (some(bill), some(whole)) = (bird.range(:bill_length), bird.range(:length)) else return pose.bill
 
   // Bills are recorded in millimeters, and birds in centimeters.

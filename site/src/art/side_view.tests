@@ -10,7 +10,7 @@ fn longest_reach(figure: Figure) -> F64 {
 }
 
 test "a bird with a straight neck measures its length from bill to tail" {
-  expect (longest_reach(draw(named("Field Sparrow"), 200.0)) - 200.0).abs() < 3.0
+  expect (longest_reach(draw(named("Field Sparrow").main(), 200.0)) - 200.0).abs() < 3.0
 }
 
 fn path_length(path: [Point]) -> F64 {
@@ -28,7 +28,7 @@ fn tip_of(figure: Figure, part: Part) -> Point {
 }
 
 test "every build measures its length along its neck, whether or not its bill is recorded" {
-  var bird = Species { id: 1, name: "Any", build: each(Build.all) }
+  var bird = Plumage { build: each(Build.all) }
   bird.recorded["bill_shape"] = :words(["dagger"])
   bird.recorded["tail_shape"] = :words(["rounded"])
   pose = postures.of(bird.build)
@@ -48,13 +48,13 @@ test "every build measures its length along its neck, whether or not its bill is
 }
 
 test "every build takes up about as much room as its length" {
-  figure = draw(Species { id: 1, name: "Unknown", build: each(Build.all) }, 100.0)
+  figure = draw(Plumage { build: each(Build.all) }, 100.0)
   expect 75.0 < max(figure.width, figure.height) <= 104.0
 }
 
 test "a recorded bill takes its share of the length" {
   pose = postures.of(:shorebird)
-  bill = bill_axis(named("Long-billed Curlew"), pose)
+  bill = bill_axis(named("Long-billed Curlew").main(), pose)
   length = bill.from.distance(bill.to)
   expect (length / (length + pose.body_length()) - 166.0 / 575.0).abs() < 0.001
 }
@@ -72,7 +72,7 @@ fn contains(shape: Shape, spot: Point) -> Bool {
 
 test "a recorded color shows at its own part's anchor" {
   trait = each(Standard.all.filter(it => it.name.ends_with("_color")))
-  var bird = Species { id: 1, name: "Any", build: each(Build.all) }
+  var bird = Plumage { build: each(Build.all) }
   bird.recorded[trait.name] = :words(["blue"])
   figure = draw(bird, 100.0)
   spot = figure.anchor(trait.part else panic("a color has no part"))

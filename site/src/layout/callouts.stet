@@ -7,7 +7,7 @@ import ../art/shapes { paper }
 import ../art/side_view { Figure }
 import ../rules/comparison { Callout }
 import ../rules/plate { letters }
-import ../rules/species { Species }
+import ../rules/bird { Bird }
 import ../rules/traits { Part }
 import ./strips { Align, Strip, accent, muted, stack, text }
 
@@ -18,7 +18,7 @@ const text_indent = 5.0
 data Flag { anchor: Point, pole: F64, callouts: List<Callout> }
 
 // Says what to look for, and which neighbors that rules out.
-pub fn wording(bird: Species, callout: Callout, room: F64, align: Align = :start) -> Strip {
+pub fn wording(bird: Bird, callout: Callout, room: F64, align: Align = :start) -> Strip {
   stack([
     text(callout.trait.phrase(bird.value(callout.trait.id)), :strong, room, accent, align),
     text("unlike {letters(callout.unlike)}", :small, room, muted, align),
@@ -28,7 +28,7 @@ pub fn wording(bird: Species, callout: Callout, room: F64, align: Align = :start
 // Draws the flags for a figure whose corner is at `left` and zero. Those above it have negative
 // positions, so this also returns how far up they reach.
 pub fn around(
-  bird: Species,
+  bird: Bird,
   callouts: [Callout],
   figure: Figure,
   left: F64,
@@ -75,7 +75,7 @@ fn flags(parts: [Part], callouts: [Callout], figure: Figure, left: F64, room: F6
   found
 }
 
-fn Flag.words(self, bird: Species, room: F64) -> Strip {
+fn Flag.words(self, bird: Bird, room: F64) -> Strip {
   stack(@callouts.map(callout => wording(bird, callout, room - @pole - text_indent)))
 }
 

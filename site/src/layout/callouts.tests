@@ -2,7 +2,7 @@ import ../rules/traits { Standard }
 import ../samples/sample_birds
 
 test "each flag points at its own part, and marks on one part share a flag" {
-  figure = side_view.draw(sample_birds.named("Willet"), 150.0)
+  figure = side_view.draw(sample_birds.named("Willet").main(), 150.0)
   marks = [Standard.bill_shape, :wing_pattern, :bill_color].map(it => Callout {
     trait: it.as_trait(),
     unlike: [1],

@@ -2,7 +2,7 @@
 import ../art/flight_view
 import ../rules/plate { Study, letter }
 import ../rules/scale { Scale }
-import ../rules/species { Species }
+import ../rules/bird { Bird }
 import ./formats { Format }
 import ./headings { heading_with_scale }
 import ./silhouettes { placeholder }
@@ -30,13 +30,13 @@ pub fn lay_out(study: Study, format: Format, scale: Scale) -> List<Strip> {
   rows
 }
 
-fn cell(bird: Species, position: Size, room: F64, scale: Scale) -> Strip {
+fn cell(bird: Bird, position: Size, room: F64, scale: Scale) -> Strip {
   name = stack([gap(6), text("{letter(position)}. {bird.name}", :strong, room, align: :middle)])
-  length = bird.range(:length) else return stack([placeholder("length", room), name])
-  span = bird.range(:wingspan) else return stack([placeholder("wingspan", room), name])
+  length = bird.drawn.range(:length) else return stack([placeholder("length", room), name])
+  span = bird.drawn.range(:wingspan) else return stack([placeholder("wingspan", room), name])
   (width, height) = (scale.units(span.middle()), scale.units(length.middle()))
   flying = Strip {
-    items: [:picture("{bird.name} in flight", flight_view.draw(bird, height, width))],
+    items: [:picture("{bird.name} in flight", flight_view.draw(bird.drawn, height, width))],
     height,
   }
 

@@ -1,6 +1,6 @@
 // The two shapes in which a plate is laid out, and the scale that each allows.
 import ../rules/scale { Demand, Room, Scale }
-import ../rules/species { Species }
+import ../rules/bird { Bird }
 import ../rules/traits { Standard }
 
 // `width` is that of the content, inside the margins.
@@ -27,7 +27,7 @@ pub fn Format.bird_columns(self, birds: Int) -> Int {
 const longest_bird = 280.0
 
 // The scale for a whole plate. A tenth of a centimeter is a millimeter.
-pub fn Format.scale_for(self, birds: [Species], shows_flight: Bool) -> Scale {
+pub fn Format.scale_for(self, birds: [Bird], shows_flight: Bool) -> Scale {
   // A figure and its perch can be a little wider than the bird is long.
   length_room = room(min(@column_width(@bird_columns(birds.size)) / 1.04, longest_bird))
   span_room = room(@column_width(@flight_columns))
@@ -39,7 +39,7 @@ fn room(width: F64) -> Room {
   Room(width.floor().to_int() else panic("a column has no width"))
 }
 
-fn demands(birds: [Species], measure: Standard, available: Room) -> List<Demand> {
-  ranges = birds.filter_map(bird => bird.range(measure))
+fn demands(birds: [Bird], measure: Standard, available: Room) -> List<Demand> {
+  ranges = birds.filter_map(bird => bird.drawn.range(measure))
   ranges.map(range => Demand { millimeters: range.middle(), room: available })
 }

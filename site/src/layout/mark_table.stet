@@ -1,7 +1,7 @@
 // The block that sets each bird's marks side by side.
 import ../rules/comparison { unlike }
 import ../rules/plate { Study, letter, letters }
-import ../rules/species { Species }
+import ../rules/bird { Bird }
 import ../rules/traits { Trait }
 import ./formats { Format }
 import ./headings { heading }
@@ -41,7 +41,7 @@ fn row(cells: [Strip], format: Format, columns: Int) -> Strip {
 }
 
 // Only a value that tells this bird from another stands out.
-fn cell(study: Study, bird: Species, mark: Trait, room: F64) -> Strip {
+fn cell(study: Study, bird: Bird, mark: Trait, room: F64) -> Strip {
   value = bird.value(mark.id)
   others = unlike(bird, study.birds, mark)
   if not value.is_known() { return text(mark.describe(value), :latin, room, muted) }

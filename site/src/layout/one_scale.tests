@@ -44,7 +44,7 @@ fn recorded_centimeters(bird: Species, measure: Str) -> F64 {
 
 // side_view.tests shows that the pattern measures its length from bill to tail.
 fn expect_perched(parts: [Shape], bird: Species, length: F64) {
-  pattern = side_view.draw(bird, 100.0).bird
+  pattern = side_view.draw(bird.main(), 100.0).bird
   expect parts.size == pattern.size
   expect is_enlarged(extent(parts), extent(pattern), length / 100.0)
   for layer, part in parts {

@@ -2,7 +2,9 @@
 import ../art/geometry { rectangle }
 import ../art/shapes { Shape, filled }
 import ../rules/plate { Study, letter }
-import ../rules/species { Presence, Species }
+import ../rules/bird { Bird }
+import ../rules/plumage { Presence }
+import ../rules/species { Species }
 import ../rules/traits { Standard, months }
 import ./formats { Format }
 import ./headings { heading }
@@ -54,18 +56,19 @@ fn month_names(format: Format) -> Strip {
   strip
 }
 
-fn row(bird: Species, position: Size, format: Format) -> Strip {
+fn row(bird: Bird, position: Size, format: Format) -> Strip {
   name = text("{letter(position)}. {bird.name}", :plain, names_width(format) - 6.0)
   height = name.height + 6.0
   var strip = Strip { height }
   strip.place(name, 0, 3)
-  if not bird.season().is_known() {
+  season = bird.value(Standard.season.name)
+  if not season.is_known() {
     strip.place(text("Season not recorded", :latin, 200, muted), month_left(format, 0) + 4.0, 3)
     return strip
   }
 
   var bars = List<Shape>()
-  for month, presence in bird.year {
+  for month, presence in bird.drawn.year {
     (left, thick) = (month_left(format, month), thickness(presence))
     strip.draw(rectangle(left, 0, 0.5, height), hairline)
     if presence != :absent {
@@ -76,9 +79,7 @@ fn row(bird: Species, position: Size, format: Format) -> Strip {
   }
 
   strip.draw(rectangle(format.width - 0.5, 0, 0.5, height), hairline)
-  strip.items.push(
-    :picture("{bird.name}: {Standard.season.as_trait().describe(bird.season())}", bars)
-  )
+  strip.items.push(:picture("{bird.name}: {Standard.season.as_trait().describe(season)}", bars))
   strip
 }
 
@@ -86,7 +87,8 @@ test "each month's bar is under that month, and is thick if the bird is common" 
   var bird = Species { id: 1, name: "Brant" }
   bird.year[0] = :common
   bird.year[11] = :scarce
-  some(:picture(name, bars)) = row(bird, 0, :print).items.last() else panic("there's no bar")
+  some(:picture(name, bars)) =
+    row(bird.whole(), 0, :print).items.last() else panic("there's no bar")
   expect name == "Brant: Dec–Jan"
   boxes = bars.map(bar => geometry.bounds_of(bar.points))
   expect boxes.map(box => (box.left, box.right, box.height().round()))

@@ -5,7 +5,7 @@ import ../art/shapes { ink, paper }
 import ../art/side_view
 import ../rules/plate { Block, Plate, Study }
 import ../rules/scale { Scale }
-import ../rules/species { Species }
+import ../rules/plumage { Plumage }
 import ../rules/traits { Standard }
 import ./flight
 import ./formats { Format }
@@ -19,7 +19,7 @@ import ./strips { Strip, gap, rule, stack, text }
 pub data Section { key block: Block, strips: List<Strip> }
 pub data Sheet { format: Format, title: Strip, sections: List<Section>, pair_key: List<Strip> }
 
-spec fn is_to_scale(drawn: F64, bird: Species, measure: Standard, by: Scale) -> Bool {
+spec fn is_to_scale(drawn: F64, bird: Plumage, measure: Standard, by: Scale) -> Bool {
   bird.range(measure) is some(recorded) and identical(drawn, by.units(recorded.middle()))
 }
 

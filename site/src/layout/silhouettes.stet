@@ -5,7 +5,7 @@ import ../art/side_view
 import ../rules/comparison { Callout, callouts_of }
 import ../rules/plate { Study, letter }
 import ../rules/scale { Scale }
-import ../rules/species { Species }
+import ../rules/bird { Bird }
 import ./callouts
 import ./formats { Format }
 import ./headings { heading_with_scale }
@@ -39,12 +39,12 @@ fn row(cells: [Cell], format: Format, columns: Int) -> Strip {
 fn cell(study: Study, position: Size, room: F64, scale: Scale, is_solid: Bool) -> Cell {
   bird = study.birds[position]
   marks = callouts_of(bird, study.birds, study.marks)
-  length = bird.range(:length) else {
+  length = bird.drawn.range(:length) else {
     drawing = placeholder("length", room)
     return Cell { ground: drawing.height, drawing, caption: caption(bird, position, marks, room) }
   }
 
-  figure = side_view.draw(bird, scale.units(length.middle()))
+  figure = side_view.draw(bird.drawn, scale.units(length.middle()))
   left = (room - figure.width) / 2.0
   (flags, rise) = callouts.around(bird, marks, figure, left, room)
   body = if is_solid { solid(figure.bird) } else { figure.bird }
@@ -73,7 +73,7 @@ pub fn placeholder(missing: Str, room: F64) -> Strip {
   strip
 }
 
-fn caption(bird: Species, position: Size, marks: [Callout], room: F64) -> Strip {
+fn caption(bird: Bird, position: Size, marks: [Callout], room: F64) -> Strip {
   names: List<Strip> = [
     text("{letter(position)}. {bird.name}", :bird_name, room, align: :middle),
     text(bird.latin, :latin, room, muted, :middle),

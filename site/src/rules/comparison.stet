@@ -1,6 +1,6 @@
 // Picks the marks for a plate, and says what they do and don't settle.
 import ./cover
-import ./species { Species, separates }
+import ./bird { Bird, separates }
 import ./traits { Trait }
 
 // More birds than this make a plate too crowded to read, and its key too long.
@@ -14,14 +14,14 @@ pub fn Pair.is_unresolved(self) -> Bool { @marks.is_empty() }
 // A mark on one bird, and the positions of the birds that it tells that one from.
 pub data Callout { trait: Trait, unlike: List<Size> }
 
-pub fn tell_apart(traits: [Trait], a: Species, b: Species) -> Bool {
+pub fn tell_apart(traits: [Trait], a: Bird, b: Bird) -> Bool {
   claim result == any trait in traits { separates(trait, a, b) }
 
   traits.any(trait => separates(trait, a, b))
 }
 
 // Picks the pinned traits, and the fewest others that separate all that can be separated.
-pub fn choose_marks(birds: [Species], usable: [Trait], pinned: [Text]) -> List<Trait> {
+pub fn choose_marks(birds: [Bird], usable: [Trait], pinned: [Text]) -> List<Trait> {
   require birds.size <= max_birds
 
   // No pair is left unresolved if a trait that may be used would have settled it.
@@ -45,7 +45,7 @@ pub fn choose_marks(birds: [Species], usable: [Trait], pinned: [Text]) -> List<T
   if loses_nothing { marks } else { usable }
 }
 
-fn search(birds: [Species], usable: [Trait], pinned: [Text]) -> List<Text> {
+fn search(birds: [Bird], usable: [Trait], pinned: [Text]) -> List<Text> {
   var settled = u32(0)
   for trait in usable {
     if pinned.has(trait.id) { settled |= pair_bits(birds, trait) }
@@ -55,7 +55,7 @@ fn search(birds: [Species], usable: [Trait], pinned: [Text]) -> List<Text> {
 }
 
 // Has a bit for each pair of birds, which is set if the trait separates them.
-fn pair_bits(birds: [Species], trait: Trait) -> u32 {
+fn pair_bits(birds: [Bird], trait: Trait) -> u32 {
   var bits = u32(0)
   for second, b in birds {
     for a in birds[..second] {
@@ -67,7 +67,7 @@ fn pair_bits(birds: [Species], trait: Trait) -> u32 {
 }
 
 // Whether a pair lists just the marks that separate its two birds.
-pub spec fn is_truthful(pair: Pair, birds: [Species], marks: [Trait]) -> Bool {
+pub spec fn is_truthful(pair: Pair, birds: [Bird], marks: [Trait]) -> Bool {
   pair.first < pair.second < birds.size
     and pair.marks == marks.filter(mark => separates(mark, birds[pair.first], birds[pair.second]))
 }
@@ -76,7 +76,7 @@ pub spec fn has_pair(pairs: [Pair], first: Int, second: Int) -> Bool {
   any pair in pairs { pair.first == first and pair.second == second }
 }
 
-pub fn pairs_of(birds: [Species], marks: [Trait]) -> List<Pair> {
+pub fn pairs_of(birds: [Bird], marks: [Trait]) -> List<Pair> {
   // Every two birds get a verdict.
   claim every second in 0..birds.size {
     every first in 0..second { has_pair(result, first, second) }
@@ -103,7 +103,7 @@ pub fn pairs_of(birds: [Species], marks: [Trait]) -> List<Pair> {
 }
 
 // The positions of the birds that `mark` tells `bird` from.
-pub fn unlike(bird: Species, birds: [Species], mark: Trait) -> List<Size> {
+pub fn unlike(bird: Bird, birds: [Bird], mark: Trait) -> List<Size> {
   claim every other in result { other < birds.size and separates(mark, bird, birds[other]) }
   claim every other in 0..birds.size {
     if separates(mark, bird, birds[other]) { result.has(other) }
@@ -117,7 +117,7 @@ pub fn unlike(bird: Species, birds: [Species], mark: Trait) -> List<Size> {
   others
 }
 
-pub fn callouts_of(bird: Species, birds: [Species], marks: [Trait]) -> List<Callout> {
+pub fn callouts_of(bird: Bird, birds: [Bird], marks: [Trait]) -> List<Callout> {
   claim every callout in result {
     marks.has(callout.trait) and not callout.unlike.is_empty() and every other in callout.unlike {
       other < birds.size and separates(callout.trait, bird, birds[other])

@@ -1,9 +1,10 @@
 import random
+import ./species { Species }
 import ./values { Value }
 
 // A bird is written as a word for each trait. Each letter is a form that the trait takes in that
 // bird, and "?" is unknown.
-fn birds_from(rows: [Text]) -> List<Species> {
+fn birds_from(rows: [Text]) -> List<Bird> {
   List.filled_by(rows.size, id => {
     var bird = Species { id, name: rows[id] }
     for column, forms in rows[id].words().list() {
@@ -13,7 +14,7 @@ fn birds_from(rows: [Text]) -> List<Species> {
       }
     }
 
-    bird
+    bird.whole()
   })
 }
 

@@ -53,7 +53,7 @@ pub fn Entry.refusal(self, trait: Trait) -> Refusal? {
 // The words that were typed for a trait, but aren't among its choices.
 pub fn Entry.stray_words(self, trait: Trait) -> List<Text> {
   :choice(choices) = trait.kind else return []
-  @bird.words(trait.id).filter(word => not choices.has(word))
+  @bird.main().words(trait.id).filter(word => not choices.has(word))
 }
 
 // The species to save, or none while anything is wrong.
@@ -67,7 +67,7 @@ pub fn Entry.finish(self, others: [Species], traits: [Trait]) -> Species? {
   claim if result is some(saved) {
     every trait in traits {
       if trait.kind is :choice(choices) {
-        every word in saved.words(trait.id) { choices.has(word) }
+        every word in saved.main().words(trait.id) { choices.has(word) }
       }
     }
   }

@@ -41,13 +41,14 @@ test "a word that isn't a choice stops the save until it's mended" {
   entry.set_words("leg_color", ["yellow", "slate"])
   expect entry.finish([], standard) is none
   entry.set_words("leg_color", ["yellow", "Grey or black"])
-  expect entry.finish([], standard)?.value("leg_color") == Value.words(["yellow", "gray", "black"])
+  expect entry.finish([], standard)?.main().value("leg_color")
+    == Value.words(["yellow", "gray", "black"])
 }
 
 fn song(typed: Text) -> Value {
   var entry = Entry(Species { id: 1, name: "Wren" })
   entry.set_words("own-1", [typed])
-  entry.bird.value("own-1")
+  entry.bird.main().value("own-1")
 }
 
 test "a value that's typed as unknown never counts" {

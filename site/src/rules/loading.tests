@@ -1,8 +1,8 @@
 import ../samples/sample_guide { first_guide }
+import ./bird { separates }
 import ./entry { Entry }
 import ./guide { unsaved_id }
 import ./plate { Block }
-import ./species { separates }
 import ./values { Range }
 
 test "a file that isn't a sound guide is refused" {
@@ -107,7 +107,7 @@ test "an own measurement is kept as it's typed, and only a blank is unknown" (
 
   birds = read_guide(json.encode(book))?.species else panic("the guide can't be read")
   for at, measured in [first, second] {
-    value = birds[at].value(width.id)
+    value = birds[at].main().value(width.id)
     expect value.is_known() == (measured is not none)
     if measured is some(it) {
       expect value is :range(range) and range.low == it.from and range.high == it.to
@@ -115,7 +115,7 @@ test "an own measurement is kept as it's typed, and only a blank is unknown" (
   }
 
   is_apart = (first, second) is (some(a), some(b)) and (a.to < b.from or b.to < a.from)
-  expect separates(width, birds[0], birds[1]) == is_apart
+  expect separates(width, birds[0].whole(), birds[1].whole()) == is_apart
 }
 
 test "a backup in which a built-in measurement starts at zero is refused" {

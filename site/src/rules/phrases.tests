@@ -1,14 +1,15 @@
 // Types two values of an own trait as the form would, and asks whether that tells two birds apart.
 import random
+import ./bird { Bird, separates }
 import ./entry { Entry }
-import ./species { Species, separates }
+import ./species { Species }
 import ./traits { Trait }
 import ./values
 
-fn singing(typed: Text) -> Species {
+fn singing(typed: Text) -> Bird {
   var entry = Entry(Species { id: 1, name: "Wren" })
   entry.set_words("own-1", [typed])
-  entry.bird
+  entry.bird.whole()
 }
 
 fn differ(a: Text, b: Text) -> Bool {

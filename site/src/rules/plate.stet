@@ -1,4 +1,5 @@
 // A plate as its author has set it up, and the study that follows from that.
+import ./bird { Bird }
 import ./comparison { Pair, choose_marks, has_pair, is_truthful, max_birds, pairs_of, tell_apart }
 import ./species { Species }
 import ./traits { Trait }
@@ -67,7 +68,7 @@ pub fn Plate.set_usage(edit self, trait_id: Str, usage: Usage) {
 // The birds on a plate, the marks that are shown, and the verdict on each pair. It's never saved,
 // so it can't fall behind the records that it comes from.
 pub type Study {
-  pub readonly birds: List<Species>,
+  pub readonly birds: List<Bird>,
   pub readonly marks: List<Trait>,
   pub readonly pairs: List<Pair>,
 }
@@ -97,7 +98,7 @@ pub fn Plate.study(self, library: [Species], traits: [Trait]) -> Study {
     if @pinned.has(trait.id) and not @left_out.has(trait.id) { result.marks.has(trait) }
   }
 
-  birds = @bird_ids.filter_map(id => library.first_where(bird => bird.id == id))
+  birds = @bird_ids.filter_map(id => library.first_where(bird => bird.id == id)?.whole())
   marks = choose_marks(birds, @usable(traits), @pinned)
   Study { pairs: pairs_of(birds, marks), birds, marks }
 }

@@ -1,7 +1,8 @@
 // The species that a new guide starts with. They're read from birds.txt as the page is built, so a
 // slip in that file stops the build.
 import ../rules/looks { Build, word_for }
-import ../rules/species { Presence, Species, Year }
+import ../rules/plumage { Presence, Year }
+import ../rules/species { Species }
 import ../rules/traits { Standard }
 import ../rules/values { Range, Tenths, Value }
 
@@ -58,7 +59,7 @@ fn read_value(trait: Standard, text: Str) -> Value {
 }
 
 test "an entry is read as it's written" {
-  bird = named("Lesser Yellowlegs")
+  bird = named("Lesser Yellowlegs").main()
   expect bird.range(:length) == Range { low: 230, high: 270 }
   expect bird.value("face") == :words(["eye ring"])
   expect bird.year[1..4] == [Presence.absent, :scarce, :common]

@@ -2,6 +2,7 @@
 import icons { Icon }
 import text_search
 import widgets/combobox { Combobox }
+import ../rules/bird { Bird }
 import ../rules/comparison { max_birds }
 import ../rules/plate { letter }
 import ../rules/species { Species }
@@ -12,16 +13,16 @@ import ./store
 
 // Enter picks the first, so that's any bird whose whole name was typed. Those of the same build as
 // one that's chosen come next, since they're the likely lookalikes.
-fn suggestions(library: [Species], chosen: [Species], typed: Str) -> List<Species> {
+fn suggestions(library: [Species], chosen: [Bird], typed: Str) -> List<Species> {
   others = library.filter(bird => not chosen.any(it => it.id == bird.id))
   matching = others.filter(bird => text_search.contains("{bird.name} {bird.latin}", typed.trim()))
   matching.sorted_by(bird => {
-    is_alike = chosen.any(it => it.build == bird.build)
+    is_alike = chosen.any(it => it.drawn.build == bird.build)
     (tidy(bird.name) != tidy(typed), not is_alike, bird.name[..])
   })
 }
 
-pub view BirdPicker(birds: [Species]) {
+pub view BirdPicker(birds: [Bird]) {
   var typed = ""
   live options = suggestions(store.current.species, birds, @typed)
 
@@ -64,17 +65,17 @@ pub view BirdPicker(birds: [Species]) {
   </section>
 }
 
-view ChosenBird(bird: Species, position: Int) {
+view ChosenBird(bird: Bird, position: Int) {
   fn remove(id: Int) { store.change_plate(it => it.remove_bird(id)) }
 
   <li>
-    <Portrait bird={bird}/>
+    <Portrait plumage={bird.drawn}/>
     <span>"{letter(position)}. {bird.name}"</span>
     <button
       class="ghost icon small"
       aria-label="Edit {bird.name}"
       data-tip="Edit its record"
-      on.click={species_form.open(bird)}
+      on.click={species_form.open(bird.id)}
     >
       <Icon name={icons.pencil}/>
     </button>

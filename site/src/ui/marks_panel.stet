@@ -45,8 +45,8 @@ view Unresolved(study: Study, pair: Pair) {
   <div class="unresolved">
     <strong>"{a.name} vs. {b.name} is unresolved."</strong>
     <p>{advice.remedy(study, pair, store.current.traits())}</p>
-    <button class="link" on.click={species_form.open(a)}>"Open {a.name}"</button>
-    <button class="link" on.click={species_form.open(b)}>"Open {b.name}"</button>
+    <button class="link" on.click={species_form.open(a.id)}>"Open {a.name}"</button>
+    <button class="link" on.click={species_form.open(b.id)}>"Open {b.name}"</button>
   </div>
 }
 

@@ -141,7 +141,7 @@ test "what's typed for an own trait is what's recorded, whatever is on offer and
   tab.click("Edit Ruff")
   tab.type(css("input[aria-label='Song']"), "trill")
   tab.press(each("enter", "tab"))
-  wanted = Set.of(book.species[1].words("own-2") + ["trill"])
+  wanted = Set.of(book.species[1].main().words("own-2") + ["trill"])
   expect Set.of(tab.texts(css(".chip > :first-child"))) == wanted
 }
 

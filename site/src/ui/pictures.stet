@@ -2,7 +2,7 @@
 import ../art/shapes { Shape, color }
 import ../art/side_view
 import ../layout/strips { Label, Strip }
-import ../rules/species { Species }
+import ../rules/plumage { Plumage }
 
 pub view Polygon(shape: Shape) {
   <polygon
@@ -14,8 +14,8 @@ pub view Polygon(shape: Shape) {
 }
 
 // A bird by itself, which fills its box and so isn't to any scale.
-pub view Portrait(bird: Species) {
-  live figure = side_view.draw(bird, 200.0)
+pub view Portrait(plumage: Plumage) {
+  live figure = side_view.draw(plumage, 200.0)
 
   <svg
     class="portrait"

@@ -2,7 +2,7 @@
 import text_search
 import widgets/combobox { MultiSelect, Option }
 import ../rules/entry { Entry }
-import ../rules/species { Presence }
+import ../rules/plumage { Presence }
 import ../rules/traits { Trait, months }
 import ../rules/wording { tidy, tidy_words }
 import ./store
@@ -27,7 +27,7 @@ pub view MeasureField(edit draft: Entry, trait: Trait, unit: Str, shows_problem:
 // Offering the words that other species use keeps one thing from going by two names.
 fn words_for(trait: Trait) -> List<Text> {
   if trait.kind is :choice(choices) { return choices }
-  tidy_words(store.current.species.flat_map(bird => bird.words(trait.id)))
+  tidy_words(store.current.species.flat_map(bird => bird.main().words(trait.id)))
 }
 
 // Enter picks the first that isn't chosen. That may complete one of a fixed list, but the author's
@@ -44,7 +44,7 @@ fn as_options(words: [Text]) -> List<Option> {
 
 pub view WordsField(edit draft: Entry, trait: Trait) {
   var typed = ""
-  live offered = matching(trait, tidy(@typed), @draft.bird.words(trait.id))
+  live offered = matching(trait, tidy(@typed), @draft.bird.main().words(trait.id))
   live strays = @draft.stray_words(trait)
 
   // Even a fixed list takes any word, since the field would otherwise drop what it doesn't know.
@@ -54,8 +54,8 @@ pub view WordsField(edit draft: Entry, trait: Trait) {
       aria-label={trait.label}
       allows_custom={true}
       aria-invalid={not @strays.is_empty()}
-      placeholder={if @draft.bird.words(trait.id).is_empty() { "Not recorded" } else { "" }}
-      chosen={as_options(@draft.bird.words(trait.id))}
+      placeholder={if @draft.bird.main().words(trait.id).is_empty() { "Not recorded" } else { "" }}
+      chosen={as_options(@draft.bird.main().words(trait.id))}
       options={as_options(@offered)}
       on.search={@typed = value}
       on.change={@draft.set_words(trait.id, value.map(it => it.value))}

@@ -16,8 +16,8 @@ var opened: Species? = none
 // The plate that a new species goes on once it's saved.
 var destination: Int? = none
 
-pub fn open(bird: Species) {
-  @opened = bird
+pub fn open(id: Int) {
+  @opened = store.current.species.first_where(it => it.id == id)
   @destination = none
 }
 
@@ -139,7 +139,7 @@ view Form(original: Species) {
 view Identity(edit draft: Entry, others: [Species], shows_problem: Bool) {
   live problem = if shows_problem { @draft.name_problem(others) } else { none }
 
-  <Portrait bird={@draft.bird}/>
+  <Portrait plumage={@draft.bird.main()}/>
   <label>
     "Name" <input autofocus aria-invalid={@problem is not none} value={edit @draft.bird.name}/>
   </label>

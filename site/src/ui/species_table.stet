@@ -3,7 +3,7 @@ import fields
 import icons { Icon }
 import extra/data_table { DataTable, column }
 import ../rules/guide { Guide }
-import ../rules/species { Species }
+import ../rules/bird { Bird }
 import ../rules/traits { Standard }
 import ./pictures { Portrait }
 import ./species_form
@@ -24,13 +24,13 @@ data Row {
 
 Row is fields.Fields
 
-fn row_for(bird: Species, book: Guide) -> Row {
+fn row_for(bird: Bird, book: Guide) -> Row {
   Row {
     id: bird.id,
     name: bird.name,
     latin: bird.latin,
-    build: bird.build.label,
-    length: bird.range(:length).map(range => Int(range.middle())),
+    build: bird.drawn.build.label,
+    length: bird.drawn.range(:length).map(range => Int(range.middle())),
     length_text: described(bird, :length),
     season: described(bird, :season),
     known: book.traits().count(trait => bird.value(trait.id).is_known()),
@@ -38,7 +38,7 @@ fn row_for(bird: Species, book: Guide) -> Row {
   }
 }
 
-fn described(bird: Species, trait: Standard) -> Text {
+fn described(bird: Bird, trait: Standard) -> Text {
   trait.as_trait().describe(bird.value(trait.name))
 }
 
@@ -51,7 +51,7 @@ pub view SpeciesTable() {
     column("known", "Traits recorded", searchable: false),
     column("plates", "On plates", searchable: false),
   ]
-  live rows = store.current.species.map(bird => row_for(bird, store.current))
+  live rows = store.current.species.map(bird => row_for(bird.whole(), store.current))
   live table = data_table.table(@rows, row => "{row.id}", @columns, default_sort: "name")
 
   <section class="library stack">
@@ -83,9 +83,9 @@ view NameCell(id: Int) {
   <button
     class="plain row-link species-name"
     aria-label="Edit {bird.name}"
-    on.click={species_form.open(bird)}
+    on.click={species_form.open(id)}
   >
-    <Portrait bird={bird}/>
+    <Portrait plumage={bird.main()}/>
     <span><strong>{bird.name}</strong><i class="muted">{bird.latin}</i></span>
   </button>
 }

@@ -115,6 +115,6 @@ test "whatever another tab does while a form is open, saving it loses the work o
   expect after.species.filter(it => it != typed) == before.species.filter(it => it != opened)
   expect typed.name == "Red-backed Sandpiper"
   for trait in after.own_traits {
-    expect typed.words(trait.id) == if trait.label == "Song" { ["trill"] } else { [] }
+    expect typed.main().words(trait.id) == if trait.label == "Song" { ["trill"] } else { [] }
   }
 }
