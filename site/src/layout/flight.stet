@@ -32,11 +32,11 @@ pub fn lay_out(study: Study, format: Format, scale: Scale) -> List<Strip> {
 
 fn cell(bird: Bird, position: Size, room: F64, scale: Scale) -> Strip {
   name = stack([gap(6), text("{letter(position)}. {bird.name}", :strong, room, align: :middle)])
-  length = bird.drawn.range(:length) else return stack([placeholder("length", room), name])
-  span = bird.drawn.range(:wingspan) else return stack([placeholder("wingspan", room), name])
+  length = bird.drawn().range(:length) else return stack([placeholder("length", room), name])
+  span = bird.drawn().range(:wingspan) else return stack([placeholder("wingspan", room), name])
   (width, height) = (scale.units(span.middle()), scale.units(length.middle()))
   flying = Strip {
-    items: [:picture("{bird.name} in flight", flight_view.draw(bird.drawn, height, width))],
+    items: [:picture("{bird.name} in flight", flight_view.draw(bird.drawn(), height, width))],
     height,
   }
 

@@ -40,6 +40,6 @@ fn room(width: F64) -> Room {
 }
 
 fn demands(birds: [Bird], measure: Standard, available: Room) -> List<Demand> {
-  ranges = birds.filter_map(bird => bird.drawn.range(measure))
+  ranges = birds.filter_map(bird => bird.drawn().range(measure))
   ranges.map(range => Demand { millimeters: range.middle(), room: available })
 }

@@ -68,7 +68,7 @@ fn row(bird: Bird, position: Size, format: Format) -> Strip {
   }
 
   var bars = List<Shape>()
-  for month, presence in bird.drawn.year {
+  for month, presence in bird.year() {
     (left, thick) = (month_left(format, month), thickness(presence))
     strip.draw(rectangle(left, 0, 0.5, height), hairline)
     if presence != :absent {

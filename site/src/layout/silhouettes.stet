@@ -39,12 +39,12 @@ fn row(cells: [Cell], format: Format, columns: Int) -> Strip {
 fn cell(study: Study, position: Size, room: F64, scale: Scale, is_solid: Bool) -> Cell {
   bird = study.birds[position]
   marks = callouts_of(bird, study.birds, study.marks)
-  length = bird.drawn.range(:length) else {
+  length = bird.drawn().range(:length) else {
     drawing = placeholder("length", room)
     return Cell { ground: drawing.height, drawing, caption: caption(bird, position, marks, room) }
   }
 
-  figure = side_view.draw(bird.drawn, scale.units(length.middle()))
+  figure = side_view.draw(bird.drawn(), scale.units(length.middle()))
   left = (room - figure.width) / 2.0
   (flags, rise) = callouts.around(bird, marks, figure, left, room)
   body = if is_solid { solid(figure.bird) } else { figure.bird }

@@ -33,12 +33,18 @@ fn unpunctuated(form: Str) -> Text {
   plain.words().list().join(" ")
 }
 
+// A list of forms that has been read, so that it can be compared with several others.
+pub type Phrasing { readings: List<Reading>, terms: List<List<Text>> }
+
+pub fn Phrasing.new(forms: [Text]) -> Phrasing {
+  Phrasing { readings: readings(forms), terms: forms.map(form => terms_in(form)) }
+}
+
 // Whether a form in one list could be read as saying the same as a form in the other. A doubtful
 // case counts, since a pair that's flagged misleads nobody, and a false mark does.
-pub fn could_overlap(these: [Text], those: [Text]) -> Bool {
-  (others, other_terms) = (readings(those), those.map(form => terms_in(form)))
-  readings(these).any(reading => others.any(other => reading.meets(other)))
-    or these.map(form => terms_in(form)).any(a => other_terms.any(b => one_contains_other(a, b)))
+pub fn Phrasing.could_overlap(self, other: Phrasing) -> Bool {
+  @readings.any(a => other.readings.any(b => a.meets(b)))
+    or @terms.any(a => other.terms.any(b => one_contains_other(a, b)))
 }
 
 // "bog and thicket" overlaps "thicket", but "not streaked" doesn't overlap "streaked".

@@ -168,7 +168,7 @@ test "phrases still differ if each has a word of its own, or one only denies the
 }
 
 test "any text can be read, and overlaps itself" (form: Text, others: List<Text>) {
-  expect could_overlap(others + [form], [form])
+  expect Phrasing(others + [form]).could_overlap(Phrasing([form]))
 }
 
 test "no built-in choice is taken for an unknown" {

@@ -10,8 +10,13 @@ pub type Year = List<Presence> where it.size == 12
 
 pub const no_season: Year = List.filled(12, Presence.absent)
 
+// A plumage's id tells it from the others of its species, and outlasts a change of name.
+pub const main_id = 0
+
 // `recorded` goes by a trait's id, and a trait that isn't in it is unknown.
 pub data Plumage {
+  key id: Int = main_id,
+  name: Text = "",
   build: Build = :songbird,
   recorded: Map<Text, Value> = Map(),
   year: Year = no_season,

@@ -74,6 +74,21 @@ pub fn are_apart(a: Value, b: Value) -> Bool {
   }
 }
 
+// The value of a bird that may show either. Words that say "not sure" are kept, and so make the
+// whole list unknown.
+pub fn Value.widened(self, other: Value) -> Value {
+  match (self, other) {
+    (:range(x), :range(y)) => :range(Range { low: min(x.low, y.low), high: max(x.high, y.high) })
+    (:words(xs), :words(ys)) if not xs.is_empty() and not ys.is_empty() => :words(union(xs, ys))
+    (:months(xs), :months(ys)) if not xs.is_empty() and not ys.is_empty() => :months(union(xs, ys))
+    else => :unknown
+  }
+}
+
+fn union(first: [Text], second: [Text]) -> List<Text> {
+  first + second.filter(word => not first.has(word))
+}
+
 // The size at which a species is drawn.
 pub fn Range.middle(self) -> Tenths {
   claim @low <= result <= @high

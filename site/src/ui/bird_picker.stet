@@ -17,7 +17,7 @@ fn suggestions(library: [Species], chosen: [Bird], typed: Str) -> List<Species> 
   others = library.filter(bird => not chosen.any(it => it.id == bird.id))
   matching = others.filter(bird => text_search.contains("{bird.name} {bird.latin}", typed.trim()))
   matching.sorted_by(bird => {
-    is_alike = chosen.any(it => it.drawn.build == bird.build)
+    is_alike = chosen.any(it => it.drawn().build == bird.build)
     (tidy(bird.name) != tidy(typed), not is_alike, bird.name[..])
   })
 }
@@ -69,7 +69,7 @@ view ChosenBird(bird: Bird, position: Int) {
   fn remove(id: Int) { store.change_plate(it => it.remove_bird(id)) }
 
   <li>
-    <Portrait plumage={bird.drawn}/>
+    <Portrait plumage={bird.drawn()}/>
     <span>"{letter(position)}. {bird.name}"</span>
     <button
       class="ghost icon small"

@@ -29,8 +29,8 @@ fn row_for(bird: Bird, book: Guide) -> Row {
     id: bird.id,
     name: bird.name,
     latin: bird.latin,
-    build: bird.drawn.build.label,
-    length: bird.drawn.range(:length).map(range => Int(range.middle())),
+    build: bird.drawn().build.label,
+    length: bird.drawn().range(:length).map(range => Int(range.middle())),
     length_text: described(bird, :length),
     season: described(bird, :season),
     known: book.traits().count(trait => bird.value(trait.id).is_known()),
