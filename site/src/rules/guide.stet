@@ -60,8 +60,7 @@ pub fn Guide.save_species(edit self, take bird: Species, plate_id: Int?, opened:
   claim every saved in @species { (old @species).has(saved) or has_no_zero_size(saved) }
 
   // Another tab may have deleted or replaced a trait while this species' form was open.
-  current = @traits()
-  bird.recorded.retain((id, value) => current.any(trait => trait.id == id and trait.admits(value)))
+  bird.fit_to(@traits())
 
   place = @species.find_where(other => other == opened)
   bird_id = if place is some(position) { @species[position].id } else { @take_id() }
@@ -98,7 +97,7 @@ pub fn Guide.add_trait(edit self, label: Str, kind: Kind, part: Part?) {
 
 pub fn Guide.remove_trait(edit self, id: Str) {
   @own_traits.retain(trait => trait.id != id)
-  for edit bird in @species { _ = bird.recorded.swap_remove(id) }
+  for edit bird in @species { bird.forget_trait(id) }
   for edit plate in @plates { plate.set_usage(id, :auto) }
 }
 

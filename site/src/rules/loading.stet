@@ -2,7 +2,8 @@
 import json
 import ./guide { Guide }
 import ./plate { Plate }
-import ./species { Species, has_no_zero_size }
+import ./plumage { main_id }
+import ./species { OtherPlumage, Species, has_no_zero_size, is_admitted }
 import ./traits { Trait }
 import ./values { Value }
 import ./wording { tidy_words }
@@ -28,9 +29,14 @@ pub fn read_guide(text: Str) -> Guide? {
 // Earlier versions saved "bog or thicket" as one form. Refusing that would lose the author's work.
 fn tidy_own_words(edit book: Guide) {
   for edit bird in book.species {
-    for trait in book.own_traits {
-      if edit bird.recorded.get(trait.id) is some(:words(words)) { words = tidy_words(words) }
-    }
+    tidy_record(edit bird.recorded, book.own_traits)
+    for edit other in bird.other_plumages { tidy_record(edit other.own, book.own_traits) }
+  }
+}
+
+fn tidy_record(edit recorded: Map<Text, Value>, own_traits: [Trait]) {
+  for trait in own_traits {
+    if edit recorded.get(trait.id) is some(:words(words)) { words = tidy_words(words) }
   }
 }
 
@@ -47,8 +53,23 @@ fn has_sound_ids(book: Guide) -> Bool {
 fn are_distinct(numbers: [Int]) -> Bool { Set.of(numbers).size == numbers.size }
 
 fn is_sound_species(bird: Species, traits: [Trait]) -> Bool {
-  bird.recorded.all((id, value) => traits.any(trait => trait.id == id and trait.admits(value)))
-    and bird.recorded.all((_, value) => not repeats_a_word(value))
+  bird.recorded.all((id, value) => is_sound_value(id, value, traits))
+    and bird.has_sound_plumage_names()
+    and are_distinct(bird.other_plumages.map(other => other.id))
+    and bird.other_plumages.all(other => is_sound_plumage(other, traits))
+}
+
+fn is_sound_plumage(other: OtherPlumage, traits: [Trait]) -> Bool {
+  other.id > main_id and Size.of(other.id) is not none and other.own.all((id, value) => {
+    if value != :unknown { return is_sound_value(id, value, traits) }
+
+    // An unknown season is kept as a year with no months.
+    traits.any(trait => trait.id == id and trait.kind != :season)
+  })
+}
+
+fn is_sound_value(trait_id: Str, value: Value, traits: [Trait]) -> Bool {
+  is_admitted(trait_id, value, traits) and not repeats_a_word(value)
 }
 
 fn repeats_a_word(value: Value) -> Bool {

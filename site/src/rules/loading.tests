@@ -126,3 +126,67 @@ test "a backup in which a built-in measurement starts at zero is refused" {
   expect read_guide(saved.replace("7777", "1")) is not none
   expect read_guide(saved.replace("7777", "0").replace("7778", each("0", "20"))) is none
 }
+
+fn guide_with_plumages(count: Size = 3) -> Guide {
+  var book = Guide { species: [], plates: [], own_traits: [], last_id: 0 }
+  book.add_trait("Call", :free_words, none)
+  var teal = Species { id: unsaved_id, name: "Teal", main_name: "male" }
+  teal.recorded["own-1"] = :words(["dry trill"])
+  teal.other_plumages = List.filled_by(count - 1, at => OtherPlumage {
+    id: 11 + at,
+    name: ["female", "juvenile", "eclipse", "chick", "hybrid"][at],
+  })
+
+  teal.other_plumages[0].own["length"] = :range(Range { low: 300, high: 330 })
+  teal.other_plumages[0].own["crown_color"] = :words(["brown"])
+  teal.other_plumages[0].own["own-1"] = :words(["quack"])
+  teal.other_plumages[1].own["own-1"] = :unknown
+  teal.other_plumages[1].year = plumage.no_season
+  book.save_species(teal, none)
+  book
+}
+
+test "a backup whose plumages break a rule is refused" {
+  book = guide_with_plumages(6)
+  saved = json.encode(book)
+  expect read_guide(saved) == book
+  (from, to) = each(
+    (`"female"`, `" Male "`),
+    (`"female"`, `"JUVENILE"`),
+    (`"female"`, `" "`),
+    (`"male"`, `""`),
+    (`"id":11`, `"id":12`),
+    (`"id":11`, `"id":0`),
+    (`"id":11`, `"id":9223372036854775807`),
+    (`"other_plumages":[`, `"other_plumages":[{"id":1,"name":"seventh"},`),
+    (`"low":300`, `"low":0`),
+    (`"brown"`, `"slate"`),
+    (`"brown"`, `"brown","brown"`),
+    (`"crown_color"`, `"wingspan"`),
+    (`"own-1":"unknown"`, `"own-9":"unknown"`),
+    (`"own-1":"unknown"`, `"season":"unknown"`),
+  )
+  expect saved.contains(from) and read_guide(saved.replace(from, to)) is none
+}
+
+test "a plumage's alternatives are read as several forms too" {
+  saved = json.encode(guide_with_plumages()).replace("quack", "Quack or peep")
+  expect read_guide(saved)?.species[0].plumages()[1].words("own-1") == ["quack", "peep"]
+}
+
+test "a deleted trait leaves every plumage, even one whose form was open" {
+  var book = guide_with_plumages()
+  open = copy book.species[0]
+  book.remove_trait("own-1")
+  if each(false, true) { book.save_species(open, none, opened: open) }
+  expect not json.encode(book).contains("own-1") and read_guide(json.encode(book)) == book
+}
+
+test "a value that a replaced trait can't have doesn't fall back to the main plumage's" {
+  var book = guide_with_plumages()
+  var teal = copy book.species[0]
+  book.own_traits[0].kind = :measure("s")
+  teal.recorded["own-1"] = :range(Range { low: 10, high: 20 })
+  book.save_species(teal, none, opened: copy book.species[0])
+  expect book.species[0].plumages().map(it => it.value("own-1").is_known()) == [true, false, false]
+}

@@ -2,7 +2,9 @@
 import ./bird { Bird }
 import ./looks { Build }
 import ./plumage { Plumage, Year, main_id, no_season }
+import ./traits { Trait }
 import ./values { Value, allows_size }
+import ./wording { tidy }
 
 pub const max_plumages = 6
 
@@ -42,8 +44,48 @@ pub fn Species.whole(self) -> Bird {
   Bird { id: @id, name: @name, latin: @latin, plumages: @plumages() }
 }
 
-pub spec fn has_no_zero_size(bird: Species) -> Bool {
-  every id, value in bird.recorded {
+// Drops what's recorded for any other trait, and any value that its trait doesn't admit.
+pub fn Species.fit_to(edit self, traits: [Trait]) {
+  @recorded.retain((id, value) => is_admitted(id, value, traits))
+  for edit other in @other_plumages {
+    other.own.retain((id, _) => traits.any(trait => trait.id == id))
+
+    // Dropping it would have the plumage fall back to the main one's value.
+    for id, edit value in other.own {
+      if not is_admitted(id, value, traits) { value = :unknown }
+    }
+  }
+}
+
+pub fn is_admitted(trait_id: Str, value: Value, traits: [Trait]) -> Bool {
+  traits.any(trait => trait.id == trait_id and trait.admits(value))
+}
+
+pub fn Species.forget_trait(edit self, id: Str) {
+  _ = @recorded.swap_remove(id)
+  for edit other in @other_plumages { _ = other.own.swap_remove(id) }
+}
+
+// Why a plumage can't have the name that it has, if it can't.
+pub fn Species.plumage_name_problem(self, name: Str) -> Text? {
+  wanted = tidy(name)
+  if wanted.is_empty() { return "Give the plumage a name." }
+  names = [@main_name] + @other_plumages.map(other => other.name)
+  is_taken = names.count(other => tidy(other) == wanted) > 1
+  if is_taken { "Another plumage of this species has this name." } else { none }
+}
+
+pub fn Species.has_sound_plumage_names(self) -> Bool {
+  @plumage_name_problem(@main_name) is none
+    and @other_plumages.all(other => @plumage_name_problem(other.name) is none)
+}
+
+spec fn is_above_zero(recorded: Map<Text, Value>) -> Bool {
+  every id, value in recorded {
     if id is "length" | "bill_length" | "wingspan" { not allows_size(value, 0) }
   }
+}
+
+pub spec fn has_no_zero_size(bird: Species) -> Bool {
+  is_above_zero(bird.recorded) and every other in bird.other_plumages { is_above_zero(other.own) }
 }
