@@ -1,39 +1,150 @@
 // A species while it's being entered, and the checks that it has to pass.
 import unicode
-import ./species { Species }
-import ./traits { Trait, allows_zero }
+import ./plumage { Presence, main_id, no_season }
+import ./species { OtherPlumage, Species, max_plumages }
+import ./traits { Standard, Trait, allows_zero }
 import ./values { Range, Tenths, Value }
 import ./wording { tidy, tidy_words }
 
-// Measurements are kept in `typed`, by their traits' ids, since half of one may not be a range.
-pub data Entry { bird: Species, typed: Map<Text, Text> }
+// Where a plumage gets a trait's value from.
+pub type Source = same | own | unknown
+
+// A plumage's id, and a trait's.
+type Field = (Int, Text)
+
+// Measurements are kept in `typed`, since half of one may not be a range. An own value that's
+// still empty is recorded as unknown, so `set_unknown` has the fields that were chosen to be.
+pub data Entry {
+  bird: Species,
+  typed: Map<Field, Text>,
+  set_unknown: Set<Field>,
+  last_plumage_id: Int,
+}
 
 pub fn Entry.new(bird: Species) -> Entry {
-  var typed = Map<Text, Text>()
+  var typed = Map<Field, Text>(), set_unknown = Set<Field>()
   for id, value in bird.recorded {
-    if value is :range(range) { typed[id] = range.text() }
+    if value is :range(range) { typed[(main_id, id)] = range.text() }
   }
 
-  Entry { bird, typed }
+  for other in bird.other_plumages {
+    if other.year == no_season { set_unknown.add((other.id, Standard.season.name)) }
+    for id, value in other.own {
+      if value is :range(range) { typed[(other.id, id)] = range.text() }
+      if value == :unknown { set_unknown.add((other.id, id)) }
+    }
+  }
+
+  last_plumage_id = bird.other_plumages.map(other => other.id).max() else main_id
+  Entry { bird, typed, set_unknown, last_plumage_id }
 }
 
-pub fn Entry.text(self, trait_id: Str) -> Text { @typed.get(trait_id) else "" }
-
-pub fn Entry.set_text(edit self, trait_id: Str, text: Str) {
-  @typed[trait_id] = text
-  @record(trait_id, Value.range(read_measurement(trait_id, text)) catch _ { Value.unknown })
+// Whether an edit to one plumage, other than the main one, has left the rest as they were.
+spec fn spares_others(before: Species, after: Species, plumage_id: Int) -> Bool {
+  plumage_id == main_id or every plumage in before.plumages() {
+    plumage.id == plumage_id or after.plumages().has(plumage)
+  }
 }
 
-pub fn Entry.set_words(edit self, trait_id: Str, words: [Text]) {
-  @record(trait_id, :words(tidy_words(words)))
+// A deleted plumage's id isn't used again here, or the new one would take its place on plates.
+pub fn Entry.add_plumage(edit self) {
+  claim spares_others(old @bird, @bird, old @last_plumage_id + 1)
+
+  if 1 + @bird.other_plumages.size >= max_plumages { return }
+  @last_plumage_id += 1
+  @bird.other_plumages.push(OtherPlumage { id: @last_plumage_id, name: "" })
 }
 
-fn Entry.record(edit self, trait_id: Str, value: Value) {
-  if value == :unknown or value == :words([]) {
+pub fn Entry.remove_plumage(edit self, plumage_id: Int) {
+  claim spares_others(old @bird, @bird, plumage_id)
+
+  @bird.other_plumages.retain(other => other.id != plumage_id)
+}
+
+pub fn Entry.rename_plumage(edit self, plumage_id: Int, name: Str) {
+  claim spares_others(old @bird, @bird, plumage_id)
+
+  if edit @bird.other(plumage_id) is some(other) { other.name = name }
+  if plumage_id == main_id { @bird.main_name = name }
+}
+
+pub fn Entry.source(self, trait_id: Str, plumage_id: Int) -> Source {
+  other = @bird.other(plumage_id) else return :own
+  differs = if trait_id == Standard.season.name {
+    other.year is not none
+  } else {
+    other.own.has(trait_id)
+  }
+
+  if not differs {
+    :same
+  } else if @set_unknown.has((plumage_id, trait_id)) {
+    :unknown
+  } else {
+    :own
+  }
+}
+
+// An own value starts out empty.
+pub fn Entry.set_source(edit self, trait_id: Str, source: Source, plumage_id: Int) {
+  claim spares_others(old @bird, @bird, plumage_id)
+
+  if source == @source(trait_id, plumage_id) { return }
+  edit other = @bird.other(plumage_id) else return
+  if trait_id == Standard.season.name {
+    other.year = if source == :same { none } else { no_season }
+  } else if source == :same {
+    _ = other.own.swap_remove(trait_id)
+  } else {
+    other.own[trait_id] = :unknown
+  }
+
+  field: Field = (plumage_id, trait_id)
+  _ = @typed.swap_remove(field)
+  if source == :unknown { @set_unknown.add(field) } else { _ = @set_unknown.swap_remove(field) }
+}
+
+pub fn Entry.text(self, trait_id: Str, plumage_id: Int = main_id) -> Text {
+  @typed.get((plumage_id, trait_id)) else ""
+}
+
+// The words that were entered for this plumage, and not any that it follows.
+pub fn Entry.words(self, trait_id: Str, plumage_id: Int = main_id) -> List<Text> {
+  if @source(trait_id, plumage_id) == :same { return [] }
+  @bird.plumage(plumage_id)?.words(trait_id) else []
+}
+
+pub fn Entry.set_text(edit self, trait_id: Str, text: Str, plumage_id: Int = main_id) {
+  claim spares_others(old @bird, @bird, plumage_id)
+
+  @typed[(plumage_id, trait_id)] = text
+  value = Value.range(read_measurement(trait_id, text)) catch _ { Value.unknown }
+  @record(trait_id, value, plumage_id)
+}
+
+pub fn Entry.set_words(edit self, trait_id: Str, words: [Text], plumage_id: Int = main_id) {
+  claim spares_others(old @bird, @bird, plumage_id)
+
+  forms = tidy_words(words)
+  @record(trait_id, if forms.is_empty() { :unknown } else { :words(forms) }, plumage_id)
+}
+
+fn Entry.record(edit self, trait_id: Str, value: Value, plumage_id: Int) {
+  if plumage_id != main_id {
+    if edit @bird.other(plumage_id) is some(other) { other.own[trait_id] = value }
+  } else if value == :unknown {
     _ = @bird.recorded.swap_remove(trait_id)
   } else {
     @bird.recorded[trait_id] = value
   }
+}
+
+pub fn Entry.set_month(edit self, month: Int, presence: Presence, plumage_id: Int) {
+  claim spares_others(old @bird, @bird, plumage_id)
+
+  if plumage_id == main_id { @bird.year[month] = presence }
+  edit other = @bird.other(plumage_id) else return
+  if edit other.year is some(year) { year[month] = presence }
 }
 
 pub fn Entry.name_problem(self, others: [Species]) -> Text? {
@@ -44,16 +155,28 @@ pub fn Entry.name_problem(self, others: [Species]) -> Text? {
 }
 
 // Why what was typed for a measurement can't be saved, if it can't.
-pub fn Entry.refusal(self, trait: Trait) -> Refusal? {
-  if @text(trait.id).is_blank() { return none }
-  _ = read_measurement(trait.id, @text(trait.id)) catch reason { return reason }
+pub fn Entry.refusal(self, trait: Trait, plumage_id: Int = main_id) -> Refusal? {
+  text = @text(trait.id, plumage_id)
+  if text.is_blank() { return none }
+  _ = read_measurement(trait.id, text) catch reason { return reason }
   none
 }
 
 // The words that were typed for a trait, but aren't among its choices.
-pub fn Entry.stray_words(self, trait: Trait) -> List<Text> {
+pub fn Entry.stray_words(self, trait: Trait, plumage_id: Int) -> List<Text> {
   :choice(choices) = trait.kind else return []
-  @bird.main().words(trait.id).filter(word => not choices.has(word))
+  @words(trait.id, plumage_id).filter(word => not choices.has(word))
+}
+
+// The ids of the plumages in which something has to be mended.
+pub fn Entry.faulty_plumages(self, traits: [Trait]) -> List<Int> {
+  @bird.plumages()
+    .filter(it => {
+      @bird.plumage_name_problem(it.name) is not none
+        or traits.any(trait => @refusal(trait, it.id) is not none)
+        or traits.any(trait => not @stray_words(trait, it.id).is_empty())
+    })
+    .map(it => it.id)
 }
 
 // The species to save, or none while anything is wrong.
@@ -63,19 +186,39 @@ pub fn Entry.finish(self, others: [Species], traits: [Trait]) -> Species? {
     identical(saved.recorded, @bird.recorded) and saved.year == @bird.year
   }
 
+  claim if result is some(saved) {
+    saved.other_plumages.size == @bird.other_plumages.size
+      and every at in 0..saved.other_plumages.size {
+        identical(saved.other_plumages[at], OtherPlumage {
+          ..@bird.other_plumages[at],
+          name: saved.other_plumages[at].name,
+        })
+      }
+  }
+
   // No misspelled choice is saved, to pass for a difference later.
   claim if result is some(saved) {
     every trait in traits {
       if trait.kind is :choice(choices) {
-        every word in saved.main().words(trait.id) { choices.has(word) }
+        every plumage in saved.plumages() {
+          every word in plumage.words(trait.id) { choices.has(word) }
+        }
       }
     }
   }
 
   if @name_problem(others) is not none { return none }
-  if traits.any(trait => @refusal(trait) is not none) { return none }
-  if traits.any(trait => not @stray_words(trait).is_empty()) { return none }
-  Species { ..@bird, name: unicode.trim(@bird.name), latin: unicode.trim(@bird.latin) }
+  if not @faulty_plumages(traits).is_empty() { return none }
+  Species {
+    ..@bird,
+    name: unicode.trim(@bird.name),
+    latin: unicode.trim(@bird.latin),
+    main_name: unicode.trim(@bird.main_name),
+    other_plumages: @bird.other_plumages.map(it => OtherPlumage {
+      ..it,
+      name: unicode.trim(it.name),
+    }),
+  }
 }
 
 pub table Refusal | message: Str {

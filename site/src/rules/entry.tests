@@ -72,3 +72,84 @@ test "a value that only looks like an unknown one still counts" {
 
 expect are_apart(song("buzz"), song("trill"))
 expect song("buzz or unknown") == :words(["buzz", "unknown"])
+
+const female = 1
+
+fn teal() -> Entry {
+  var entry = Entry(Species { id: 1, name: "Teal", main_name: "male" })
+  entry.set_text("length", "34-38")
+  entry.set_words("bill_color", ["black"])
+  entry.set_month(0, :common, main_id)
+  entry.add_plumage()
+  entry.rename_plumage(female, " female ")
+  entry
+}
+
+fn saved_female(entry: Entry, trait_id: Str) -> Value {
+  saved = entry.finish([], standard) else panic("it was refused")
+  saved.plumages()[1].value(trait_id)
+}
+
+test "a plumage starts as the same, and follows later changes to the main one" {
+  var entry = teal()
+  expect standard.all(trait => entry.source(trait.id, female) == :same)
+  entry.set_words("bill_color", ["yellow"])
+  entry.set_month(1, :scarce, main_id)
+  expect saved_female(entry, "bill_color") == :words(["yellow"])
+  expect saved_female(entry, "season") == :months(["Jan", "Feb"])
+  expect entry.finish([], standard)?.plumages().map(it => it.name) == ["male", "female"]
+}
+
+test "neither unknown nor an own value that's left empty falls back, until it's the same again" {
+  var entry = teal()
+  (id, source) = (each("length", "bill_color", "season"), each(Source.own, Source.unknown))
+  entry.set_source(id, source, female)
+  expect entry.source(id, female) == source and not saved_female(entry, id).is_known()
+
+  var reopened = Entry(entry.finish([], standard) else panic("it was refused"))
+  expect reopened.source(id, female) == :unknown
+  reopened.set_source(id, :same, female)
+  expect saved_female(reopened, id) == entry.bird.main().value(id)
+}
+
+test "an own value that's cleared is unknown" {
+  var entry = teal()
+  for id in ["length", "bill_color"] { entry.set_source(id, :own, female) }
+  entry.set_text("length", "30-33", plumage_id: female)
+  entry.set_words("bill_color", ["orange"], plumage_id: female)
+  expect saved_female(entry, "length") == :range(Range { low: 300, high: 330 })
+  expect saved_female(entry, "bill_color") == :words(["orange"])
+  entry.set_text("length", "", plumage_id: female)
+  entry.set_words("bill_color", [], plumage_id: female)
+  expect ["length", "bill_color"].all(id => saved_female(entry, id) == :unknown)
+}
+
+test "a slip in any plumage stops the save, until that trait is the same or unknown" {
+  var entry = teal()
+  id = each("length", "bill_color")
+  entry.set_source(id, :own, female)
+  if id == "length" {
+    entry.set_text(id, each("0-2", "5.75"), plumage_id: female)
+  } else {
+    entry.set_words(id, ["slate"], plumage_id: female)
+  }
+
+  expect entry.finish([], standard) is none and entry.faulty_plumages(standard) == [female]
+  entry.set_source(id, each(Source.same, Source.unknown), female)
+  expect entry.finish([], standard) is not none
+}
+
+test "a plumage's name can't be blank or repeat another, whatever its capitals or outer spaces" {
+  var entry = teal()
+  (id, name) = each((female, " Male "), (female, ""), (main_id, "FEMALE"), (main_id, "\u{a0}"))
+  entry.rename_plumage(id, name)
+  expect entry.finish([], standard) is none
+}
+
+test "there's no seventh plumage, the main one stays, and a deleted one's id isn't used again" {
+  var entry = teal()
+  entry.remove_plumage(main_id)
+  entry.remove_plumage(female)
+  for _ in 0..7 { entry.add_plumage() }
+  expect entry.bird.plumages().map(it => it.id) == [main_id, 2, 3, 4, 5, 6]
+}

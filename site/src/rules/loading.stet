@@ -54,7 +54,7 @@ fn are_distinct(numbers: [Int]) -> Bool { Set.of(numbers).size == numbers.size }
 
 fn is_sound_species(bird: Species, traits: [Trait]) -> Bool {
   bird.recorded.all((id, value) => is_sound_value(id, value, traits))
-    and bird.has_sound_plumage_names()
+    and bird.plumages().all(it => bird.plumage_name_problem(it.name) is none)
     and are_distinct(bird.other_plumages.map(other => other.id))
     and bird.other_plumages.all(other => is_sound_plumage(other, traits))
 }

@@ -40,6 +40,15 @@ pub fn Species.plumages(self) -> List<Plumage> {
   [@main()] + @other_plumages.map(other => other.filled_in(@main()))
 }
 
+pub fn Species.plumage(self, id: Int) -> Plumage? {
+  if id == main_id { @main() } else { @other(id)?.filled_in(@main()) }
+}
+
+// This is none for the main plumage too.
+pub fn Species.other(self, id: Int) -> edit OtherPlumage? {
+  @other_plumages.first_where(other => other.id == id)
+}
+
 pub fn Species.whole(self) -> Bird {
   Bird { id: @id, name: @name, latin: @latin, plumages: @plumages() }
 }
@@ -73,11 +82,6 @@ pub fn Species.plumage_name_problem(self, name: Str) -> Text? {
   names = [@main_name] + @other_plumages.map(other => other.name)
   is_taken = names.count(other => tidy(other) == wanted) > 1
   if is_taken { "Another plumage of this species has this name." } else { none }
-}
-
-pub fn Species.has_sound_plumage_names(self) -> Bool {
-  @plumage_name_problem(@main_name) is none
-    and @other_plumages.all(other => @plumage_name_problem(other.name) is none)
 }
 
 spec fn is_above_zero(recorded: Map<Text, Value>) -> Bool {

@@ -45,7 +45,7 @@ fn as_options(words: [Text]) -> List<Option> {
 pub view WordsField(edit draft: Entry, trait: Trait) {
   var typed = ""
   live offered = matching(trait, tidy(@typed), @draft.bird.main().words(trait.id))
-  live strays = @draft.stray_words(trait)
+  live strays = @draft.stray_words(trait, plumage.main_id)
 
   // Even a fixed list takes any word, since the field would otherwise drop what it doesn't know.
   <div class="field">
