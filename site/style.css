@@ -145,6 +145,12 @@
 .identity .portrait { width: 100%; height: 13rem; padding: 0.75rem; border-radius: var(--radius); background: #fffdf7 }
 .record p { font-size: 0.9rem }
 .app .record h3:not(:first-child) { margin-top: 0.75rem }
+.record [role="tablist"] { flex-wrap: wrap; margin: 0 }
+.record [role="tab"] { max-width: 100%; white-space: normal; overflow-wrap: anywhere }
+.record [role="tabpanel"] { --gap: 0.6rem }
+.record [role="tabpanel"] > select { max-width: 16rem }
+.plumage-name { align-items: end }
+.plumage-name label { flex: 0 1 20rem }
 
 .species-dialog footer {
   position: sticky;
@@ -159,6 +165,9 @@
 .species-dialog footer p { flex: 1 }
 .fields { display: grid; grid-template-columns: repeat(auto-fill, minmax(13rem, 1fr)); gap: 0.75rem }
 .field { display: grid; grid-template-columns: minmax(0, 1fr); align-content: start; gap: 0.3rem }
+.field > label { display: contents }
+.field .caption { order: -1 }
+.followed { padding: 0.4rem 0.7rem; border: 1px dashed var(--border); border-radius: var(--radius); overflow-wrap: anywhere }
 .field .multi-select input { flex: 1 1 1.5rem; width: 1.5rem; min-width: 0 }
 
 .months { display: grid; grid-template-columns: repeat(6, 1fr); gap: 2px }
@@ -178,7 +187,8 @@
 }
 
 @media screen and (width >= 760px) {
-  .species-dialog form { grid-template-columns: 18rem minmax(0, 1fr) }
+  .species-dialog form { grid-template-columns: 18rem minmax(0, 1fr); background: linear-gradient(to right, var(--panel) 18rem, transparent 0) }
+  .identity { position: sticky; top: 0; align-self: start }
   .months { grid-template-columns: repeat(12, 1fr) }
   .workbench { grid-template: auto 1fr / 19rem minmax(0, 1fr) }
   .desk { grid-area: 1 / 2 / 3 }

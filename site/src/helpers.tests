@@ -4,6 +4,8 @@ import ./layout/formats { Format }
 import ./layout/sheet { Sheet }
 import ./rules/guide { Guide }
 import ./rules/plate { Block, Plate }
+import ./rules/species { OtherPlumage, Species }
+import ./rules/values { Range }
 import ./samples/sample_birds
 import ./samples/sample_guide { first_guide }
 
@@ -49,12 +51,62 @@ pub fn full_plate() -> Plate {
   }
 }
 
-pub fn open_plate(shown: Plate) -> BrowserTab {
-  tab = open_tab("/")
-  tab.store(:unsent, "guide", json.encode(Guide { ..first_guide, plates: [shown] }))
-  tab
-}
+pub fn open_plate(shown: Plate) -> BrowserTab { open_guide(Guide { ..first_guide, plates: [shown] }) }
 
 pub fn sheet_for(shown: Plate, format: Format) -> Sheet {
   sheet.lay_out(shown, first_guide.study(shown), format)
+}
+
+// The rest is for the cases of plumages, which start from a Teal and a Garganey.
+fn duck(id: Int, name: Str, crown: Str, length: Range) -> Species {
+  var bird = Species { id, name, build: :duck }
+  bird.recorded["crown_color"] = :words([crown])
+  bird.recorded["bill_color"] = :words(["black"])
+  bird.recorded["length"] = :range(length)
+  bird
+}
+
+pub fn ducks() -> Guide {
+  var female = OtherPlumage { id: 1, name: "female" }
+  female.own["crown_color"] = :words(["brown"])
+  female.own["length"] = :range(Range { low: 300, high: 330 })
+  male = duck(1, "Teal", "rufous", Range { low: 340, high: 380 })
+  Guide {
+    species: [
+      Species { ..male, main_name: "male", other_plumages: [female] },
+      duck(2, "Garganey", "brown", Range { low: 370, high: 410 }),
+    ],
+    plates: [Plate { id: 1, title: "Ducks", bird_ids: [1, 2], blocks: [:silhouettes, :seasons] }],
+    own_traits: [],
+    last_id: 2,
+  }
+}
+
+pub fn open_guide(book: Guide) -> BrowserTab {
+  tab = open_tab("/")
+  tab.store(:unsent, "guide", json.encode(book))
+  tab
+}
+
+pub const unresolved = "Unresolved: no trait shown here separates them"
+
+// The key's verdict on each pair, without the birds' names.
+pub fn verdicts(tab: BrowserTab) -> List<Text> {
+  pair_key(tab)[1..].chunks(2).map(entry => entry[1])
+}
+
+// Replaces a field's words with one, and doesn't press Enter.
+pub fn replace_word(tab: BrowserTab, label: Str, from: Str?, to: Str) {
+  if from is some(word) { tab.click("Remove: {word}") }
+  tab.type(css("input[aria-label='{label}']"), to)
+}
+
+pub fn set_source(tab: BrowserTab, plumage: Str, label: Str, source: Str) {
+  tab.click(role(:tab, plumage))
+  tab.type("{label} in this plumage", source)
+}
+
+pub fn add_plumage(tab: BrowserTab, name: Str) {
+  tab.click("Add plumage")
+  tab.type("Plumage name", name)
 }

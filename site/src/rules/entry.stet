@@ -109,7 +109,7 @@ pub fn Entry.text(self, trait_id: Str, plumage_id: Int = main_id) -> Text {
 }
 
 // The words that were entered for this plumage, and not any that it follows.
-pub fn Entry.words(self, trait_id: Str, plumage_id: Int = main_id) -> List<Text> {
+pub fn Entry.words(self, trait_id: Str, plumage_id: Int) -> List<Text> {
   if @source(trait_id, plumage_id) == :same { return [] }
   @bird.plumage(plumage_id)?.words(trait_id) else []
 }

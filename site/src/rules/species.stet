@@ -53,6 +53,16 @@ pub fn Species.whole(self) -> Bird {
   Bird { id: @id, name: @name, latin: @latin, plumages: @plumages() }
 }
 
+// The words that any plumage has for a trait.
+pub fn Species.words_used(self, trait_id: Str) -> List<Text> {
+  var used: List<Text> = if @recorded.get(trait_id) is some(:words(words)) { words } else { [] }
+  for other in @other_plumages {
+    if other.own.get(trait_id) is some(:words(words)) { used.extend(words) }
+  }
+
+  used
+}
+
 // Drops what's recorded for any other trait, and any value that its trait doesn't admit.
 pub fn Species.fit_to(edit self, traits: [Trait]) {
   @recorded.retain((id, value) => is_admitted(id, value, traits))

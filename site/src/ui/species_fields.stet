@@ -1,33 +1,67 @@
-// The fields in which a species' traits and seasons are entered.
+// The fields in which a plumage's traits and seasons are entered.
 import text_search
 import widgets/combobox { MultiSelect, Option }
-import ../rules/entry { Entry }
-import ../rules/plumage { Presence }
-import ../rules/traits { Trait, months }
+import ../rules/entry { Entry, Source }
+import ../rules/plumage { Plumage, Presence, main_id }
+import ../rules/traits { Standard, Trait, months }
 import ../rules/wording { tidy, tidy_words }
 import ./store
 
-pub view MeasureField(edit draft: Entry, trait: Trait, unit: Str, shows_problem: Bool) {
-  live refusal = if shows_problem { @draft.refusal(trait) } else { none }
+pub fn shown_name(plumage_name: Str) -> Text {
+  if tidy(plumage_name).is_empty() { "unnamed" } else { plumage_name.trim() }
+}
 
+view SourceChoice(edit draft: Entry, trait: Trait, plumage_id: Int) {
+  if plumage_id != main_id {
+    <select
+      aria-label="{trait.label} in this plumage"
+      value={@draft.source(trait.id, plumage_id)}
+      on.change={@draft.set_source(trait.id, value, plumage_id)}
+    >
+      <option value={Source.same.name}>"Same as {shown_name(@draft.bird.main_name)}"</option>
+      <option value={Source.own.name}>"Its own"</option>
+      <option value={Source.unknown.name}>"Unknown"</option>
+    </select>
+  }
+}
+
+fn caption(trait: Trait) -> Text {
+  if trait.kind is :measure(unit) { "{trait.label} ({unit})" } else { trait.label }
+}
+
+pub view TraitField(edit draft: Entry, trait: Trait, plumage: Plumage, shows_problem: Bool) {
   <div class="field">
-    <label>
-      "{trait.label} ({unit})"
-      <input
-        placeholder="Not recorded"
-        aria-invalid={@refusal is not none}
-        value={@draft.text(trait.id)}
-        on.input={@draft.set_text(trait.id, value)}
-      />
-    </label>
-    if @refusal is some(refusal) { <small class="danger">{refusal.message}</small> }
+    <SourceChoice draft={edit @draft} trait={trait} plumage_id={plumage.id}/>
+    if @draft.source(trait.id, plumage.id) != :own {
+      <span class="caption">{caption(trait)}</span>
+      <p class="followed muted">{trait.describe(plumage.value(trait.id))}</p>
+    } else if trait.kind is :measure(_) {
+      <MeasureField draft={edit @draft} trait={trait} plumage_id={plumage.id} shows_problem={shows_problem}/>
+    } else {
+      <WordsField draft={edit @draft} trait={trait} plumage_id={plumage.id}/>
+    }
   </div>
+}
+
+view MeasureField(edit draft: Entry, trait: Trait, plumage_id: Int, shows_problem: Bool) {
+  live refusal = if shows_problem { @draft.refusal(trait, plumage_id: plumage_id) } else { none }
+
+  <label>
+    <span class="caption">{caption(trait)}</span>
+    <input
+      placeholder="Not recorded"
+      aria-invalid={@refusal is not none}
+      value={@draft.text(trait.id, plumage_id: plumage_id)}
+      on.input={@draft.set_text(trait.id, value, plumage_id: plumage_id)}
+    />
+  </label>
+  if @refusal is some(refusal) { <small class="danger">{refusal.message}</small> }
 }
 
 // Offering the words that other species use keeps one thing from going by two names.
 fn words_for(trait: Trait) -> List<Text> {
   if trait.kind is :choice(choices) { return choices }
-  tidy_words(store.current.species.flat_map(bird => bird.main().words(trait.id)))
+  tidy_words(store.current.species.flat_map(bird => bird.words_used(trait.id)))
 }
 
 // Enter picks the first that isn't chosen. That may complete one of a fixed list, but the author's
@@ -42,30 +76,29 @@ fn as_options(words: [Text]) -> List<Option> {
   words.map(word => Option { value: word, label: word })
 }
 
-pub view WordsField(edit draft: Entry, trait: Trait) {
+view WordsField(edit draft: Entry, trait: Trait, plumage_id: Int) {
   var typed = ""
-  live offered = matching(trait, tidy(@typed), @draft.bird.main().words(trait.id))
-  live strays = @draft.stray_words(trait, plumage.main_id)
+  live chosen = @draft.words(trait.id, plumage_id)
+  live offered = matching(trait, tidy(@typed), @chosen)
+  live strays = @draft.stray_words(trait, plumage_id)
 
   // Even a fixed list takes any word, since the field would otherwise drop what it doesn't know.
-  <div class="field">
-    <span aria-hidden="true">{trait.label}</span>
-    <MultiSelect
-      aria-label={trait.label}
-      allows_custom={true}
-      aria-invalid={not @strays.is_empty()}
-      placeholder={if @draft.bird.main().words(trait.id).is_empty() { "Not recorded" } else { "" }}
-      chosen={as_options(@draft.bird.main().words(trait.id))}
-      options={as_options(@offered)}
-      on.search={@typed = value}
-      on.change={@draft.set_words(trait.id, value.map(it => it.value))}
-    />
-    if @strays.first() is some(stray) {
-      <small class="danger">
-        "Replace “{stray}” with one of these: {words_for(trait).join(", ")}."
-      </small>
-    }
-  </div>
+  <span class="caption" aria-hidden="true">{caption(trait)}</span>
+  <MultiSelect
+    aria-label={trait.label}
+    allows_custom={true}
+    aria-invalid={not @strays.is_empty()}
+    placeholder={if @chosen.is_empty() { "Not recorded" } else { "" }}
+    chosen={as_options(@chosen)}
+    options={as_options(@offered)}
+    on.search={@typed = value}
+    on.change={@draft.set_words(trait.id, value.map(it => it.value), plumage_id: plumage_id)}
+  />
+  if @strays.first() is some(stray) {
+    <small class="danger">
+      "Replace “{stray}” with one of these: {words_for(trait).join(", ")}."
+    </small>
+  }
 }
 
 table next(presence: Presence) -> Presence {
@@ -74,14 +107,16 @@ table next(presence: Presence) -> Presence {
   :scarce => :absent
 }
 
-pub view SeasonField(edit draft: Entry) {
+pub view SeasonField(edit draft: Entry, plumage: Plumage) {
+  <SourceChoice draft={edit @draft} trait={Standard.season.as_trait()} plumage_id={plumage.id}/>
   <div class="months" role="group" aria-label="Season">
-    for month, presence in @draft.bird.year key month {
+    for month, presence in plumage.year key month {
       <button
         type="button"
         class="plain month-{presence.name}"
         aria-label="{months[month]}: {presence.name}"
-        on.click={@draft.bird.year[month] = next(presence)}
+        disabled={@draft.source(Standard.season.name, plumage.id) != :own}
+        on.click={@draft.set_month(month, next(presence), plumage.id)}
       >
         {months[month]}
       </button>

@@ -1,13 +1,15 @@
 // The dialog in which a species is added, changed or deleted.
 import router
 import widgets/dialog
+import widgets/tabs
 import widgets/toasts
 import ../rules/entry { Entry }
 import ../rules/guide { unsaved_id }
 import ../rules/looks { Build }
+import ../rules/plumage { main_id }
 import ../rules/species { Species }
 import ./pictures { Portrait }
-import ./species_fields { MeasureField, SeasonField, WordsField }
+import ./plumage_form { PlumageFields, PlumageTabs }
 import ./store
 
 // The species as it was when its form was opened.
@@ -32,11 +34,14 @@ pub view SpeciesDialog() {
 
 view Form(original: Species) {
   var draft = Entry(original)
+  var plumage_id = main_id
   var has_tried = false
+  live plumage = @draft.bird.plumage(@plumage_id) else @draft.bird.main()
   live all_traits = store.current.traits()
   live others = store.current.species.filter(it => it != original)
   live is_in_guide = store.current.species.has(original)
   live finished = @draft.finish(@others, @all_traits)
+  live faulty = if @has_tried { @draft.faulty_plumages(@all_traits) } else { [] }
   live has_changes = @draft != Entry(original)
 
   task guard_changes {
@@ -47,6 +52,9 @@ view Form(original: Species) {
 
   fn save() {
     @has_tried = true
+
+    // The slip may be in a plumage that's out of sight.
+    if not @faulty.has(@plumage_id) and @faulty.first() is some(id) { @plumage_id = id }
     bird = @finished else return
     (plate_id, seen) = (@destination, copy @opened)
     store.change(book => book.save_species(bird, plate_id, opened: seen))
@@ -73,6 +81,12 @@ view Form(original: Species) {
     @opened = none
   }
 
+  fn delete_plumage() {
+    @draft.remove_plumage(@plumage_id)
+    @plumage_id = main_id
+    Window.focus("plumage-name")
+  }
+
   <dialog.AlertDialog class="species-dialog" aria-label="Species record" on.close={close()}>
     <form on.submit={save()}>
       <div class="identity stack">
@@ -84,41 +98,21 @@ view Form(original: Species) {
             "Another tab has changed or deleted {original.name}, so this would be saved as a new species. To work on the latest record, cancel and open it again."
           </p>
         }
+        <Portrait plumage={@plumage}/>
         <Identity draft={edit @draft} others={@others} shows_problem={@has_tried}/>
       </div>
       <div class="record stack">
-        <h3>"Size"</h3>
-        <p class="muted">
-          "Give the whole range, such as 14-18. A blank never counts as a difference."
-        </p>
-        <div class="fields">
-          for trait in @all_traits {
-            if trait.kind is :measure(unit) {
-              <MeasureField
-                draft={edit @draft}
-                trait={trait}
-                unit={unit}
-                shows_problem={@has_tried}
-              />
-            }
-          }
-        </div>
-        <h3>"Season"</h3>
-        <p class="muted">
-          "Press a month once for common, twice for scarce, and again for absent."
-        </p>
-        <SeasonField draft={edit @draft}/>
-        <h3>"Traits"</h3>
-        <p class="muted">
-          "Choose every form that the species can show. The first is the one drawn."
-        </p>
-        <div class="fields">
-          for trait in @all_traits {
-            if trait.kind is :choice(_) | :free_words {
-              <WordsField draft={edit @draft} trait={trait}/>
-            }
-          }
-        </div>
+        <PlumageTabs draft={edit @draft} plumage_id={edit @plumage_id} faulty={@faulty}/>
+        <tabs.Panel id="plumages" class="stack">
+          <PlumageFields
+            key={@plumage_id}
+            draft={edit @draft}
+            plumage={@plumage}
+            traits={@all_traits}
+            shows_problems={@has_tried}
+            on.delete={delete_plumage()}
+          />
+        </tabs.Panel>
       </div>
       <footer>
         if @is_in_guide {
@@ -139,7 +133,6 @@ view Form(original: Species) {
 view Identity(edit draft: Entry, others: [Species], shows_problem: Bool) {
   live problem = if shows_problem { @draft.name_problem(others) } else { none }
 
-  <Portrait plumage={@draft.bird.main()}/>
   <label>
     "Name" <input autofocus aria-invalid={@problem is not none} value={edit @draft.bird.name}/>
   </label>
