@@ -3,9 +3,10 @@ import ../art/flight_view
 import ../rules/plate { Study, letter }
 import ../rules/scale { Scale }
 import ../rules/bird { Bird }
+import ../rules/traits { Standard }
 import ./formats { Format }
 import ./headings { heading_with_scale }
-import ./silhouettes { placeholder }
+import ./silhouettes { placeholder, plumage_shown }
 import ./strips { Strip, gap, muted, stack, tallest, text }
 
 pub fn lay_out(study: Study, format: Format, scale: Scale) -> List<Strip> {
@@ -42,5 +43,8 @@ fn cell(bird: Bird, position: Size, room: F64, scale: Scale) -> Strip {
 
   var centered = Strip {}
   centered.place(flying, (room - width) / 2.0, 0)
-  stack([centered, name, text("Wingspan {span.text()} cm", :small, room, muted, :middle)])
+
+  // What's written under a name is true of the whole bird, whichever plumage is drawn.
+  wingspan = Standard.wingspan.as_trait().describe(bird.value(Standard.wingspan.name))
+  stack([centered, plumage_shown(bird, room), name, text("Wingspan {wingspan}", :small, room, muted, :middle)])
 }

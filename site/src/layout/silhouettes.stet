@@ -51,9 +51,16 @@ fn cell(study: Study, position: Size, room: F64, scale: Scale, is_solid: Bool) -
   var drawing = Strip {}
   drawing.place(Strip { items: [:shape(figure.perch), :picture(bird.name, body)] }, left, rise)
   drawing.place(flags, 0, rise)
+  drawing.add_below(plumage_shown(bird, room))
 
   unplaced = marks.filter(mark => mark.trait.part is none)
   Cell { drawing, ground: rise + figure.height, caption: caption(bird, position, unplaced, room) }
+}
+
+// A drawing of one plumage mustn't pass for all of a species that has several.
+pub fn plumage_shown(bird: Bird, room: F64) -> Strip {
+  if bird.plumages.size == 1 { return Strip {} }
+  stack([gap(4), text("{bird.drawn().name} shown", :small, room, muted, :middle)])
 }
 
 fn solid(parts: [Shape]) -> List<Shape> {

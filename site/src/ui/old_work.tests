@@ -1,8 +1,8 @@
 // Work that was saved before there were plumages.
 import codec
 import sha256 { sha256 }
-import test_tabs { BrowserTab, open_tab, role }
-import ../helpers { exported, restore_from }
+import test_tabs { BrowserTab, css, open_tab, role, wait }
+import ../helpers { add_plumage, exported, replace_word, restore_from, set_source, verdicts }
 
 with test_tabs
 
@@ -46,4 +46,23 @@ test "the old Mallard keeps its name, in a backup and in the browser" {
   tab = open_old_work(is_backup: each(true, false))
   tab.click(role(:tab, "Species"))
   expect tab.is_visible("Edit Mallard, male")
+}
+
+test "a bird on an old plate is a whole species, so a new plumage counts there" {
+  set_time_limit(120s)
+  tab = open_old_work(is_backup: true)
+  wait(10s)  // Until then, the toast is over the form's buttons.
+  tab.type("Open a plate", "White Egrets")
+  tab.click("Edit Snowy Egret")
+  add_plumage(tab, "juvenile")
+  set_source(tab, "juvenile", "Bill color", "Its own")
+  replace_word(tab, "Bill color", none, "yellow")
+  tab.click("Save species")
+  expect tab.texts(css(".candidates .is-shown div > *"))
+    == ["Bill color", "0 of 3 pairs", "Bill length", "3 of 3 pairs"]
+  expect verdicts(tab) == [
+    "Bill length: 105–125 mm vs. 75–90 mm",
+    "Bill length: 105–125 mm vs. 52–60 mm",
+    "Bill length: 75–90 mm vs. 52–60 mm",
+  ]
 }
