@@ -2,6 +2,7 @@ import json
 import test_tabs { BrowserTab, TestFile, becomes_true, css, open_tab, role }
 import ./layout/formats { Format }
 import ./layout/sheet { Sheet }
+import ./rules/bird { BirdId }
 import ./rules/guide { Guide }
 import ./rules/plate { Block, Plate }
 import ./rules/species { OtherPlumage, Species }
@@ -37,6 +38,8 @@ pub fn restore_from(tab: BrowserTab, contents: [u8]) {
   tab.type(css("input[type=file]"), "backup.json")
 }
 
+pub fn wholes(species_ids: [Int]) -> List<BirdId> { species_ids.map(species => BirdId { species }) }
+
 // It has every block and as many birds as fit, and its last pair is unresolved.
 pub fn full_plate() -> Plate {
   names = [
@@ -45,13 +48,15 @@ pub fn full_plate() -> Plate {
   Plate {
     id: 1,
     title: "A Day Out",
-    bird_ids: names.map(name => sample_birds.named(name).id),
+    bird_ids: names.map(name => sample_birds.named(name).whole().id),
     blocks: Block.all,
     note: "Come at low tide, and keep the sun behind you. ".repeat(4),
   }
 }
 
-pub fn open_plate(shown: Plate) -> BrowserTab { open_guide(Guide { ..first_guide, plates: [shown] }) }
+pub fn open_plate(shown: Plate) -> BrowserTab {
+  open_guide(Guide { ..first_guide, plates: [shown] })
+}
 
 pub fn sheet_for(shown: Plate, format: Format) -> Sheet {
   sheet.lay_out(shown, first_guide.study(shown), format)
@@ -76,7 +81,9 @@ pub fn ducks() -> Guide {
       Species { ..male, main_name: "male", other_plumages: [female] },
       duck(2, "Garganey", "brown", Range { low: 370, high: 410 }),
     ],
-    plates: [Plate { id: 1, title: "Ducks", bird_ids: [1, 2], blocks: [:silhouettes, :seasons] }],
+    plates: [
+      Plate { id: 1, title: "Ducks", bird_ids: wholes([1, 2]), blocks: [:silhouettes, :seasons] },
+    ],
     own_traits: [],
     last_id: 2,
   }

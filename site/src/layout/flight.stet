@@ -46,5 +46,10 @@ fn cell(bird: Bird, position: Size, room: F64, scale: Scale) -> Strip {
 
   // What's written under a name is true of the whole bird, whichever plumage is drawn.
   wingspan = Standard.wingspan.as_trait().describe(bird.value(Standard.wingspan.name))
-  stack([centered, plumage_shown(bird, room), name, text("Wingspan {wingspan}", :small, room, muted, :middle)])
+  stack([
+    centered,
+    plumage_shown(bird, room),
+    name,
+    text("Wingspan {wingspan}", :small, room, muted, :middle),
+  ])
 }

@@ -58,7 +58,7 @@ fn is_enlarged(drawn: Bounds, pattern: Bounds, factor: F64) -> Bool {
 }
 
 fn expect_one_scale(birds: [Species], blocks: [Block], is_solid: Bool, format: Format) {
-  plate = Plate { id: 1, bird_ids: birds.map(bird => bird.id), blocks, is_solid }
+  plate = Plate { id: 1, bird_ids: birds.map(bird => bird.whole().id), blocks, is_solid }
   pictures = pictures_on(sheet.lay_out(plate, plate.study(birds, traits.standard), format))
   bars = centimeters(pictures)
   expect bars.size == blocks.size and bars.all(bar => is_close(bar, bars[0]))
@@ -115,7 +115,7 @@ test "and so are birds of any size" (flock: Flock, is_solid: Bool, format: Forma
 
 test "a scale bar is labeled with the length that it stands for" {
   bird = sample_birds.named(each("Field Sparrow", "Great Egret"))
-  plate = Plate { id: 1, bird_ids: [bird.id] }
+  plate = Plate { id: 1, bird_ids: [bird.whole().id] }
   laid_out = sheet.lay_out(plate, plate.study([bird], traits.standard), each(Format.all))
   [.., :picture(name, _), :label(label)] =
     laid_out.sections[0].strips[0].items else panic("there's no bar")

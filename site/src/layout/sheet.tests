@@ -29,7 +29,7 @@ fn overlap(a: Bounds, b: Bounds) -> Bool {
 }
 
 fn expect_tidy(birds: [Species], pinned: [Text], format: Format) {
-  plate = Plate { id: 1, bird_ids: birds.map(bird => bird.id), blocks: Block.all, pinned }
+  plate = Plate { id: 1, bird_ids: birds.map(bird => bird.whole().id), blocks: Block.all, pinned }
   for strip in lay_out(plate, plate.study(birds, traits.standard), format).strips() {
     boxes = strip.items.filter_map(item_bounds)
     for index, box in boxes {
@@ -66,7 +66,7 @@ test "the table says which birds each value rules out, and an unknown rules out 
   )
   plate = Plate {
     id: 1,
-    bird_ids: birds.map(bird => bird.id),
+    bird_ids: birds.map(bird => bird.whole().id),
     blocks: [:comparison],
     pinned: ["bill_length"],
   }
@@ -102,7 +102,12 @@ test "both blocks of silhouettes are drawn to the scale that the bar shows" {
     sized(2, "Large", 300, 700),
     Species { id: 3, name: "Unmeasured" },
   ]
-  plate = Plate { id: 1, bird_ids: [1, 2, 3], blocks: [:flight, :silhouettes] }
+  plate = Plate {
+    id: 1,
+    bird_ids: birds.map(bird => bird.whole().id),
+    blocks: [:flight, :silhouettes],
+  }
+
   sheet = lay_out(plate, plate.study(birds, traits.standard), each(Format.all))
   centimeter = (picture_width(sheet, "Scale bar, 20 cm") else panic("there's no bar")) / 20.0
   names = [

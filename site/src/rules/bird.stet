@@ -4,8 +4,11 @@ import ./plumage { Plumage, Year, has_season, is_seen_in, no_season }
 import ./traits { Standard, Trait }
 import ./values { Value, allows_size, allows_word, are_apart }
 
+// One plumage of a species, or the whole species if `plumage` is none.
+pub data BirdId { species: Int, plumage: Int? = none }
+
 // It stands for all of its `plumages`, which are a whole species' or just one.
-pub data Bird { key id: Int, name: Text, latin: Text, plumages: List<Plumage> }
+pub data Bird { key id: BirdId, name: Text, latin: Text, plumages: List<Plumage> }
   where plumages.size >= 1
 
 pub fn Bird.drawn(self) -> read Plumage { @plumages[0] }

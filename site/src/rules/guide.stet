@@ -1,7 +1,8 @@
 // Everything that the author has entered, and the ways in which it can change.
 import json { Json }
+import ./bird { BirdId }
 import ./plate { Plate, Study }
-import ./species { Species, has_no_zero_size }
+import ./species { Species, find_bird, has_no_zero_size }
 import ./traits { Kind, Part, Trait, capitalized }
 import ./wording { tidy }
 
@@ -16,7 +17,7 @@ pub data Guide {
   last_id: Int,
 }
 
-pub Guide is Json
+pub Guide is Json { is_saved = true }
 
 // The author's own traits come before measurements and seasons, which are harder to judge.
 pub fn Guide.traits(self) -> List<Trait> {
@@ -65,23 +66,24 @@ pub fn Guide.save_species(edit self, take bird: Species, plate_id: Int?, opened:
   place = @species.find_where(other => other == opened)
   bird_id = if place is some(position) { @species[position].id } else { @take_id() }
   bird.id = bird_id
+  for edit plate in @plates { plate.keep_up_with(bird) }
   match place {
     some(position) => @species[position] = bird
     none => @species.push(bird)
   }
 
-  if plate_id is some(id) { @put_on_plate(bird_id, id) }
+  if plate_id is some(id) { @put_on_plate(BirdId { species: bird_id }, id) }
 }
 
-// Does nothing if another tab has just deleted the species.
-pub fn Guide.put_on_plate(edit self, bird_id: Int, plate_id: Int) {
-  if not @species.any(bird => bird.id == bird_id) { return }
+// Does nothing if another tab has just deleted the species or the plumage.
+pub fn Guide.put_on_plate(edit self, bird_id: BirdId, plate_id: Int) {
+  if find_bird(@species, bird_id) is none { return }
   @change_plate(plate_id, plate => plate.add_bird(bird_id))
 }
 
 pub fn Guide.remove_species(edit self, id: Int) {
   @species.retain(bird => bird.id != id)
-  for edit plate in @plates { plate.remove_bird(id) }
+  for edit plate in @plates { plate.bird_ids.retain(bird => bird.species != id) }
 }
 
 pub fn Guide.has_trait_called(self, label: Str) -> Bool {

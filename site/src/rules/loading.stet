@@ -1,9 +1,9 @@
 // Reads a guide that was saved, or that someone may have edited by hand.
 import json
 import ./guide { Guide }
-import ./plate { Plate }
+import ./plate { Plate, can_share_plate }
 import ./plumage { main_id }
-import ./species { OtherPlumage, Species, has_no_zero_size, is_admitted }
+import ./species { OtherPlumage, Species, find_bird, has_no_zero_size, is_admitted }
 import ./traits { Trait }
 import ./values { Value }
 import ./wording { tidy_words }
@@ -77,7 +77,10 @@ fn repeats_a_word(value: Value) -> Bool {
 }
 
 fn is_sound_plate(plate: Plate, library: [Species]) -> Bool {
-  are_distinct(plate.bird_ids)
-    and are_distinct(plate.blocks.map(block => Int(block)))
-    and plate.bird_ids.all(id => library.any(bird => bird.id == id))
+  for position, id in plate.bird_ids {
+    if find_bird(library, id) is none { return false }
+    if not plate.bird_ids[..position].all(earlier => can_share_plate(earlier, id)) { return false }
+  }
+
+  are_distinct(plate.blocks.map(block => Int(block)))
 }

@@ -1,5 +1,5 @@
 import ../samples/sample_guide { first_guide }
-import ./bird { separates }
+import ./bird { BirdId, separates }
 import ./entry { Entry }
 import ./guide { unsaved_id }
 import ./plate { Block }
@@ -9,9 +9,9 @@ test "a file that isn't a sound guide is refused" {
   (from, to) = each(
     (`"gray"`, `"grey"`),
     (`"low":430`, `"low":999`),
-    (`"bird_ids":[1,3,4]`, `"bird_ids":[1,3,3]`),
-    (`"bird_ids":[1,3,4]`, `"bird_ids":[1,3,400]`),
-    (`"bird_ids":[1,3,4]`, `"bird_ids":[1,2,3,4,5,6,7]`),
+    (`{"species":4}`, `{"species":3}`),
+    (`{"species":4}`, `{"species":400}`),
+    (`{"species":4}`, `{"species":2},{"species":4},{"species":5},{"species":6},{"species":7}`),
     (`"id":21`, `"id":20`),
     (`"id":21`, `"id":0`),
   )
@@ -19,6 +19,27 @@ test "a file that isn't a sound guide is refused" {
 }
 
 expect read_guide(`{}`) is none
+
+const old_backup: Str = embed "../ui/before_plumages.json"
+
+test "so is one from before there were plumages" {
+  expect read_guide(old_backup) is not none
+  expect read_guide(old_backup.replace("[1,3,4]", each("[1,3,3]", "[1,3,400]", "[1,2,3,4,5,6,7]")))
+    is none
+}
+
+test "an old plate keeps all of its settings" {
+  settings = `"pinned":["face"],"left_out":["length"],"note":"Hi","is_solid":true`
+  saved =
+    old_backup.replace(`"pinned":["bill_color"],"left_out":[],"note":"","is_solid":false`, settings)
+  expect read_guide(saved)?.plates[1] == Plate {
+    ..first_guide.plates[1],
+    pinned: ["face"],
+    left_out: ["length"],
+    note: "Hi",
+    is_solid: true,
+  }
+}
 
 test "alternatives that were saved as one form are read as several" {
   var book = first_guide
@@ -60,7 +81,7 @@ fn apply(edit book: Guide, step: Step) {
       book.save_species(draft.bird, 1)
     }
     :remove_species(id) => book.remove_species(id % 8)
-    :add_bird(id) => book.put_on_plate(id % 8, 1)
+    :add_bird(id) => book.put_on_plate(BirdId { species: id % 8 }, 1)
     :add_plate => book.add_plate()
     :place(block, ahead_of) => book.change_plate(1, it => it.place_block(block, ahead_of))
   }
@@ -189,4 +210,23 @@ test "a value that a replaced trait can't have doesn't fall back to the main plu
   teal.recorded["own-1"] = :range(Range { low: 10, high: 20 })
   book.save_species(teal, none, opened: copy book.species[0])
   expect book.species[0].plumages().map(it => it.value("own-1").is_known()) == [true, false, false]
+}
+
+test "a backup's plate can have several plumages of a species, but none twice or that's missing" {
+  var book = guide_with_plumages()
+  book.save_species(Species { id: unsaved_id, name: "Garganey" }, none)
+  (teal, garganey) = (book.species[0].id, book.species[1].id)
+  female = BirdId { species: teal, plumage: 11 }
+  (other, is_sound) = each(
+    (BirdId { species: teal, plumage: main_id }, true),
+    (BirdId { species: garganey }, true),
+    (BirdId { species: teal }, false),
+    (female, false),
+    (BirdId { species: teal, plumage: 99 }, false),
+    (BirdId { species: garganey, plumage: 11 }, false),
+  )
+  book.plates = [
+    Plate { id: 1, bird_ids: if each(true, false) { [female, other] } else { [other, female] } },
+  ]
+  expect read_guide(json.encode(book)) == if is_sound { some(book) } else { none }
 }

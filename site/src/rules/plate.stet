@@ -1,7 +1,8 @@
 // A plate as its author has set it up, and the study that follows from that.
-import ./bird { Bird }
+import json { Json }
+import ./bird { Bird, BirdId }
 import ./comparison { Pair, choose_marks, has_pair, is_truthful, max_birds, pairs_of, tell_apart }
-import ./species { Species }
+import ./species { Species, find_bird }
 import ./traits { Trait }
 
 pub table Block | label: Str    | hint: Str {
@@ -23,6 +24,34 @@ pub table Usage | label: Str {
 pub data Plate {
   key id: Int,
   title: Text = "",
+  bird_ids: List<BirdId> = [],
+  blocks: List<Block> = [:silhouettes],
+  pinned: List<Text> = [],
+  left_out: List<Text> = [],
+  note: Text = "",
+  is_solid: Bool = false,
+} where bird_ids.size <= max_birds
+
+pub Plate is Json {
+  version = 2
+  fn upgrade(take old: PlateV1) -> Plate {
+    Plate {
+      id: old.id,
+      title: old.title,
+      bird_ids: old.bird_ids.map(species => BirdId { species }),
+      blocks: old.blocks,
+      pinned: old.pinned,
+      left_out: old.left_out,
+      note: old.note,
+      is_solid: old.is_solid,
+    }
+  }
+}
+
+// A plate as it was saved before there were plumages.
+data PlateV1 {
+  key id: Int,
+  title: Text = "",
   bird_ids: List<Int> = [],
   blocks: List<Block> = [:silhouettes],
   pinned: List<Text> = [],
@@ -31,16 +60,38 @@ pub data Plate {
   is_solid: Bool = false,
 } where bird_ids.size <= max_birds
 
+pub PlateV1 is Json
+
 pub fn Plate.name(self) -> Text {
   if @title.is_blank() { "Untitled plate" } else { @title.trim() }
 }
 
-// Does nothing if the bird is already on the plate, or the plate is full.
-pub fn Plate.add_bird(edit self, id: Int) {
-  if @bird_ids.size < max_birds and not @bird_ids.has(id) { @bird_ids.push(id) }
+// No plumage is on a plate twice, whether by itself or in its whole species.
+pub fn can_share_plate(a: BirdId, b: BirdId) -> Bool {
+  a.species != b.species or ((a.plumage, b.plumage) is (some(x), some(y)) and x != y)
 }
 
-pub fn Plate.remove_bird(edit self, id: Int) { @bird_ids.retain(other => other != id) }
+// Does nothing if the bird can't share the plate with one that's there, or the plate is full.
+pub fn Plate.add_bird(edit self, id: BirdId) {
+  if @bird_ids.size < max_birds and @bird_ids.all(other => can_share_plate(other, id)) {
+    @bird_ids.push(id)
+  }
+}
+
+pub fn Plate.remove_bird(edit self, id: BirdId) { @bird_ids.retain(other => other != id) }
+
+// Takes off any plumage that the species no longer has. If it's down to one, that's the species.
+pub fn Plate.keep_up_with(edit self, bird: Species) {
+  @bird_ids.retain(
+    id => id.species != bird.id
+      or id.plumage is none
+      or bird.plumages().any(it => it.id == id.plumage)
+  )
+  if not bird.other_plumages.is_empty() { return }
+  for edit id in @bird_ids {
+    if id.species == bird.id { id.plumage = none }
+  }
+}
 
 // Puts a block just ahead of another, or else last, and moves it if it's already on the plate.
 pub fn Plate.place_block(edit self, block: Block, ahead_of: Block?) {
@@ -87,10 +138,8 @@ pub fn Plate.study(self, library: [Species], traits: [Trait]) -> Study {
 
   // The study is of just the birds that were chosen.
   claim every bird in result.birds { @bird_ids.has(bird.id) }
-  claim every bird in library {
-    if @bird_ids.has(bird.id) {
-      any shown in result.birds { shown.id == bird.id }
-    }
+  claim every id in @bird_ids {
+    if find_bird(library, id) is some(bird) { result.birds.has(bird) }
   }
 
   claim every mark in result.marks { traits.has(mark) and not @left_out.has(mark.id) }
@@ -98,7 +147,7 @@ pub fn Plate.study(self, library: [Species], traits: [Trait]) -> Study {
     if @pinned.has(trait.id) and not @left_out.has(trait.id) { result.marks.has(trait) }
   }
 
-  birds = @bird_ids.filter_map(id => library.first_where(bird => bird.id == id)?.whole())
+  birds = @bird_ids.filter_map(id => find_bird(library, id))
   marks = choose_marks(birds, @usable(traits), @pinned)
   Study { pairs: pairs_of(birds, marks), birds, marks }
 }

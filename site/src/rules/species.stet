@@ -1,5 +1,5 @@
 // One species, and what has been recorded about its plumages.
-import ./bird { Bird }
+import ./bird { Bird, BirdId }
 import ./looks { Build }
 import ./plumage { Plumage, Year, main_id, no_season }
 import ./traits { Trait }
@@ -50,7 +50,27 @@ pub fn Species.other(self, id: Int) -> edit OtherPlumage? {
 }
 
 pub fn Species.whole(self) -> Bird {
-  Bird { id: @id, name: @name, latin: @latin, plumages: @plumages() }
+  Bird { id: BirdId { species: @id }, name: @name, latin: @latin, plumages: @plumages() }
+}
+
+// The plumages as birds of their own. A species that has just one is only ever whole.
+pub fn Species.plumage_birds(self) -> List<Bird> {
+  if @other_plumages.is_empty() { return [] }
+  @plumages().map(it => Bird {
+    id: BirdId { species: @id, plumage: it.id },
+    name: "{@name} ({it.name})",
+    latin: @latin,
+    plumages: [it],
+  })
+}
+
+pub fn Species.bird(self, id: BirdId) -> Bird? {
+  if id.species != @id { return none }
+  if id.plumage is none { @whole() } else { @plumage_birds().first_where(it => it.id == id) }
+}
+
+pub fn find_bird(library: [Species], id: BirdId) -> Bird? {
+  library.first_where(it => it.id == id.species)?.bird(id)
 }
 
 // The words that any plumage has for a trait.

@@ -1,9 +1,12 @@
 // The guide that someone sees on their first visit.
+import ../rules/bird { BirdId }
 import ../rules/guide { Guide }
 import ../rules/plate { Plate }
 import ./sample_birds
 
-fn ids(names: [Text]) -> List<Int> { names.map(name => sample_birds.named(name).id) }
+fn ids(names: [Text]) -> List<BirdId> {
+  names.map(name => BirdId { species: sample_birds.named(name).id })
+}
 
 pub const first_guide = Guide {
   species: sample_birds.all,

@@ -2,19 +2,35 @@
 import icons { Icon }
 import text_search
 import widgets/combobox { Combobox }
-import ../rules/bird { Bird }
+import ../rules/bird { Bird, BirdId }
 import ../rules/comparison { max_birds }
-import ../rules/plate { letter }
+import ../rules/looks { Build }
+import ../rules/plate { can_share_plate, letter }
 import ../rules/species { Species }
 import ../rules/wording { tidy }
 import ./pictures { Portrait }
 import ./species_form
 import ./store
 
+// It's lighter than a Bird, since there's one for every species in the guide.
+data Offer { id: BirdId, name: Text, latin: Text, build: Build }
+
+fn offers(bird: Species) -> List<Offer> {
+  whole = Offer {
+    id: BirdId { species: bird.id },
+    name: bird.name,
+    latin: bird.latin,
+    build: bird.build,
+  }
+
+  plumages = bird.plumage_birds().map(it => Offer { ..whole, id: it.id, name: it.name })
+  [whole] + plumages
+}
+
 // Enter picks the first, so that's any bird whose whole name was typed. Those of the same build as
 // one that's chosen come next, since they're the likely lookalikes.
-fn suggestions(library: [Species], chosen: [Bird], typed: Str) -> List<Species> {
-  others = library.filter(bird => not chosen.any(it => it.id == bird.id))
+fn suggestions(library: [Offer], chosen: [Bird], typed: Str) -> List<Offer> {
+  others = library.filter(bird => chosen.all(it => can_share_plate(it.id, bird.id)))
   matching = others.filter(bird => text_search.contains("{bird.name} {bird.latin}", typed.trim()))
   matching.sorted_by(bird => {
     is_alike = chosen.any(it => it.drawn().build == bird.build)
@@ -24,9 +40,10 @@ fn suggestions(library: [Species], chosen: [Bird], typed: Str) -> List<Species> 
 
 pub view BirdPicker(birds: [Bird]) {
   var typed = ""
-  live options = suggestions(store.current.species, birds, @typed)
+  live library = store.current.species.flat_map(offers)
+  live options = suggestions(@library, birds, @typed)
 
-  fn add(id: Int) {
+  fn add(id: BirdId) {
     plate_id = store.open_plate?.id else return
     store.change(book => book.put_on_plate(id, plate_id))
     @typed = ""
@@ -66,7 +83,7 @@ pub view BirdPicker(birds: [Bird]) {
 }
 
 view ChosenBird(bird: Bird, position: Int) {
-  fn remove(id: Int) { store.change_plate(it => it.remove_bird(id)) }
+  fn remove(id: BirdId) { store.change_plate(it => it.remove_bird(id)) }
 
   <li>
     <Portrait plumage={bird.drawn()}/>

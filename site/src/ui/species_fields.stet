@@ -36,7 +36,12 @@ pub view TraitField(edit draft: Entry, trait: Trait, plumage: Plumage, shows_pro
       <span class="caption">{caption(trait)}</span>
       <p class="followed muted">{trait.describe(plumage.value(trait.id))}</p>
     } else if trait.kind is :measure(_) {
-      <MeasureField draft={edit @draft} trait={trait} plumage_id={plumage.id} shows_problem={shows_problem}/>
+      <MeasureField
+        draft={edit @draft}
+        trait={trait}
+        plumage_id={plumage.id}
+        shows_problem={shows_problem}
+      />
     } else {
       <WordsField draft={edit @draft} trait={trait} plumage_id={plumage.id}/>
     }

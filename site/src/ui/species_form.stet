@@ -3,6 +3,7 @@ import router
 import widgets/dialog
 import widgets/tabs
 import widgets/toasts
+import ../rules/bird { BirdId }
 import ../rules/entry { Entry }
 import ../rules/guide { unsaved_id }
 import ../rules/looks { Build }
@@ -18,13 +19,18 @@ var opened: Species? = none
 // The plate that a new species goes on once it's saved.
 var destination: Int? = none
 
-pub fn open(id: Int) {
-  @opened = store.current.species.first_where(it => it.id == id)
+// The plumage that the form starts at.
+var first_plumage_id = main_id
+
+pub fn open(id: BirdId) {
+  @opened = store.current.species.first_where(it => it.id == id.species)
+  @first_plumage_id = id.plumage else main_id
   @destination = none
 }
 
 pub fn open_new(plate_id: Int? = none) {
   @opened = Species { id: unsaved_id, name: "" }
+  @first_plumage_id = main_id
   @destination = plate_id
 }
 
@@ -34,7 +40,7 @@ pub view SpeciesDialog() {
 
 view Form(original: Species) {
   var draft = Entry(original)
-  var plumage_id = main_id
+  var plumage_id = @first_plumage_id
   var has_tried = false
   live plumage = @draft.bird.plumage(@plumage_id) else @draft.bird.main()
   live all_traits = store.current.traits()

@@ -3,7 +3,7 @@ import fields
 import icons { Icon }
 import extra/data_table { DataTable, column }
 import ../rules/guide { Guide }
-import ../rules/bird { Bird }
+import ../rules/bird { Bird, BirdId }
 import ../rules/traits { Standard }
 import ./pictures { Portrait }
 import ./species_form
@@ -26,7 +26,7 @@ Row is fields.Fields
 
 fn row_for(bird: Bird, book: Guide) -> Row {
   Row {
-    id: bird.id,
+    id: bird.id.species,
     name: bird.name,
     latin: bird.latin,
     build: bird.drawn().build.label,
@@ -34,7 +34,7 @@ fn row_for(bird: Bird, book: Guide) -> Row {
     length_text: described(bird, :length),
     season: described(bird, :season),
     known: book.traits().count(trait => bird.value(trait.id).is_known()),
-    plates: book.plates.count(plate => plate.bird_ids.has(bird.id)),
+    plates: book.plates.count(plate => plate.bird_ids.any(id => id.species == bird.id.species)),
   }
 }
 
@@ -83,7 +83,7 @@ view NameCell(id: Int) {
   <button
     class="plain row-link species-name"
     aria-label="Edit {bird.name}"
-    on.click={species_form.open(id)}
+    on.click={species_form.open(BirdId { species: id })}
   >
     <Portrait plumage={bird.main()}/>
     <span><strong>{bird.name}</strong><i class="muted">{bird.latin}</i></span>

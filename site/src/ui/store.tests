@@ -1,7 +1,7 @@
 // Two tabs share one guide, and a form may stay open in one while the other changes it.
 import json
 import test_tabs { BrowserTab, css, open_tab, role }
-import ../helpers { chosen_birds, title }
+import ../helpers { chosen_birds, title, wholes }
 import ../rules/species { Species }
 
 with test_tabs
@@ -65,7 +65,7 @@ fn saved_in(tab: BrowserTab) -> Guide {
 // Birds with nothing recorded aren't drawn, which keeps the test below quick.
 const small_guide = Guide {
   species: [Species { id: 1, name: "Knot" }, Species { id: 2, name: "Ruff" }],
-  plates: [Plate { id: 1, bird_ids: [1, 2] }],
+  plates: [Plate { id: 1, bird_ids: wholes([1, 2]) }],
   own_traits: [],
   last_id: 2,
 }

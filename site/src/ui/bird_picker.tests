@@ -1,0 +1,86 @@
+import test_tabs { BrowserTab, css, role }
+import ../helpers {
+  add_bird, add_plumage, callouts, chosen_birds, ducks, exported, open_guide, pair_key, set_source,
+  unresolved, verdicts,
+}
+
+with test_tabs
+
+fn open_birds(names: [Text]) -> BrowserTab {
+  var book = ducks()
+  book.plates[0].bird_ids.clear()
+  tab = open_guide(book)
+  for name in names { add_bird(tab, name) }
+
+  tab
+}
+
+fn three_ducks() -> BrowserTab { open_birds(["Teal (male)", "Teal (female)", "Garganey"]) }
+
+fn offered(tab: BrowserTab, typed: Str) -> List<Text> {
+  tab.type("Add a bird", typed)
+  tab.texts(role(:option)).filter(name => name.starts_with(typed))
+}
+
+test "a plumage is compared by its own values" {
+  (name, verdict) = each(
+    ("Teal (male)", "Crown color: rufous vs. brown"),
+    ("Teal (female)", "Length: 30–33 cm vs. 37–41 cm"),
+  )
+  expect pair_key(open_birds([name, "Garganey"]))[1..] == ["{name} vs. Garganey", verdict]
+}
+
+test "a whole species isn't offered beside its plumages, nor they beside it" {
+  set_time_limit(120s)
+  expect offered(open_birds([]), "Teal") == ["Teal", "Teal (female)", "Teal (male)"]
+  expect offered(open_birds([]), "Garganey") == ["Garganey"]
+  expect offered(open_birds(["Teal (male)"]), "Teal") == ["Teal (female)"]
+  expect offered(open_birds(["Teal"]), "Teal") == []
+}
+
+test "a plumage's Edit opens the form at it, and its new name is on the plate and in the files" {
+  set_time_limit(120s)
+  tab = three_ducks()
+  tab.click("Edit Teal (female)")
+  tab.type("Plumage name", "hen")
+  tab.click("Save species")
+  expect chosen_birds(tab) == ["A. Teal (male)", "B. Teal (hen)", "C. Garganey"]
+  expect callouts(tab).contains("B. Teal (hen)") and pair_key(tab).has("Teal (hen) vs. Garganey")
+  svg = exported(tab, "{each("Print", "Phone")} drawing (SVG)").text()
+  expect svg.contains("B. Teal (hen)") and not svg.contains("female")
+}
+
+test "a plumage of unknown length isn't drawn, though the main one has a length" {
+  set_time_limit(120s)
+  tab = three_ducks()
+  tab.click("Edit Teal (male)")
+  set_source(tab, "female", "Length", "Unknown")
+  tab.click("Save species")
+  expect tab.count(css(".block-silhouettes [aria-label^=Teal]")) == 1
+  expect callouts(tab).contains("Not drawn, since its length isn't recorded | B. Teal (female)")
+  expect verdicts(tab)[2] == unresolved
+}
+
+test "a deleted plumage leaves the plate, and Undo puts it back in its place" {
+  set_time_limit(120s)
+  tab = three_ducks()
+  tab.click("Edit Teal (female)")
+  tab.click("Delete plumage")
+  is_replaced = each(false, true)
+  if is_replaced { add_plumage(tab, "female") }
+  tab.click("Save species")
+  expect chosen_birds(tab)
+    == [if is_replaced { "A. Teal (male)" } else { "A. Teal" }, "B. Garganey"]
+  tab.click("Undo")
+  tab.reload()
+  expect chosen_birds(tab) == ["A. Teal (male)", "B. Teal (female)", "C. Garganey"]
+}
+
+test "a deleted species takes off all of its plumages" {
+  set_time_limit(120s)
+  tab = three_ducks()
+  tab.click("Edit Teal (female)")
+  tab.click("Delete species")
+  tab.reload()
+  expect chosen_birds(tab) == ["A. Garganey"]
+}
