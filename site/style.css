@@ -67,7 +67,8 @@
 
 .chosen-birds { margin: 0; padding: 0; list-style: none }
 .chosen-birds li { display: flex; align-items: center; padding-block: 0.15rem }
-.chosen-birds li > span { flex: 1; margin-inline-start: 0.5rem; overflow-wrap: anywhere }
+.chosen-birds li > div { display: grid; flex: 1; justify-items: start; margin-inline-start: 0.5rem; overflow-wrap: anywhere }
+.chosen-birds .link { font-size: 0.85rem }
 .portrait { flex: none; width: 2.5rem; height: 2.25rem }
 
 /* The marks. */

@@ -15,7 +15,7 @@ pub fn add_bird(tab: BrowserTab, name: Str) {
   tab.click(role(:option, name))
 }
 
-pub fn chosen_birds(tab: BrowserTab) -> List<Text> { tab.texts(css(".chosen-birds li")) }
+pub fn chosen_birds(tab: BrowserTab) -> List<Text> { tab.texts(css(".chosen-birds .name")) }
 
 pub fn pair_key(tab: BrowserTab) -> List<Text> { tab.texts(css(".paper .pair-key text")) }
 

@@ -2,6 +2,7 @@
 import ../art/geometry { Bounds, bounds_of }
 import ../art/shapes { Shape, extent }
 import ../art/side_view
+import ../helpers { ducks }
 import ../rules/comparison { max_birds }
 import ../rules/looks { Build }
 import ../rules/plate { Block, Plate }
@@ -120,4 +121,28 @@ test "a scale bar is labeled with the length that it stands for" {
   [.., :picture(name, _), :label(label)] =
     laid_out.sections[0].strips[0].items else panic("there's no bar")
   expect name == "Scale bar, {label.lines.join(" ")}"
+}
+
+test "a plumage is drawn at its own size and in its own colors, and a whole species as its main one" {
+  var book = ducks()
+  shows_plumages = each(false, true)
+  if shows_plumages { book.show_plumages(1, 1) }
+  pictures =
+    pictures_on(sheet.lay_out(book.plates[0], book.study(book.plates[0]), each(Format.all)))
+  [centimeter] = centimeters(pictures) else panic("there should be one bar")
+
+  // The female is brown-crowned and black-billed, like a Garganey.
+  (male, garganey) = (book.species[0], book.species[1])
+  teals: List<(Text, Species, F64)> = if shows_plumages {
+    [("Teal (male)", male, 36.0), ("Teal (female)", garganey, 31.5)]
+  } else {
+    [("Teal", male, 36.0)]
+  }
+
+  for (name, lookalike, length) in teals + [("Garganey", garganey, 39.0)] {
+    parts = parts_of(pictures, name)
+    expect_perched(parts, lookalike, length * centimeter)
+    expect parts.map(it => it.fill)
+      == side_view.draw(lookalike.main(), 100.0).bird.map(it => it.fill)
+  }
 }

@@ -1,7 +1,8 @@
 import random
 import ../art/geometry { Bounds }
+import ../helpers { ducks, unresolved }
 import ../rules/comparison { max_birds }
-import ../rules/species { Species }
+import ../rules/species { OtherPlumage, Species }
 import ../rules/traits
 import ../rules/values { Range, Tenths }
 import ../samples/sample_birds
@@ -30,10 +31,14 @@ fn overlap(a: Bounds, b: Bounds) -> Bool {
 
 fn expect_tidy(birds: [Species], pinned: [Text], format: Format) {
   plate = Plate { id: 1, bird_ids: birds.map(bird => bird.whole().id), blocks: Block.all, pinned }
-  for strip in lay_out(plate, plate.study(birds, traits.standard), format).strips() {
+  expect_tidy_sheet(lay_out(plate, plate.study(birds, traits.standard), format))
+}
+
+fn expect_tidy_sheet(laid_out: Sheet) {
+  for strip in laid_out.strips() {
     boxes = strip.items.filter_map(item_bounds)
     for index, box in boxes {
-      expect box.left > -0.01 and box.right < format.width + 0.01
+      expect box.left > -0.01 and box.right < laid_out.format.width + 0.01
       expect box.top > -0.01 and box.bottom < strip.height + 0.01
       expect not boxes[..index].any(earlier => overlap(earlier, box))
     }
@@ -58,6 +63,33 @@ test "a plate with no birds, or with nothing recorded, is tidy too" {
 fn words_in(drawn: [Strip]) -> List<Text> {
   items = drawn.flat_map(strip => strip.items)
   items.filter_map(item => if item is :label(label) { label.lines.join(" ") } else { none })
+}
+
+test "six plumages are tidy on a plate with every block, and each name is there in full" {
+  var book = ducks()
+  book.species[0].recorded["wingspan"] = :range(Range { low: 530, high: 590 })
+  names = ["male", "female", "juvenile", "eclipse male", "chick", "first-winter female, worn"]
+  for id in 2..6 {
+    book.species[0].other_plumages.push(OtherPlumage { id, name: names[id] })
+  }
+
+  book.plates[0].blocks = Block.all
+  format = each(Format.all)
+  expect_tidy_sheet(lay_out(book.plates[0], book.study(book.plates[0]), format))
+
+  _ = book.plates[0].bird_ids.pop()
+  book.show_plumages(1, 1)
+  laid_out = lay_out(book.plates[0], book.study(book.plates[0]), format)
+  expect_tidy_sheet(laid_out)
+  for section in laid_out.sections.filter(it => it.block != :note) {
+    for at, name in names {
+      expect words_in(section.strips).has("{"ABCDEF"[at..at + 1]}. Teal ({name})")
+    }
+  }
+
+  key = words_in(laid_out.pair_key[1..])
+  expect key.size == 2 * 15
+  expect key[28..] == ["Teal (chick) vs. Teal (first-winter female, worn)", unresolved]
 }
 
 test "the table says which birds each value rules out, and an unknown rules out none" {

@@ -81,6 +81,11 @@ pub fn Guide.put_on_plate(edit self, bird_id: BirdId, plate_id: Int) {
   @change_plate(plate_id, plate => plate.add_bird(bird_id))
 }
 
+pub fn Guide.show_plumages(edit self, species_id: Int, plate_id: Int) {
+  bird = copy (@species.first_where(it => it.id == species_id) else return)
+  @change_plate(plate_id, plate => plate.show_plumages(bird))
+}
+
 pub fn Guide.remove_species(edit self, id: Int) {
   @species.retain(bird => bird.id != id)
   for edit plate in @plates { plate.bird_ids.retain(bird => bird.species != id) }

@@ -80,6 +80,17 @@ pub fn Plate.add_bird(edit self, id: BirdId) {
 
 pub fn Plate.remove_bird(edit self, id: BirdId) { @bird_ids.retain(other => other != id) }
 
+// Whether the plate would still hold its birds if one of them made way for `count`.
+pub fn Plate.has_room_to_show(self, count: Size) -> Bool { @bird_ids.size - 1 + count <= max_birds }
+
+// Puts all of a species' plumages in its place, unless they wouldn't fit.
+pub fn Plate.show_plumages(edit self, bird: Species) {
+  position = @bird_ids.find(BirdId { species: bird.id }) else return
+  ids = bird.plumage_birds().map(it => it.id)
+  if ids.is_empty() or not @has_room_to_show(ids.size) { return }
+  @bird_ids = @bird_ids[..position] + ids + @bird_ids[position + 1..]
+}
+
 // Takes off any plumage that the species no longer has. If it's down to one, that's the species.
 pub fn Plate.keep_up_with(edit self, bird: Species) {
   @bird_ids.retain(

@@ -2,6 +2,7 @@
 import icons { Icon }
 import text_search
 import widgets/combobox { Combobox }
+import widgets/toasts
 import ../rules/bird { Bird, BirdId }
 import ../rules/comparison { max_birds }
 import ../rules/looks { Build }
@@ -85,9 +86,33 @@ pub view BirdPicker(birds: [Bird]) {
 view ChosenBird(bird: Bird, position: Int) {
   fn remove(id: BirdId) { store.change_plate(it => it.remove_bird(id)) }
 
+  fn show_plumages(species_id: Int, count: Size) {
+    open = copy (store.open_plate else return)
+    if not open.has_room_to_show(count) {
+      toasts.show(
+        "{bird.name} has {count} plumages, and a plate holds {max_birds} birds. Take others off to make room.",
+        kind: :warning,
+      )
+      return
+    }
+
+    store.change(book => book.show_plumages(species_id, open.id))
+  }
+
   <li>
     <Portrait plumage={bird.drawn()}/>
-    <span>"{letter(position)}. {bird.name}"</span>
+    <div>
+      <span class="name">"{letter(position)}. {bird.name}"</span>
+      if bird.plumages.size > 1 {
+        <button
+          class="link"
+          aria-label="Show plumages of {bird.name}"
+          on.click={show_plumages(bird.id.species, bird.plumages.size)}
+        >
+          "Show plumages"
+        </button>
+      }
+    </div>
     <button
       class="ghost icon small"
       aria-label="Edit {bird.name}"

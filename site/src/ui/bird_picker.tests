@@ -1,8 +1,9 @@
 import test_tabs { BrowserTab, css, role }
 import ../helpers {
   add_bird, add_plumage, callouts, chosen_birds, ducks, exported, open_guide, pair_key, set_source,
-  unresolved, verdicts,
+  unresolved, verdicts, wholes,
 }
+import ../rules/species { Species }
 
 with test_tabs
 
@@ -83,4 +84,41 @@ test "a deleted species takes off all of its plumages" {
   tab.click("Delete species")
   tab.reload()
   expect chosen_birds(tab) == ["A. Garganey"]
+}
+
+test "Show plumages puts them in the species' place, and one Undo takes that back" {
+  set_time_limit(120s)
+  tab = open_guide(ducks())
+  expect tab.count(css("button", text: "Show plumages")) == 1
+  tab.click("Show plumages of Teal")
+  expect chosen_birds(tab) == ["A. Teal (male)", "B. Teal (female)", "C. Garganey"]
+  expect not callouts(tab).contains("shown") and not tab.is_visible("Show plumages")
+  expect tab.texts(css(".candidates .is-shown .name")) == ["Crown color", "Length"]
+  expect tab.is_visible("3 of 3 pairs told apart, with 2 marks.")
+  tab.click("Undo")
+  expect chosen_birds(tab) == ["A. Teal", "B. Garganey"] and tab.is_disabled("Undo")
+}
+
+fn teal_among(others: Int) -> BrowserTab {
+  var book = ducks()
+  for id in 3..=others + 1 { book.species.push(Species { id, name: "Duck {id}" }) }
+  book.plates[0].bird_ids = wholes([2, 1] + book.species[2..].map(it => it.id))
+  open_guide(book)
+}
+
+test "Show plumages can make six birds" {
+  tab = teal_among(4)
+  tab.click("Show plumages of Teal")
+  expect chosen_birds(tab)
+    == ["A. Garganey", "B. Teal (male)", "C. Teal (female)", "D. Duck 3", "E. Duck 4", "F. Duck 5"]
+}
+
+test "where it would make seven, it says so and changes nothing" {
+  tab = teal_among(5)
+  before = chosen_birds(tab)
+  tab.click("Show plumages of Teal")
+  expect tab.is_visible(
+    "Teal has 2 plumages, and a plate holds 6 birds. Take others off to make room."
+  )
+  expect chosen_birds(tab) == before and tab.is_disabled("Undo")
 }
