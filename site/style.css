@@ -135,6 +135,7 @@
 .library h2 { font-size: 1.5rem }
 .species-name { display: flex; align-items: center; gap: 0.75rem; text-align: start }
 .species-name > span { display: grid; line-height: 1.3 }
+.species-name .plumages { white-space: normal; overflow-wrap: anywhere }
 .species-name .portrait { width: 3.5rem; height: 3rem }
 
 /* A species' record. */

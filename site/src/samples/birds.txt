@@ -118,8 +118,13 @@ leg_color=yellow/orange crown_color=black face=eye_line cheek_color=white throat
 breast_color=white breast_pattern=plain back_color=gray wing_pattern=plain
 tail_shape=forked head_shape=rounded
 
-Mallard, male | Anas platyrhynchos | duck | ############
+Mallard | Anas platyrhynchos | duck | ############
+male:
 length=50-65 wingspan=82-95 bill_length=50-61 bill_shape=flat bill_color=yellow
 leg_color=orange crown_color=green face=plain cheek_color=green throat_color=green
 breast_color=brown breast_pattern=plain back_color=gray wing_pattern=plain
 tail_shape=pointed head_shape=rounded
+female:
+length=50-60 bill_color=orange/black crown_color=brown face=eye_line cheek_color=buff
+throat_color=buff breast_color=buff/brown breast_pattern=streaked/spotted back_color=brown
+wing_pattern=spotted

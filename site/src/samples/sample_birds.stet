@@ -2,7 +2,7 @@
 // slip in that file stops the build.
 import ../rules/looks { Build, word_for }
 import ../rules/plumage { Presence, Year }
-import ../rules/species { Species }
+import ../rules/species { OtherPlumage, Species }
 import ../rules/traits { Standard }
 import ../rules/values { Range, Tenths, Value }
 
@@ -19,7 +19,8 @@ fn read_all() -> List<Species> {
   List.filled_by(entries.size, index => read_species(index + 1, entries[index]))
 }
 
-// An entry's first line has the names, the build and a character for each month.
+// An entry's first line has the names, the build and a character for each month. A word such as
+// "female:" starts a plumage, and the first of those is the main one.
 fn read_species(id: Int, entry: Str) -> Species {
   (heading, some(body)) = entry.cut('\n') else panic("an entry has no traits")
   [name, latin, build, months] =
@@ -32,10 +33,26 @@ fn read_species(id: Int, entry: Str) -> Species {
     year: Year(months.bytes.map(presence_for)),
   }
 
-  for setting in body.words() {
+  for position, setting in body.words().list() {
+    if setting.strip_suffix(":") is some(plumage) {
+      if position == 0 {
+        bird.main_name = plumage
+      } else {
+        bird.other_plumages.push(OtherPlumage { id: bird.other_plumages.size + 1, name: plumage })
+      }
+
+      continue
+    }
+
     (trait_name, some(text)) = setting.cut('=') else panic("a trait has no value")
     trait = Standard.from_name(trait_name) else panic("a trait is misspelled")
-    bird.recorded[trait.name] = read_value(trait, text)
+    edit values = if edit bird.other_plumages.last() is some(other) {
+      other.own
+    } else {
+      bird.recorded
+    }
+
+    values[trait.name] = read_value(trait, text)
   }
 
   bird
@@ -63,4 +80,11 @@ test "an entry is read as it's written" {
   expect bird.range(:length) == Range { low: 230, high: 270 }
   expect bird.value("face") == :words(["eye ring"])
   expect bird.year[1..4] == [Presence.absent, :scarce, :common]
+}
+
+test "the Mallard's female has values of her own, and follows the male in the rest" {
+  plumages = named("Mallard").plumages()
+  expect plumages.map(it => it.name) == ["male", "female"]
+  expect plumages.map(it => it.words("crown_color").join("/")) == ["green", "brown"]
+  expect plumages.map(it => it.words("leg_color").join("/")) == ["orange", "orange"]
 }

@@ -1,6 +1,6 @@
 import json
 import test_tabs { BrowserTab, css, open_tab, role }
-import ../helpers { exported, pair_key, restore_from }
+import ../helpers { ducks, exported, open_guide, pair_key, restore_from }
 import ../rules/guide { Guide, unsaved_id }
 import ../rules/species { Species }
 import ../rules/wording { tidy_words }
@@ -218,4 +218,18 @@ test "a zero is still there after a reload, in its form and in a restored backup
   expect pair_key(other)[6] == "Eye ring width: 0 mm vs. 1 mm"
   other.click("Edit Alder Flycatcher")
   expect other.value("Eye ring width (mm)") == "0"
+}
+
+test "words that only a female has are counted, and offered for other birds" {
+  set_time_limit(120s)
+  var book = ducks()
+  book.add_trait("Call", :free_words, none)
+  book.species[0].other_plumages[0].own["own-3"] = :words(["quack"])
+  tab = open_guide(book)
+  tab.click(role(:tab, "Traits"))
+  expect tab.is_visible("Recorded for 1 species")
+  tab.click(role(:tab, "Plates"))
+  tab.click("Edit Garganey")
+  tab.type(css("input[aria-label='Call']"), "qu")
+  expect tab.is_visible(role(:option, "quack"))
 }

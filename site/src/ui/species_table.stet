@@ -9,11 +9,12 @@ import ./pictures { Portrait }
 import ./species_form
 import ./store
 
-// The length column sorts by `length`, and shows `length_text`.
+// A row is about a whole species. The length column sorts by `length`, and shows `length_text`.
 data Row {
   id: Int,
   name: Text,
   latin: Text,
+  plumages: Text,
   build: Text,
   length: Int?,
   length_text: Text,
@@ -29,8 +30,17 @@ fn row_for(bird: Bird, book: Guide) -> Row {
     id: bird.id.species,
     name: bird.name,
     latin: bird.latin,
+    plumages: if bird.plumages.size > 1 {
+      bird.plumages.map(it => it.name).join(" · ")
+    } else {
+      ""
+    },
     build: bird.drawn().build.label,
-    length: bird.drawn().range(:length).map(range => Int(range.middle())),
+    length: if bird.value(Standard.length.name) is :range(range) {
+      Int(range.middle())
+    } else {
+      none
+    },
     length_text: described(bird, :length),
     season: described(bird, :season),
     known: book.traits().count(trait => bird.value(trait.id).is_known()),
@@ -44,7 +54,7 @@ fn described(bird: Bird, trait: Standard) -> Text {
 
 pub view SpeciesTable() {
   live columns = [
-    column("name", "Name", also_shows: ["latin"]),
+    column("name", "Name", also_shows: ["latin", "plumages"]),
     column("build", "Drawn as", filter: true),
     column("length", "Length", searchable: false),
     column("season", "Season", sortable: false),
@@ -67,7 +77,7 @@ pub view SpeciesTable() {
       }
       view cell(row, field) {
         match field {
-          "name" => <NameCell id={row.id}/>
+          "name" => <NameCell id={row.id} plumages={row.plumages}/>
           "length" => "{row.length_text}"
           "known" => "{row.known} of {store.current.traits().size}"
           else => "{@table.cell_text(row, field)}"
@@ -77,7 +87,7 @@ pub view SpeciesTable() {
   </section>
 }
 
-view NameCell(id: Int) {
+view NameCell(id: Int, plumages: Str) {
   bird = store.current.species.first_where(it => it.id == id) else return
 
   <button
@@ -86,6 +96,9 @@ view NameCell(id: Int) {
     on.click={species_form.open(BirdId { species: id })}
   >
     <Portrait plumage={bird.main()}/>
-    <span><strong>{bird.name}</strong><i class="muted">{bird.latin}</i></span>
+    <span>
+      <strong>{bird.name}</strong><i class="muted">{bird.latin}</i>
+      if not plumages.is_empty() { <small class="plumages">{plumages}</small> }
+    </span>
   </button>
 }
