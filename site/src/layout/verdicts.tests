@@ -1,6 +1,7 @@
 // Enters random species as the form would, and compares all that their plate says about them with a
 // model. The model knows what was typed, and shares no code with the rules.
 import random
+import ../rules/bird { BirdId }
 import ../rules/comparison { max_birds }
 import ../rules/entry { Entry }
 import ../rules/guide { Guide, unsaved_id }
@@ -14,33 +15,48 @@ import ./strips { Strip }
 // Every trait gets one of these values. `both` just overlaps the other two.
 type Level = unknown | low | both | high
 
-// A trait that's in play, with its level for each bird.
-data Column { trait: Trait, usage: Usage, levels: List<Level> }
+// A trait that's in play. For each bird, it has the level of each plumage that the bird stands for.
+data Column { trait: Trait, usage: Usage, levels: List<List<Level>> }
 
 fn Column.separates(self, a: Int, b: Int) -> Bool {
-  (@levels[a], @levels[b]) is (:low, :high) | (:high, :low)
+  (@is_always(a, :low) and @is_always(b, :high)) or (@is_always(a, :high) and @is_always(b, :low))
 }
 
-// How the bird's value is typed, and how it should read.
-fn Column.text(self, bird: Int) -> Text {
-  texts: List<Text> = match @trait.kind {
-    :measure(unit) => ["10–12 {unit}", "12–12.1 {unit}", "12.1–16 {unit}"]
-    :choice(words) => [words[0], "{words[0]} or {words[1]}", words[1]]
-    :free_words => ["bog", "bog or thicket", "thicket"]
-    :season => ["Jan", "Jan, Jul", "Jul"]
+fn Column.is_always(self, bird: Int, level: Level) -> Bool { @levels[bird].all(it => it == level) }
+
+fn Column.text(self, bird: Int) -> Text { text_for(@trait, @levels[bird]) }
+
+// How one level is typed, and how any of them together should read.
+fn text_for(trait: Trait, levels: [Level]) -> Text {
+  if levels.has(:unknown) { return "not recorded" }
+  (has_low, has_high) = (levels.any(it => it != :high), levels.any(it => it != :low))
+  (low, high): (Text, Text) = match trait.kind {
+    :measure(unit) => {
+      from = if levels.has(:low) { "10" } else if has_low { "12" } else { "12.1" }
+      to = if levels.has(:high) { "16" } else if has_high { "12.1" } else { "12" }
+      return "{from}–{to} {unit}"
+    }
+    :choice(words) => (words[0], words[1])
+    :free_words => ("bog", "thicket")
+    :season => ("Jan", "Jul")
   }
 
-  if @levels[bird] == :unknown { "not recorded" } else { texts[Int(@levels[bird]) - 1] }
+  if not has_low { return high }
+  if not has_high { return low }
+  if trait.kind == :season { return "{low}, {high}" }
+  if levels[0] == :high { "{high} or {low}" } else { "{low} or {high}" }
 }
 
-fn Column.enter(self, bird: Int, edit draft: Entry) {
-  if @levels[bird] == :unknown { return }
-  match @trait.kind {
-    :measure(_) => draft.set_text(@trait.id, @text(bird).cut(' ').0)
-    :choice(_) | :free_words => draft.set_words(@trait.id, [@text(bird)])
+fn enter(trait: Trait, level: Level, plumage_id: Int, edit draft: Entry) {
+  draft.set_source(trait.id, if level == :unknown { :unknown } else { :own }, plumage_id)
+  if level == :unknown { return }
+  text = text_for(trait, [level])
+  match trait.kind {
+    :measure(_) => draft.set_text(trait.id, text.cut(' ').0, plumage_id: plumage_id)
+    :choice(_) | :free_words => draft.set_words(trait.id, [text], plumage_id: plumage_id)
     :season => {
-      if @levels[bird] != :high { draft.bird.year[0] = :common }
-      if @levels[bird] != :low { draft.bird.year[6] = :scarce }
+      if level != :high { draft.set_month(0, :common, plumage_id) }
+      if level != :low { draft.set_month(6, :scarce, plumage_id) }
     }
   }
 }
@@ -94,13 +110,14 @@ fn verdict(marks: [Column], a: Int, b: Int) -> Text {
 }
 
 // Each bird's name comes somewhere among its own callouts, which take two labels each.
-fn expect_callouts(drawn: [Strip], marks: [Column], birds: Int) {
-  var labels = words_in(drawn).filter(it => not it.starts_with("Not drawn"))
-  for bird in 0..birds {
+fn expect_callouts(drawn: [Strip], marks: [Column], names: [Text]) {
+  var labels =
+    words_in(drawn).filter(it => not it.starts_with("Not drawn") and it != "plumage 0 shown")
+  for bird, name in names {
     wanted = marks.filter_map(it => it.callout(bird))
     count = 1 + 2 * wanted.size
     expect count <= labels.size
-    own = labels[..count].filter(it => it != "{letters[bird]}. Bird {bird}")
+    own = labels[..count].filter(it => it != "{letters[bird]}. {name}")
     expect own.chunks(2).map(it => it.join(" | ").lower_ascii()).sorted() == wanted.sorted()
     labels.remove_range(0, count)
   }
@@ -108,10 +125,10 @@ fn expect_callouts(drawn: [Strip], marks: [Column], birds: Int) {
   expect labels == []
 }
 
-fn table_words(marks: [Column], birds: Int) -> List<Text> {
+fn table_words(marks: [Column], names: [Text]) -> List<Text> {
   var words = marks.map(it => it.trait.label)
-  for bird in 0..birds {
-    words.push("{letters[bird]}. Bird {bird}")
+  for bird, name in names {
+    words.push("{letters[bird]}. {name}")
     for mark in marks {
       words.push(mark.text(bird))
       if mark.unlike(bird) is some(others) { words.push(others) }
@@ -130,6 +147,38 @@ fn empty_guide() -> Guide {
   book
 }
 
+// Saves a species, puts it or one of its plumages on the plate, and returns what that's called.
+fn add_bird(
+  name: Str,
+  plumages: Int,
+  edit book: Guide,
+  edit columns: List<Column>,
+  edit rng: random.Rng,
+) -> Text {
+  var draft = Entry(Species { id: unsaved_id, name })
+  for _ in 1..plumages { draft.add_plumage() }
+  for id in 0..plumages { draft.rename_plumage(id, "plumage {id}") }
+
+  chosen: Int? = if plumages > 1 and rng.below(3) == 0 { rng.below(plumages) } else { none }
+  choices = [Level.unknown, :low, :low, :both, :high, :high]
+  for edit column in columns {
+    var levels = List<Level>()
+    for id in 0..plumages {
+      is_same = id > 0 and rng.below(2) == 0
+      level = if is_same { levels[0] } else { choices[rng.below(choices.size)] }
+      if not is_same { enter(column.trait, level, id, edit draft) }
+      levels.push(level)
+    }
+
+    column.levels.push(if chosen is some(id) { [levels[id]] } else { levels })
+  }
+
+  finished = draft.finish(book.species, book.traits()) else panic("a sound entry was refused")
+  book.save_species(finished, none)
+  book.put_on_plate(BirdId { species: book.last_id, plumage: chosen }, 1)
+  if chosen is some(id) { "{name} (plumage {id})" } else { name }
+}
+
 test "a plate's marks, key, callouts and table agree with a model" {
   set_time_limit(120s)
   var rng = random.new(each(0..150)), book = empty_guide()
@@ -138,19 +187,15 @@ test "a plate's marks, key, callouts and table agree with a model" {
   while in_play.size > 6 { _ = in_play.remove(rng.below(in_play.size)) }
 
   usages = [Usage.auto, :auto, :auto, :pinned, :left_out]
-  levels = [Level.unknown, :low, :low, :both, :high, :high]
-  columns = in_play.map(trait => Column {
-    trait,
-    usage: usages[rng.below(usages.size)],
-    levels: List.filled_by(birds, _ => levels[rng.below(levels.size)]),
-  })
-
+  var columns =
+    in_play.map(trait => Column { trait, usage: usages[rng.below(usages.size)], levels: [] })
   for column in columns { book.plates[0].set_usage(column.trait.id, column.usage) }
+
+  most_plumages = each(1, 3)
+  var names = List<Text>()
   for bird in 0..birds {
-    var draft = Entry(Species { id: unsaved_id, name: "Bird {bird}" })
-    for column in columns { column.enter(bird, edit draft) }
-    finished = draft.finish(book.species, book.traits()) else panic("a sound entry was refused")
-    book.save_species(finished, 1)
+    plumages = 1 + rng.below(most_plumages)
+    names.push(add_bird("Bird {bird}", plumages, edit book, edit columns, edit rng))
   }
 
   study = book.study(book.plates[0])
@@ -161,9 +206,9 @@ test "a plate's marks, key, callouts and table agree with a model" {
   (format, across) = each((Format.print, 4), (Format.phone, 2))
   laid_out = sheet.lay_out(book.plates[0], study, format)
   expect words_in(laid_out.pair_key[1..])
-    == pairs_among(birds).flat_map(((a, b)) => ["Bird {a} vs. Bird {b}", verdict(marks, a, b)])
-  expect_callouts(laid_out.sections[0].strips[1..], marks, birds)
-  tables = marks.chunks(across).list().flat_map(it => table_words(it, birds))
+    == pairs_among(birds).flat_map(((a, b)) => ["{names[a]} vs. {names[b]}", verdict(marks, a, b)])
+  expect_callouts(laid_out.sections[0].strips[1..], marks, names)
+  tables = marks.chunks(across).list().flat_map(it => table_words(it, names))
   expect words_in(laid_out.sections[1].strips[1..])
     == if marks.is_empty() { ["There are no marks to compare."] } else { tables }
 }

@@ -85,3 +85,16 @@ test "a month is common if it's common in any plumage, and else scarce if it's s
   teal.other_plumages.push(OtherPlumage { id: 2, name: "eclipse", year: no_season })
   expect teal.whole().year() == no_season and not teal.whole().value("season").is_known()
 }
+
+test "words tell a whole species from a bird only if they tell each of its plumages" {
+  forms: List<Text> = ["trill", "quack", "no trill", "no quack", "3-5 notes", "4", "not sure"]
+  lists: List<Value> =
+    forms.flat_map(a => forms.map(b => Value.words(if a == b { [a] } else { [a, b] })))
+  (male, female) = (each(lists), each(lists))
+  for form in forms {
+    other = showing(call, :words([form]))
+    if separates(call, showing(call, male, [female]), other) {
+      expect [male, female].all(value => separates(call, showing(call, value), other))
+    }
+  }
+}

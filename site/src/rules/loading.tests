@@ -68,8 +68,19 @@ type Step =
   | save_species(Text)
   | remove_species(u8)
   | add_bird(u8)
+  | add_plumage(u8)
+  | remove_plumage(u8)
+  | show_plumages(u8)
+  | add_plumage_bird(u8, u8)
   | add_plate
   | place(Block, Block?)
+
+fn change_species(edit book: Guide, place: Int, change: fn(edit Entry)) {
+  opened = copy (book.species.get(place % 3) else return)
+  var draft = Entry(opened)
+  change(edit draft)
+  book.save_species(draft.bird, none, opened: opened)
+}
 
 fn apply(edit book: Guide, step: Step) {
   match step {
@@ -82,6 +93,16 @@ fn apply(edit book: Guide, step: Step) {
     }
     :remove_species(id) => book.remove_species(id % 8)
     :add_bird(id) => book.put_on_plate(BirdId { species: id % 8 }, 1)
+    :add_plumage(place) => change_species(edit book, place, draft => {
+      draft.add_plumage()
+      id = draft.last_plumage_id
+      draft.rename_plumage(id, "plumage {id}")
+      draft.set_source("own-22", :unknown, id)
+    })
+    :remove_plumage(place) => change_species(edit book, place, draft => draft.remove_plumage(1))
+    :show_plumages(id) => book.show_plumages(id % 4, 1)
+    :add_plumage_bird(id, plumage) =>
+      book.put_on_plate(BirdId { species: id % 4, plumage: Int(plumage % 3) }, 1)
     :add_plate => book.add_plate()
     :place(block, ahead_of) => book.change_plate(1, it => it.place_block(block, ahead_of))
   }
@@ -93,6 +114,13 @@ test "whatever the author does, the guide can be read back" (steps: [Step; 6]) {
     ..first_guide,
     species: first_guide.species[..4],
     plates: first_guide.plates[..1],
+  }
+
+  // A few steps would seldom get as far as this.
+  if each(false, true) {
+    for step in [Step.add_plumage(0), :add_plumage(1), :add_plumage(2), :show_plumages(1)] {
+      apply(edit book, step)
+    }
   }
 
   for step in steps { apply(edit book, step) }

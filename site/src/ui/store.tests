@@ -1,7 +1,7 @@
 // Two tabs share one guide, and a form may stay open in one while the other changes it.
 import json
 import test_tabs { BrowserTab, css, open_tab, role }
-import ../helpers { chosen_birds, title, wholes }
+import ../helpers { add_plumage, chosen_birds, ducks, open_guide, title, wholes }
 import ../rules/species { Species }
 
 with test_tabs
@@ -117,4 +117,33 @@ test "whatever another tab does while a form is open, saving it loses the work o
   for trait in after.own_traits {
     expect typed.main().words(trait.id) == if trait.label == "Song" { ["trill"] } else { [] }
   }
+}
+
+test "a form that was left open doesn't take back a plumage that another tab has saved" {
+  set_time_limit(120s)
+  (first, second) = (open_guide(ducks()), open_tab("/"))
+  first.click("Show plumages of Teal")
+  second.click("Edit Teal (female)")
+  second.click("Delete plumage")
+  first.click("Edit Teal (male)")
+  add_plumage(first, "juvenile")
+  first.click("Save species")
+  expect second.has_text(css("dialog .alert"), "Another tab has changed or deleted Teal")
+  second.type("Name", "Green-winged Teal")
+  second.click("Save species")
+  expect saved_in(first).species.map(bird => bird.plumages().map(it => it.name).join(" "))
+    == ["male female juvenile", "adult", "male"]
+  expect chosen_birds(first) == ["A. Teal (male)", "B. Teal (female)", "C. Garganey"]
+}
+
+test "a plumage that's deleted leaves a plate that another tab put it on meanwhile" {
+  set_time_limit(120s)
+  (first, second) = (open_guide(ducks()), open_tab("/"))
+  second.click("Edit Teal")
+  second.click(role(:tab, "female"))
+  second.click("Delete plumage")
+  first.click("Show plumages of Teal")
+  second.click("Save species")
+  expect chosen_birds(first) == ["A. Teal", "B. Garganey"] and first.is_disabled("Undo")
+  expect saved_in(first).plates == ducks().plates
 }
