@@ -1,7 +1,7 @@
 // A species while it's being entered, and the checks that it has to pass.
 import unicode
 import ./plumage { Presence, main_id, no_season }
-import ./species { OtherPlumage, Species, max_plumages }
+import ./species { OtherPlumage, Species, max_plumages, words_in }
 import ./traits { Standard, Trait, allows_zero }
 import ./values { Range, Tenths, Value }
 import ./wording { tidy, tidy_words }
@@ -39,11 +39,14 @@ pub fn Entry.new(bird: Species) -> Entry {
   Entry { bird, typed, set_unknown, last_plumage_id }
 }
 
-// Whether an edit to one plumage, other than the main one, has left the rest as they were.
+// Whether an edit to one plumage, other than the main one, has left the rest as they were. Each is
+// made from just the main one and its own differences.
 spec fn spares_others(before: Species, after: Species, plumage_id: Int) -> Bool {
-  plumage_id == main_id or every plumage in before.plumages() {
-    plumage.id == plumage_id or after.plumages().has(plumage)
-  }
+  plumage_id == main_id
+    or (identical(after, Species { ..before, other_plumages: after.other_plumages })
+      and every other in before.other_plumages {
+        other.id == plumage_id or after.other_plumages.has(other)
+      })
 }
 
 // A deleted plumage's id isn't used again here, or the new one would take its place on plates.
@@ -110,8 +113,8 @@ pub fn Entry.text(self, trait_id: Str, plumage_id: Int = main_id) -> Text {
 
 // The words that were entered for this plumage, and not any that it follows.
 pub fn Entry.words(self, trait_id: Str, plumage_id: Int) -> List<Text> {
-  if @source(trait_id, plumage_id) == :same { return [] }
-  @bird.plumage(plumage_id)?.words(trait_id) else []
+  other = @bird.other(plumage_id) else return words_in(@bird.recorded, trait_id)
+  words_in(other.own, trait_id)
 }
 
 pub fn Entry.set_text(edit self, trait_id: Str, text: Str, plumage_id: Int = main_id) {
@@ -163,20 +166,38 @@ pub fn Entry.refusal(self, trait: Trait, plumage_id: Int = main_id) -> Refusal? 
 }
 
 // The words that were typed for a trait, but aren't among its choices.
-pub fn Entry.stray_words(self, trait: Trait, plumage_id: Int) -> List<Text> {
+pub fn stray_words(trait: Trait, typed: [Text]) -> List<Text> {
   :choice(choices) = trait.kind else return []
-  @words(trait.id, plumage_id).filter(word => not choices.has(word))
+  typed.filter(word => not choices.has(word))
 }
 
 // The ids of the plumages in which something has to be mended.
 pub fn Entry.faulty_plumages(self, traits: [Trait]) -> List<Int> {
-  @bird.plumages()
-    .filter(it => {
-      @bird.plumage_name_problem(it.name) is not none
-        or traits.any(trait => @refusal(trait, it.id) is not none)
-        or traits.any(trait => not @stray_words(trait, it.id).is_empty())
-    })
-    .map(it => it.id)
+  others = @bird.other_plumages.filter(it => @has_fault(it.id, it.name, it.own, traits))
+  ids = others.map(it => it.id)
+  if @has_fault(main_id, @bird.main_name, @bird.recorded, traits) { [main_id] + ids } else { ids }
+}
+
+fn Entry.has_fault(
+  self,
+  plumage_id: Int,
+  name: Str,
+  entered: Map<Text, Value>,
+  traits: [Trait],
+) -> Bool {
+  claim result or has_only_choices(entered, traits)
+
+  @bird.plumage_name_problem(name) is not none
+    or traits.any(trait => @refusal(trait, plumage_id) is not none)
+    or traits.any(trait => not stray_words(trait, words_in(entered, trait.id)).is_empty())
+}
+
+spec fn has_only_choices(recorded: Map<Text, Value>, traits: [Trait]) -> Bool {
+  every trait in traits {
+    if trait.kind is :choice(choices) and recorded.get(trait.id) is some(:words(words)) {
+      every word in words { choices.has(word) }
+    }
+  }
 }
 
 // The species to save, or none while anything is wrong.
@@ -198,13 +219,8 @@ pub fn Entry.finish(self, others: [Species], traits: [Trait]) -> Species? {
 
   // No misspelled choice is saved, to pass for a difference later.
   claim if result is some(saved) {
-    every trait in traits {
-      if trait.kind is :choice(choices) {
-        every plumage in saved.plumages() {
-          every word in plumage.words(trait.id) { choices.has(word) }
-        }
-      }
-    }
+    has_only_choices(saved.recorded, traits)
+      and every other in saved.other_plumages { has_only_choices(other.own, traits) }
   }
 
   if @name_problem(others) is not none { return none }

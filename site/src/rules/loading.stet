@@ -1,7 +1,7 @@
 // Reads a guide that was saved, or that someone may have edited by hand.
 import json
 import ./guide { Guide }
-import ./plate { Plate, can_share_plate }
+import ./plate { Plate, can_share_plate, repeats_nothing }
 import ./plumage { main_id }
 import ./species { OtherPlumage, Species, find_bird, has_no_zero_size, is_admitted }
 import ./traits { Trait }
@@ -12,6 +12,10 @@ import ./wording { tidy_words }
 pub fn read_guide(text: Str) -> Guide? {
   claim if result is some(loaded) {
     every bird in loaded.species { has_no_zero_size(bird) }
+  }
+
+  claim if result is some(loaded) {
+    every plate in loaded.plates { repeats_nothing(plate.bird_ids) }
   }
 
   var book = try json.try_decode<Guide>(text)
@@ -77,6 +81,8 @@ fn repeats_a_word(value: Value) -> Bool {
 }
 
 fn is_sound_plate(plate: Plate, library: [Species]) -> Bool {
+  claim if result { repeats_nothing(plate.bird_ids) }
+
   for position, id in plate.bird_ids {
     if find_bird(library, id) is none { return false }
     if not plate.bird_ids[..position].all(earlier => can_share_plate(earlier, id)) { return false }

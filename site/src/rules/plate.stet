@@ -71,8 +71,23 @@ pub fn can_share_plate(a: BirdId, b: BirdId) -> Bool {
   a.species != b.species or ((a.plumage, b.plumage) is (some(x), some(y)) and x != y)
 }
 
+// Two birds of one species are always two different plumages, so neither is the whole of it.
+pub spec fn repeats_nothing(ids: [BirdId]) -> Bool {
+  every later in 0..ids.size {
+    every earlier in 0..later {
+      if ids[earlier].species == ids[later].species {
+        ids[earlier].plumage is not none
+          and ids[later].plumage is not none
+          and ids[earlier].plumage != ids[later].plumage
+      }
+    }
+  }
+}
+
 // Does nothing if the bird can't share the plate with one that's there, or the plate is full.
 pub fn Plate.add_bird(edit self, id: BirdId) {
+  claim if repeats_nothing(old @bird_ids) { repeats_nothing(@bird_ids) }
+
   if @bird_ids.size < max_birds and @bird_ids.all(other => can_share_plate(other, id)) {
     @bird_ids.push(id)
   }

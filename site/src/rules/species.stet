@@ -1,9 +1,9 @@
 // One species, and what has been recorded about its plumages.
-import ./bird { Bird, BirdId }
+import ./bird { Bird, BirdId, separates }
 import ./looks { Build }
 import ./plumage { Plumage, Year, main_id, no_season }
 import ./traits { Trait }
-import ./values { Value, allows_size }
+import ./values { Value, allows_size, covers }
 import ./wording { tidy }
 
 pub const max_plumages = 6
@@ -29,6 +29,13 @@ pub fn Species.main(self) -> Plumage {
 }
 
 fn OtherPlumage.filled_in(self, main: Plumage) -> Plumage {
+  // A trait is the main plumage's just if nothing is recorded for it here, not even "unknown".
+  claim every id: Text {
+    result.recorded.get(id) == if @own.has(id) { @own.get(id) } else { main.recorded.get(id) }
+  }
+
+  claim result.year == if @year is some(own_year) { own_year } else { main.year }
+
   var recorded = main.recorded
   for id, value in @own { recorded[id] = value }
 
@@ -37,6 +44,11 @@ fn OtherPlumage.filled_in(self, main: Plumage) -> Plumage {
 
 // The main one comes first.
 pub fn Species.plumages(self) -> List<Plumage> {
+  claim any plumage in result { plumage.id == main_id }
+  claim every other in @other_plumages {
+    any plumage in result { plumage.id == other.id }
+  }
+
   [@main()] + @other_plumages.map(other => other.filled_in(@main()))
 }
 
@@ -64,36 +76,75 @@ pub fn Species.plumage_birds(self) -> List<Bird> {
   })
 }
 
+// Whichever of its plumages is in front of you, a mark of a whole species holds for it.
+pub proof fn marks_hold_for_every_plumage(trait: Trait, species: Species, other: Bird) {
+  claim if separates(trait, species.whole(), other) {
+    every one in species.plumage_birds() { separates(trait, one, other) }
+  }
+
+  claim if separates(trait, other, species.whole()) {
+    every one in species.plumage_birds() { separates(trait, other, one) }
+  }
+
+  prove every one in species.plumage_birds() {
+    one.plumages is [only]
+      and species.whole().plumages.has(only)
+      and covers(species.whole().value(trait.id), one.value(trait.id))
+  }
+}
+
 pub fn Species.bird(self, id: BirdId) -> Bird? {
+  claim if id.species == @id
+      and any other in @other_plumages { id.plumage == other.id or id.plumage == main_id } {
+    result is not none
+  }
+
   if id.species != @id { return none }
   if id.plumage is none { @whole() } else { @plumage_birds().first_where(it => it.id == id) }
 }
 
 pub fn find_bird(library: [Species], id: BirdId) -> Bird? {
+  claim if result is some(bird) { bird.id == id }
+  claim every species in library {
+    if id == (BirdId { species: species.id }) { result is not none }
+  }
+
   library.first_where(it => it.id == id.species)?.bird(id)
+}
+
+pub fn words_in(recorded: Map<Text, Value>, trait_id: Str) -> List<Text> {
+  if recorded.get(trait_id) is some(:words(words)) { words } else { [] }
 }
 
 // The words that any plumage has for a trait.
 pub fn Species.words_used(self, trait_id: Str) -> List<Text> {
-  var used: List<Text> = if @recorded.get(trait_id) is some(:words(words)) { words } else { [] }
-  for other in @other_plumages {
-    if other.own.get(trait_id) is some(:words(words)) { used.extend(words) }
-  }
-
-  used
+  words_in(@recorded, trait_id) + @other_plumages.flat_map(other => words_in(other.own, trait_id))
 }
 
 // Drops what's recorded for any other trait, and any value that its trait doesn't admit.
 pub fn Species.fit_to(edit self, traits: [Trait]) {
-  @recorded.retain((id, value) => is_admitted(id, value, traits))
-  for edit other in @other_plumages {
-    other.own.retain((id, _) => traits.any(trait => trait.id == id))
+  claim @name == old @name
+  claim has_no_zero_size(self)
 
-    // Dropping it would have the plumage fall back to the main one's value.
-    for id, edit value in other.own {
-      if not is_admitted(id, value, traits) { value = :unknown }
+  @recorded.retain((id, value) => is_admitted(id, value, traits))
+  @other_plumages = @other_plumages.map(other => other.fitted_to(traits))
+}
+
+fn OtherPlumage.fitted_to(self, traits: [Trait]) -> OtherPlumage {
+  claim is_above_zero(result.own)
+
+  var own = Map<Text, Value>()
+  for id, value in @own {
+    invariant is_above_zero(own)
+
+    if is_admitted(id, value, traits) {
+      own[id] = value
+    } else if traits.any(trait => trait.id == id) {
+      own[id] = :unknown  // Dropping it would fall back to the main plumage's value.
     }
   }
+
+  OtherPlumage { ..self, own }
 }
 
 pub fn is_admitted(trait_id: Str, value: Value, traits: [Trait]) -> Bool {

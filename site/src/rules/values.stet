@@ -74,6 +74,17 @@ pub fn are_apart(a: Value, b: Value) -> Bool {
   }
 }
 
+// Whether `whole` allows all that `part` does, and is empty if that is.
+pub spec fn covers(whole: Value, part: Value) -> Bool {
+  match (whole, part) {
+    (:unknown, _) => true
+    (:range(all), :range(it)) => all.low <= it.low and it.high <= all.high
+    (:words(all), :words(its)) | (:months(all), :months(its)) => all.is_empty() == its.is_empty()
+      and every word in its { all.has(word) }
+    else => false
+  }
+}
+
 // The value of a bird that may show either. Words that say "not sure" are kept, and so make the
 // whole list unknown.
 pub fn Value.widened(self, other: Value) -> Value {

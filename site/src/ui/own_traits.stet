@@ -21,7 +21,8 @@ pub view OwnTraits() {
 }
 
 view OwnTrait(trait: Trait) {
-  live count = store.current.species.count(bird => bird.plumages().any(it => it.value(trait.id).is_known()))
+  live count =
+    store.current.species.count(bird => bird.plumages().any(it => it.value(trait.id).is_known()))
 
   fn delete(id: Str) {
     toasts.show("Deleted {trait.label} from every species. Undo brings it back.")

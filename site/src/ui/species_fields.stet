@@ -1,7 +1,7 @@
 // The fields in which a plumage's traits and seasons are entered.
 import text_search
 import widgets/combobox { MultiSelect, Option }
-import ../rules/entry { Entry, Source }
+import ../rules/entry { Entry, Source, stray_words }
 import ../rules/plumage { Plumage, Presence, main_id }
 import ../rules/traits { Standard, Trait, months }
 import ../rules/wording { tidy, tidy_words }
@@ -85,7 +85,7 @@ view WordsField(edit draft: Entry, trait: Trait, plumage_id: Int) {
   var typed = ""
   live chosen = @draft.words(trait.id, plumage_id)
   live offered = matching(trait, tidy(@typed), @chosen)
-  live strays = @draft.stray_words(trait, plumage_id)
+  live strays = stray_words(trait, @chosen)
 
   // Even a fixed list takes any word, since the field would otherwise drop what it doesn't know.
   <span class="caption" aria-hidden="true">{caption(trait)}</span>
