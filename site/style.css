@@ -147,7 +147,7 @@
 .identity .portrait { width: 100%; height: 13rem; padding: 0.75rem; border-radius: var(--radius); background: #fffdf7 }
 .record p { font-size: 0.9rem }
 .app .record h3:not(:first-child) { margin-top: 0.75rem }
-.record [role="tablist"] { flex-wrap: wrap; margin: 0 }
+.record [role="tablist"] { flex-wrap: wrap; row-gap: 0; margin: 0 }
 .record [role="tab"] { max-width: 100%; white-space: normal; overflow-wrap: anywhere }
 .record [role="tabpanel"] { --gap: 0.6rem }
 .record [role="tabpanel"] > select { max-width: 16rem }

@@ -30,7 +30,13 @@ def expect_same_text(tab, layout):
 with open_site() as (tab, guide):
     tab.run(RECORD_PAINTING)
     [hawks] = [plate for plate in guide["plates"] if plate["title"] == "Hawks at the Feeder"]
-    for plate, sample in [(hawks, "Length: 24–34 cm"), (full_plate(guide), "Unresolved: no trait shown here separates them")]:
+    [mallard] = [{"species": bird["id"]} for bird in guide["species"] if bird["name"] == "Mallard"]
+    for plate, sample in [
+        (hawks, "Length: 24–34 cm"),
+        (full_plate(guide), "Unresolved: no trait shown here separates them"),
+        ({**hawks, "title": "Whole", "bird_ids": [mallard]}, "male shown"),
+        ({**hawks, "title": "Pair", "bird_ids": [{**mallard, "plumage": it} for it in [0, 1]]}, "B. Mallard (female)"),
+    ]:
         tab.show_plate(guide, plate)
         for layout in ["Print", "Phone"]:
             assert sample in expect_same_text(tab, layout), f"{sample!r} isn't painted"

@@ -89,6 +89,18 @@ pub fn ducks() -> Guide {
   }
 }
 
+// The Teal has as many plumages as it can, and its plate has every block.
+pub fn six_plumages() -> Guide {
+  var book = ducks()
+  book.species[0].recorded["wingspan"] = :range(Range { low: 530, high: 590 })
+  for at, name in ["juvenile", "eclipse male", "chick", "first-winter female, worn"] {
+    book.species[0].other_plumages.push(OtherPlumage { id: at + 2, name })
+  }
+
+  book.plates[0] = Plate { id: 1, title: "Teal", bird_ids: wholes([1]), blocks: Block.all }
+  book
+}
+
 pub fn open_guide(book: Guide) -> BrowserTab {
   tab = open_tab("/")
   tab.store(:unsent, "guide", json.encode(book))

@@ -1,8 +1,8 @@
 import random
 import ../art/geometry { Bounds }
-import ../helpers { ducks, unresolved }
+import ../helpers { six_plumages, unresolved }
 import ../rules/comparison { max_birds }
-import ../rules/species { OtherPlumage, Species }
+import ../rules/species { Species }
 import ../rules/traits
 import ../rules/values { Range, Tenths }
 import ../samples/sample_birds
@@ -66,18 +66,11 @@ fn words_in(drawn: [Strip]) -> List<Text> {
 }
 
 test "six plumages are tidy on a plate with every block, and each name is there in full" {
-  var book = ducks()
-  book.species[0].recorded["wingspan"] = :range(Range { low: 530, high: 590 })
+  var book = six_plumages()
   names = ["male", "female", "juvenile", "eclipse male", "chick", "first-winter female, worn"]
-  for id in 2..6 {
-    book.species[0].other_plumages.push(OtherPlumage { id, name: names[id] })
-  }
-
-  book.plates[0].blocks = Block.all
   format = each(Format.all)
   expect_tidy_sheet(lay_out(book.plates[0], book.study(book.plates[0]), format))
 
-  _ = book.plates[0].bird_ids.pop()
   book.show_plumages(1, 1)
   laid_out = lay_out(book.plates[0], book.study(book.plates[0]), format)
   expect_tidy_sheet(laid_out)

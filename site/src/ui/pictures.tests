@@ -1,6 +1,6 @@
 // The screen and the SVG files have to draw just what was laid out, or the layout's rules are lost.
 import test_tabs { css }
-import ../helpers { exported, full_plate, open_plate, sheet_for }
+import ../helpers { exported, full_plate, open_guide, open_plate, sheet_for, six_plumages }
 import ../layout/formats { Format }
 import ../layout/strips { Item }
 import ../rules/plate { Plate }
@@ -83,4 +83,21 @@ test "an SVG file has every shape and every line of text on its plate, in its pl
   }
 
   expect pieces(svg.replace("&#39;", "'"), "<tspan ") == spans
+}
+
+test "as the browser draws six plumages, no line of text leaves the plate or runs into another" {
+  set_time_limit(180s)
+  tab = open_guide(six_plumages())
+  tab.click("Show plumages of Teal")
+  tab.click("{each(Format.all).label} layout")
+  paper = tab.bounding_box(css(".paper > header svg"))
+  boxes = tab.bounding_boxes(css(".paper text"))
+  for index, box in boxes {
+    expect box.x > paper.x - 1.0 and box.x + box.width < paper.x + paper.width + 1.0
+    for other in boxes[..index] {
+      across = min(box.x + box.width, other.x + other.width) - max(box.x, other.x)
+      down = min(box.y + box.height, other.y + other.height) - max(box.y, other.y)
+      expect across < 1.0 or down < 1.0
+    }
+  }
 }

@@ -1,5 +1,5 @@
 import test_tabs { BrowserTab, css, open_tab, role }
-import ../helpers { add_plumage, ducks, open_guide, replace_word, set_source }
+import ../helpers { add_plumage, ducks, open_guide, replace_word, set_source, six_plumages }
 
 with test_tabs
 
@@ -101,4 +101,18 @@ test "looking through the plumages isn't a change" {
   tab.click(role(:tab, "female"))
   tab.click(each("Cancel", "Save species"))
   expect not tab.is_visible("Save species") and tab.is_disabled("Undo")
+}
+
+test "six plumages fit a phone, in the lists and in the form" {
+  set_time_limit(120s)
+  tab = open_guide(six_plumages())
+  tab.resize(360, 740)
+  tab.click("Show plumages of Teal")
+  for screen in ["Species", "Plates"] {
+    tab.click(role(:tab, screen))
+    expect not tab.overflows_horizontally(css("html"))
+  }
+
+  tab.click("Edit Teal (first-winter female, worn)")
+  expect not tab.overflows_horizontally(css("dialog"))
 }
