@@ -1,4 +1,4 @@
-// Work that was saved before there were plumages.
+// Work that earlier releases saved.
 import codec
 import sha256 { sha256 }
 import test_tabs { BrowserTab, css, open_tab, role, wait }
@@ -9,21 +9,24 @@ with test_tabs
 // The last release without plumages saved this backup of its samples.
 const old_backup: Str = embed "before_plumages.json"
 
-fn open_old_work(is_backup: Bool) -> BrowserTab {
+// And the last without a switch for the key saved this one.
+const before_key_switch: Str = embed "before_key_switch.json"
+
+fn open_old_work(is_backup: Bool, saved: Str = old_backup) -> BrowserTab {
   tab = open_tab("/")
   if is_backup {
-    restore_from(tab, old_backup)
+    restore_from(tab, saved)
     tab.click("Replace")
     expect tab.is_visible("Restored 21 species and 4 plates.")
   } else {
-    tab.store(:unsent, "guide", old_backup)
+    tab.store(:unsent, "guide", saved)
     tab.reload()
   }
 
   tab
 }
 
-// Each digest is the start of the SHA-256 of the file that the same release exported.
+// Each digest is the start of the SHA-256 of the file that both of those releases exported.
 test "each old plate exports the same SVG as it did" {
   set_time_limit(120s)
   (title, layout, digest) = each(
@@ -36,7 +39,7 @@ test "each old plate exports the same SVG as it did" {
     ("Confusing Flycatchers", "Print", "f5afbb5598caffbc"),
     ("Confusing Flycatchers", "Phone", "ee7360032faee806"),
   )
-  tab = open_old_work(is_backup: true)
+  tab = open_old_work(is_backup: true, saved: each(old_backup, before_key_switch))
   tab.type("Open a plate", title)
   expect codec.hex(sha256(exported(tab, "{layout} drawing (SVG)").body))[..16] == digest
 }
