@@ -1,20 +1,27 @@
-// The key at the foot of a plate, which has an entry for every pair of birds. It isn't a block that
-// can be removed, so each pair is shown a mark or flagged, whatever else is on the plate.
+// The key at the foot of a plate, which has an entry for every pair of birds. If it's switched off,
+// all that's left are the entries without which a pair would be neither shown a mark nor flagged.
 import ../art/geometry { rectangle }
 import ../rules/comparison { Pair }
-import ../rules/plate { Study }
+import ../rules/plate { Plate, Study }
 import ./formats { Format }
 import ./headings { heading }
-import ./strips { Strip, gap, muted, stack, text }
+import ./strips { Strip, gap, muted, rule, stack, text }
 
 const warning_ink = 0x7a4a00
 const warning_wash = 0xfdeec5
 
-pub fn lay_out(study: Study, format: Format) -> List<Strip> {
-  if study.pairs.is_empty() { return [] }
-  columns = if format == :print and study.pairs.size > 1 { 2 } else { 1 }
-  var rows: List<Strip> = [heading("Telling them apart", format)]
-  for pairs in study.pairs.chunks(columns) {
+pub fn lay_out(plate: Plate, study: Study, format: Format) -> List<Strip> {
+  listed = plate.pairs_at_foot(study)
+  if listed.is_empty() { return [] }
+  columns = if format == :print and listed.size > 1 { 2 } else { 1 }
+  top = if plate.shows_key {
+    heading("Telling them apart", format)
+  } else {
+    stack([gap(10), rule(format.width), gap(6)])
+  }
+
+  var rows: List<Strip> = [top]
+  for pairs in listed.chunks(columns) {
     var row = Strip {}
     for column, pair in pairs {
       row.place(

@@ -54,7 +54,7 @@ pub fn lay_out(plate: Plate, study: Study, format: Format) -> Sheet {
   })
 
   title = stack([text(plate.name(), :title, format.width), gap(6), rule(format.width, ink), gap(1)])
-  Sheet { format, title, sections, pair_key: pair_key.lay_out(study, format) }
+  Sheet { format, title, sections, pair_key: pair_key.lay_out(plate, study, format) }
 }
 
 fn note(words: Str, format: Format) -> List<Strip> {

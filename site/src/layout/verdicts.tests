@@ -5,7 +5,7 @@ import ../rules/bird { BirdId }
 import ../rules/comparison { max_birds }
 import ../rules/entry { Entry }
 import ../rules/guide { Guide, unsaved_id }
-import ../rules/plate { Plate, Usage }
+import ../rules/plate { Block, Plate, Usage }
 import ../rules/species { Species }
 import ../rules/traits { Part, Standard, Trait }
 import ./formats { Format }
@@ -138,6 +138,20 @@ fn table_words(marks: [Column], names: [Text]) -> List<Text> {
   words
 }
 
+// With the key off, a pair has an entry just if the plate's blocks show nothing that separates it.
+fn entries_left(blocks: [Block], marks: [Column], columns: [Column], names: [Text]) -> List<Text> {
+  length = columns.first_where(it => it.trait.id == "length")
+  pairs_among(names.size).flat_map(((a, b)) => {
+    separating = marks.filter(it => it.separates(a, b)).map(it => it.trait.id)
+    are_drawn = length is some(it) and it.levels[a][0] != :unknown and it.levels[b][0] != :unknown
+    is_shown = (not separating.is_empty() and (blocks.has(:silhouettes) or blocks.has(:comparison)))
+      or (separating.has("season") and blocks.has(:seasons))
+      or (separating.has("wingspan") and blocks.has(:flight) and are_drawn)
+
+    if is_shown { List<Text>() } else { ["{names[a]} vs. {names[b]}", verdict(marks, a, b)] }
+  })
+}
+
 fn empty_guide() -> Guide {
   only_plate = Plate { id: 1, blocks: [:silhouettes, :comparison] }
   var book = Guide { species: [], plates: [only_plate], own_traits: [], last_id: 1 }
@@ -211,4 +225,13 @@ test "a plate's marks, key, callouts and table agree with a model" {
   tables = marks.chunks(across).list().flat_map(it => table_words(it, names))
   expect words_in(laid_out.sections[1].strips[1..])
     == if marks.is_empty() { ["There are no marks to compare."] } else { tables }
+
+  keyless = Plate {
+    ..book.plates[0],
+    shows_key: false,
+    blocks: Block.all.filter(_ => rng.below(3) == 0),
+  }
+
+  expect words_in(sheet.lay_out(keyless, book.study(keyless), format).pair_key)
+    == entries_left(keyless.blocks, marks, columns, names)
 }

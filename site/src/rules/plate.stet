@@ -3,7 +3,7 @@ import json { Json }
 import ./bird { Bird, BirdId }
 import ./comparison { Pair, choose_marks, has_pair, is_truthful, max_birds, pairs_of, tell_apart }
 import ./species { Species, find_bird }
-import ./traits { Trait }
+import ./traits { Standard, Trait }
 
 pub table Block | label: Str    | hint: Str {
   silhouettes   | "Silhouettes" | "To scale, with callouts"
@@ -30,6 +30,7 @@ pub data Plate {
   left_out: List<Text> = [],
   note: Text = "",
   is_solid: Bool = false,
+  shows_key: Bool = true,
 } where bird_ids.size <= max_birds
 
 pub Plate is Json {
@@ -182,6 +183,29 @@ fn Plate.usable(self, traits: [Trait]) -> List<Trait> {
   claim every trait in traits { result.has(trait) or @left_out.has(trait.id) }
 
   traits.filter(trait => not @left_out.has(trait.id))
+}
+
+// The pairs that have an entry at the plate's foot. Each pair has to be shown a mark or flagged, so
+// even with the key off, one stays there unless a block shows what separates it.
+pub fn Plate.pairs_at_foot(self, study: Study) -> List<Pair> {
+  study.pairs.filter(pair => {
+    (a, b) = (study.birds[pair.first], study.birds[pair.second])
+    @shows_key or not pair.marks.any(mark => @blocks.any(block => block.shows(mark, a, b)))
+  })
+}
+
+// Whether a block gives both birds' values of a mark that separates them.
+fn Block.shows(self, mark: Trait, a: Bird, b: Bird) -> Bool {
+  match self {
+    :silhouettes | :comparison => true
+    :seasons => mark.id == Standard.season.name
+
+    // A bird of unknown length isn't drawn, and then its wingspan isn't given either.
+    :flight => mark.id == Standard.wingspan.name
+      and a.drawn().range(:length) is not none
+      and b.drawn().range(:length) is not none
+    :note => false
+  }
 }
 
 // The letter by which the bird in this position is known on its plate.
