@@ -26,10 +26,11 @@ pub fn callouts(tab: BrowserTab) -> Text {
 pub fn title(tab: BrowserTab) -> Text { tab.texts(css(".paper > header text")).join("") }
 
 pub fn exported(tab: BrowserTab, choice: Str) -> TestFile {
+  earlier = tab.downloads().size
   tab.click("Export")
   tab.click(choice)
-  expect becomes_true(30s, () => not tab.downloads().is_empty())
-  tab.downloads()[0]
+  expect becomes_true(30s, () => tab.downloads().size > earlier)
+  tab.downloads()[earlier]
 }
 
 pub fn restore_from(tab: BrowserTab, contents: [u8]) {

@@ -2,7 +2,10 @@
 import codec
 import sha256 { sha256 }
 import test_tabs { BrowserTab, css, open_tab, role, wait }
-import ../helpers { add_plumage, exported, replace_word, restore_from, set_source, verdicts }
+import ../helpers {
+  add_plumage, exported, pair_key, replace_word, restore_from, set_source, verdicts,
+}
+import ../samples/sample_guide { first_guide }
 
 with test_tabs
 
@@ -41,6 +44,7 @@ test "each old plate exports the same SVG as it did" {
   )
   tab = open_old_work(is_backup: true, saved: each(old_backup, before_key_switch))
   tab.type("Open a plate", title)
+  expect tab.is_checked("Show the key")
   expect codec.hex(sha256(exported(tab, "{layout} drawing (SVG)").body))[..16] == digest
 }
 
@@ -49,6 +53,16 @@ test "the old Mallard keeps its name, in a backup and in the browser" {
   tab = open_old_work(is_backup: each(true, false))
   tab.click(role(:tab, "Species"))
   expect tab.is_visible("Edit Mallard, male")
+}
+
+test "every plate that an earlier release saved in the browser shows its key" {
+  set_time_limit(120s)
+  tab = open_old_work(is_backup: false, saved: each(old_backup, before_key_switch))
+  expect not tab.is_visible(css("main .alert"))
+  for old_plate in first_guide.plates {
+    tab.type("Open a plate", old_plate.title)
+    expect tab.is_checked("Show the key") and pair_key(tab)[0] == "TELLING THEM APART"
+  }
 }
 
 test "a bird on an old plate is a whole species, so a new plumage counts there" {

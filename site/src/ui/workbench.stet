@@ -3,7 +3,7 @@ import icons { Icon }
 import widgets/toasts
 import ../layout/formats { Format }
 import ../layout/sheet
-import ../rules/plate { Plate }
+import ../rules/plate { Plate, Study }
 import ./bird_picker { BirdPicker }
 import ./blocks { Tray }
 import ./export_menu { ExportMenu }
@@ -58,6 +58,7 @@ view PlateEditor(open: Plate) {
       <BirdPicker birds={@study.birds}/>
       <Tray/>
       <BlockSettings open={open}/>
+      <KeySwitch open={open} study={@study}/>
     </aside>
     <div class="desk">
       <DeskTools open={open}/>
@@ -105,6 +106,22 @@ view BlockSettings(open: Plate) {
       "Solid ink silhouettes"
     </label>
   }
+}
+
+view KeySwitch(open: Plate, study: Study) {
+  fn show_key(shows_key: Bool) { store.change_plate(it => it.shows_key = shows_key) }
+
+  <div class="stack">
+    <label>
+      <input type="checkbox" role="switch" checked={open.shows_key} on.change={show_key(checked)}/>
+      "Show the key"
+    </label>
+    if not open.shows_key and not open.pairs_at_foot(study).is_empty() {
+      <p class="muted">
+        "A pair stays at the foot if it's unresolved, or no block shows its marks."
+      </p>
+    }
+  </div>
 }
 
 view PlateChooser(open: Plate) {
