@@ -196,11 +196,16 @@
   .desk { grid-area: 1 / 2 / 3 }
 }
 
+/* A plate is as wide as its desk, so a scrollbar that came and went with the key would resize the birds. */
+@media screen and (width < 1200px) {
+  :root:has(.workbench) { scrollbar-gutter: stable }
+}
+
 /* With room for three columns, each scrolls by itself, so the tray is always in reach. */
 @media screen and (width >= 1200px) {
   .workbench { grid-template: calc(100dvh - var(--bar-height)) / 19rem minmax(0, 1fr) 19rem }
   .workbench > * { position: relative; overflow-y: auto }
-  .desk { grid-area: auto }
+  .desk { grid-area: auto; scrollbar-gutter: stable }
 }
 
 /* A long plate runs on over several sheets, all at one width and so at one scale. */
