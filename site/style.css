@@ -165,6 +165,11 @@
 }
 
 .species-dialog footer p { flex: 1 }
+
+/* The form's buttons are always in the lower half of the window, so messages keep to the upper, over
+   the portrait. The list sets its own max-height inline. */
+.app:has(.species-dialog) .toasts { --toasts-inset: 1rem auto auto 1rem; max-height: calc(50dvh - 1rem) !important; overflow-y: auto }
+
 .fields { display: grid; grid-template-columns: repeat(auto-fill, minmax(13rem, 1fr)); gap: 0.75rem }
 .field { display: grid; grid-template-columns: minmax(0, 1fr); align-content: start; gap: 0.3rem }
 .field > label { display: contents }

@@ -117,3 +117,41 @@ test "whatever the backup, nothing but Replace changes what's saved" {
   wait(1m)
   expect tab.stored(:unsent, "guide") == json.encode(work) and tab.is_disabled("Undo")
 }
+
+// Asking for a box moves a test to Chromium, since the simulated browser will click a covered
+// button.
+fn expect_clear_buttons(tab: BrowserTab, messages: Int) {
+  expect tab.count(css(".toast")) == messages
+  for label in ["Save species", "Cancel"] {
+    button = tab.bounding_box(label)
+    expect not tab.bounding_box(css(".toasts")).overlaps(button)
+  }
+}
+
+test "the message about a restored backup doesn't cover the buttons of a species' form" {
+  set_time_limit(120s)
+  tab = open_tab("/")
+  (width, height) = each((1280, 800), (1920, 1200), (360, 740), (740, 360))
+  tab.resize(width, height)
+  restore_from(tab, json.encode(first_guide))
+  tab.click("Replace")
+  tab.click("Edit Willet")
+  expect tab.is_visible("Restored 21 species and 4 plates.")
+  expect_clear_buttons(tab, 1)
+  expect not tab.bounding_box(css(".toasts")).overlaps(tab.bounding_box("Add plumage"))
+  tab.click(each("Save species", "Cancel"))
+  expect not tab.is_visible("Save species") and tab.is_visible("Restored 21 species and 4 plates.")
+}
+
+test "nor does a pile of messages, in a low window" {
+  set_time_limit(120s)
+  tab = open_tab("/")
+  tab.resize(740, 360)
+  for _ in 0..5 { restore_from(tab, "not a backup") }
+
+  tab.focus("Edit Willet")
+  tab.press("enter")
+  expect_clear_buttons(tab, 5)
+  tab.click("Cancel")
+  expect not tab.is_visible("Save species")
+}

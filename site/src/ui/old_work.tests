@@ -1,7 +1,7 @@
 // Work that earlier releases saved.
 import codec
 import sha256 { sha256 }
-import test_tabs { BrowserTab, css, open_tab, role, wait }
+import test_tabs { BrowserTab, css, open_tab, role }
 import ../helpers {
   add_plumage, exported, pair_key, replace_word, restore_from, set_source, verdicts,
 }
@@ -68,7 +68,6 @@ test "every plate that an earlier release saved in the browser shows its key" {
 test "a bird on an old plate is a whole species, so a new plumage counts there" {
   set_time_limit(120s)
   tab = open_old_work(is_backup: true)
-  wait(10s)  // Until then, the toast is over the form's buttons.
   tab.type("Open a plate", "White Egrets")
   tab.click("Edit Snowy Egret")
   add_plumage(tab, "juvenile")
