@@ -5,7 +5,7 @@ png_file.tests shows that such lines leave ink in the file.
 """
 from xml.etree import ElementTree
 
-from chromium import full_plate, open_site
+from chromium import full_plate, open_site, wait_for
 
 RECORD_PAINTING = """{
     const pen = OffscreenCanvasRenderingContext2D.prototype, fillText = pen.fillText
@@ -40,3 +40,14 @@ with open_site() as (tab, guide):
         tab.show_plate(guide, plate)
         for layout in ["Print", "Phone"]:
             assert sample in expect_same_text(tab, layout), f"{sample!r} isn't painted"
+
+    # Without its key, a picture has no line about a pair, unless that's unresolved.
+    samples = {plate["title"]: plate for plate in guide["plates"]}
+    for title, left in [("White Egrets", []), ("Confusing Flycatchers", ["Alder Flycatcher vs. Willow Flycatcher"])]:
+        tab.show_plate(guide, {**samples[title], "shows_key": False})
+        for layout in ["Print", "Phone"]:
+            painted = expect_same_text(tab, layout)
+            assert [line for line in painted if " vs. " in line] == left, painted
+            tab.click(f"{layout} layout")
+            wait_for("the layout", lambda: tab.run(f"document.querySelector('.paper-{layout.lower()}') != null"))
+            assert painted == tab.run("[...document.querySelectorAll('.paper tspan')].map(it => it.textContent)")
