@@ -1,6 +1,6 @@
 // A plate as its author has set it up, and the study that follows from that.
 import json { Json }
-import ./bird { Bird, BirdId }
+import ./bird { Bird, BirdId, separates }
 import ./comparison { Pair, choose_marks, has_pair, is_truthful, max_birds, pairs_of, tell_apart }
 import ./species { Species, find_bird }
 import ./traits { Standard, Trait }
@@ -179,6 +179,12 @@ pub fn Plate.study(self, library: [Species], traits: [Trait]) -> Study {
   Study { pairs: pairs_of(birds, marks), birds, marks }
 }
 
+// A plate has the same birds, marks and verdicts with its key on or off.
+pub proof fn key_changes_no_mark(plate: Plate, library: [Species], traits: [Trait]) {
+  claim Plate { ..plate, shows_key: false }.study(library, traits)
+    == Plate { ..plate, shows_key: true }.study(library, traits)
+}
+
 fn Plate.usable(self, traits: [Trait]) -> List<Trait> {
   claim every trait in traits { result.has(trait) or @left_out.has(trait.id) }
 
@@ -188,10 +194,37 @@ fn Plate.usable(self, traits: [Trait]) -> List<Trait> {
 // The pairs that have an entry at the plate's foot. Each pair has to be shown a mark or flagged, so
 // even with the key off, one stays there unless a block shows what separates it.
 pub fn Plate.pairs_at_foot(self, study: Study) -> List<Pair> {
+  claim if @shows_key { result == study.pairs }
+  claim every pair in result { study.pairs.has(pair) }
+
+  // With the key off, callouts or the table leave just the flags.
+  claim if not @shows_key and (@blocks.has(:silhouettes) or @blocks.has(:comparison)) {
+    every pair in result { pair.marks.is_empty() }
+  }
+
+  // No reader is left with two birds, and neither a way to tell them apart nor a warning.
+  claim every second in 0..study.birds.size {
+    every first in 0..second {
+      has_pair(result, first, second) or any mark in study.marks {
+        separates(mark, study.birds[first], study.birds[second])
+          and can_be_read(mark, study.birds[first], @blocks)
+          and can_be_read(mark, study.birds[second], @blocks)
+      }
+    }
+  }
+
   study.pairs.filter(pair => {
     (a, b) = (study.birds[pair.first], study.birds[pair.second])
     @shows_key or not pair.marks.any(mark => @blocks.any(block => block.shows(mark, a, b)))
   })
+}
+
+// Whether a reader can find what a bird has for a mark, without the key.
+spec fn can_be_read(mark: Trait, bird: Bird, blocks: [Block]) -> Bool {
+  blocks.has(:silhouettes)
+    or blocks.has(:comparison)
+    or (blocks.has(:seasons) and mark.id == "season")
+    or (blocks.has(:flight) and mark.id == "wingspan" and bird.plumages[0].recorded.has("length"))
 }
 
 // Whether a block gives both birds' values of a mark that separates them.
