@@ -37,6 +37,53 @@ test "numbers differ just when no number fits both" (a: Count, b: Count) {
 expect not differ("1-2 bars", "1 bar") and not differ("4", "4.0") and not differ(".5-1", "0.7")
 expect differ("2 white bars", "2 buff bars") and differ("1.5", "15")
 
+// Each of these is one number, which can be written in any of these ways.
+table Amount | eighths: Int | spellings: Str {
+  zero       | 0            | "0;0.0"
+  half       | 4            | "1/2;½;0.5;.5;1\u{2044}2"
+  most       | 6            | "3/4;¾;0.75"
+  one        | 8            | "1;1.0"
+  two        | 16           | "2"
+  over_two   | 20           | "2 1/2;2½;2 ½;2.5"
+  near_three | 23           | "2 7/8;2⅞;2.875"
+  three      | 24           | "3"
+  twelve     | 96           | "12"
+}
+
+fn one_of(choices: Str, edit rng: random.Rng) -> Text {
+  parts = choices.split(';').list()
+  parts[rng.below(parts.size)]
+}
+
+fn quantity(amounts: [Amount], unit: Str, edit rng: random.Rng) -> Text {
+  var text = ""
+  for amount in amounts {
+    if not text.is_empty() {
+      text.add(one_of("{unit};", edit rng))
+      text.add(one_of("–; - ; to ;-to-; and ; up to about ; … ; × ; ~ ; (rarely ", edit rng))
+    }
+
+    text.add(one_of(amount.spellings, edit rng))
+  }
+
+  text + unit
+}
+
+test "a form covers just its lowest number to its highest, however they're written or joined" {
+  set_time_limit(120s)
+  var rng = random.new(each(0..1000))
+  [a, b] = List.filled_by(2, _ => {
+    List.filled_by(1 + rng.below(3), _ => Amount.all[rng.below(Amount.all.size)])
+  }) else panic("there are two")
+
+  // Neither is wholly below the other.
+  could_meet = a.any(x => b.any(y => x.eighths <= y.eighths))
+    and a.any(x => b.any(y => x.eighths >= y.eighths))
+  unit = one_of("; kHz;%;mm; notes/sec", edit rng)
+  (first, second) = (quantity(a, unit, edit rng), quantity(b, unit, edit rng))
+  expect (first, second, differ(first, second)) == (first, second, not could_meet)
+}
+
 type Word = fee | bee | gray
 
 fn punctuated(words: (Word, Word), style: Int) -> Text {
