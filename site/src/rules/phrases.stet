@@ -1,6 +1,7 @@
 // Reads the author's own words for what they say, however they're punctuated. They've been through
 // `tidy`, so they're in lower case.
 import unicode
+import ./numbers { Span, in_decimals, numbers_in, span_of }
 
 // What people type when they could have left a field blank. Beside other words, as in "trill or
 // unknown", one of these still means that the bird might show anything.
@@ -37,7 +38,8 @@ fn unpunctuated(form: Str) -> Text {
 pub type Phrasing { readings: List<Reading>, terms: List<List<Text>> }
 
 pub fn Phrasing.new(forms: [Text]) -> Phrasing {
-  Phrasing { readings: readings(forms), terms: forms.map(form => terms_in(form)) }
+  plain = forms.map(form => in_decimals(form))
+  Phrasing { readings: readings(plain), terms: plain.map(form => terms_in(form)) }
 }
 
 // Whether a form in one list could be read as saying the same as a form in the other. A doubtful
@@ -75,8 +77,7 @@ fn terms_in(form: Str) -> List<Text> {
   var spaced = ""
   for at in 1..characters.size - 2 {
     (before, character, after) = (characters[at - 1], characters[at], characters[at + 1])
-    is_decimal_point =
-      character == '.' and after.is_digit() and before != '.' and not unicode.is_letter(before)
+    is_decimal_point = character == '.' and before.is_digit() and after.is_digit()
     is_apostrophe = apostrophes.contains("{character}")
 
     // The "s" of "cooper's" is that word's last, and not another word.
@@ -99,16 +100,17 @@ fn is_punctuation(character: Char) -> Bool {
   dashes.contains("{character}") or unicode.category(character).label.starts_with("P")
 }
 
-// A number by itself has equal ends.
-data Span { low: F64, high: F64 }
-data Reading { letters: Text, numbers: List<Span> }
+data Reading { letters: Text, numbers: List<F64>, span: Span? }
 
 fn Reading.meets(self, other: Reading) -> Bool {
-  self == other or @has_range_over(other) or other.has_range_over(self)
+  (@letters == other.letters and @numbers == other.numbers)
+    or @covers_a_number_of(other)
+    or other.covers_a_number_of(self)
 }
 
-fn Reading.has_range_over(self, other: Reading) -> Bool {
-  @numbers.any(a => a.low < a.high and other.numbers.any(b => a.low <= b.high and b.low <= a.high))
+// If two spans overlap, one of them has an end in the other.
+fn Reading.covers_a_number_of(self, other: Reading) -> Bool {
+  @span is some(span) and other.numbers.any(number => span.low <= number <= span.high)
 }
 
 // A short form may share words with a longer neighbor. So "dark or pale brown" is also read as
@@ -118,17 +120,31 @@ fn readings(forms: [Text]) -> List<Reading> {
   for at, form in forms {
     size = words_in(form).size
     if forms[at..].first_where(it => words_in(it).size > size) is some(next) {
-      found.push(read("{form} {words_in(next)[size..].join(" ")}"))
+      found.push(read_in_place(form, next, 0))
     }
 
     if forms[..at].last_where(it => words_in(it).size > size) is some(previous) {
-      words = words_in(previous)
-      found.push(read("{words[..words.size - size].join(" ")} {form}"))
+      found.push(read_in_place(form, previous, words_in(previous).size - size))
     }
   }
 
   found
 }
+
+// Reads a form in place of as many of its neighbor's words. If that puts a number where there was
+// none, as "2 khz-3 khz or 8 khz" does in "2 8 khz", it makes no range.
+fn read_in_place(form: Str, neighbor: Str, start: Size) -> Reading {
+  var words = words_in(neighbor), lines_up = true
+  for at, word in words_in(form) {
+    if starts_with_number(word) and not starts_with_number(words[start + at]) { lines_up = false }
+    words[start + at] = word
+  }
+
+  reading = read(words.join(" "))
+  if lines_up { reading } else { Reading { ..reading, span: none } }
+}
+
+fn starts_with_number(word: Str) -> Bool { word.bytes.first() is some('0'..='9') }
 
 fn words_in(form: Str) -> List<Str> { form.words().list() }
 
@@ -139,26 +155,5 @@ fn read(form: Str) -> Reading {
   }
 
   // A last "s" may only be a plural, as in "1 or 2 bars".
-  Reading { letters: letters.strip_suffix("s") else letters[..], numbers: numbers_in(form) }
-}
-
-const numeral = ascii_set("0123456789.")
-
-fn numbers_in(form: Str) -> List<Span> {
-  var spans = List<Span>(), at = 0
-  while form.bytes[at..].find_in(numeral) is some(gap) {
-    (between, end) = (form[at..at + gap].trim(), form.bytes.skip(at + gap, numeral))
-    digits = form[at + gap..end]
-    at = end
-    if digits == "." { continue }
-    number = "0{digits.strip_suffix(".") else digits}".to_float() else continue
-    is_joined = between == "to" or (not between.is_empty() and dashes.contains(between))
-    if is_joined and edit spans.last() is some(span) {
-      span = Span { low: min(span.low, number), high: max(span.high, number) }
-    } else {
-      spans.push(Span { low: number, high: number })
-    }
-  }
-
-  spans
+  Reading { letters: letters.trim_suffix("s"), numbers: numbers_in(form), span: span_of(form) }
 }

@@ -84,6 +84,37 @@ test "a form covers just its lowest number to its highest, however they're writt
   expect (first, second, differ(first, second)) == (first, second, not could_meet)
 }
 
+test "a number that can be read in two ways overlaps what either would" {
+  (a, b) = each(
+    ("500/800 m", "800 m"),
+    ("3/2 s", "1.5 s"),
+    ("2/3/4/5 notes", "4 notes"),
+    ("2-1/2 s", "2.5 s"),
+    ("2-1/2 s", "1 s"),
+    ("-10 to 5°", "0°"),
+    ("-10 to 5°", "-2°"),
+    ("2 kHz -6 kHz", "4 kHz"),
+    ("3...5 notes", "4 notes"),
+    ("c.5-8 notes", "6 notes"),
+    ("1/0", "0.5"),
+    ("3 by 3", "3 notes"),
+    ("2-4 mm", "3 cm"),
+    ("1-{"9".repeat(400)}", "5"),
+  )
+  expect not differ(a, b)
+}
+
+expect not differ("½ s", "a 0.5 s trill") and not differ("2 1/2s", "2½s")
+
+expect differ("1 11/16 in", "1.5 in")
+  and differ("3 -5 notes", "1 note")
+  and differ("1-2 cm", "15 mm")
+
+test "a range ends with its form, unless the next one can stand for an end of it" {
+  expect differ("2 or 6 notes", "4 notes") and differ("2 kHz-3 kHz or 8 kHz", "5 kHz")
+  expect not differ("3 to 4 or 6", "5") and not differ("2 or 4 mm to 6 mm", "3 mm")
+}
+
 type Word = fee | bee | gray
 
 fn punctuated(words: (Word, Word), style: Int) -> Text {
@@ -162,6 +193,11 @@ fn written(phrase: [Term], edit rng: random.Rng) -> Text {
   text + ["", ".", "!"][rng.below(3)]
 }
 
+fn spans_a_number_of(phrase: [Term], other: [Term]) -> Bool {
+  ends = phrase.filter(term => term is :decimal | :five)
+  ends.size >= 2 and ends.any(term => other.has(term))
+}
+
 test "a phrase never differs from words that it contains, unless it only puts no or not first" {
   set_time_limit(120s)
   var rng = random.new(1)
@@ -169,8 +205,9 @@ test "a phrase never differs from words that it contains, unless it only puts no
   for long in phrases_of(each(short.size..=3)) {
     is_contained = short.all(term => long.has(term)) or long.all(term => short.has(term))
     is_denied = long[0] is :no | :not_ and long[1..] == short
+    is_covered = spans_a_number_of(short, long) or spans_a_number_of(long, short)
     (a, b) = (written(short, edit rng), written(long, edit rng))
-    expect (a, b, differ(a, b)) == (a, b, is_denied or not is_contained)
+    expect (a, b, differ(a, b)) == (a, b, (is_denied or not is_contained) and not is_covered)
   }
 }
 

@@ -1,6 +1,7 @@
 // Evens out the words that people type, so that two ways of writing one thing aren't taken for a
 // difference between two birds.
 import unicode
+import ./numbers { has_number }
 import ./phrases { says_unknown }
 
 // Capitals and spacing are evened out, or "Trill" would count as different from "trill".
@@ -53,6 +54,6 @@ fn respelled(word: Str) -> Text {
 
 // In "n/a", or with a number as in "5 notes/sec", a slash doesn't offer a choice.
 fn split_at_slashes(form: Str) -> List<Text> {
-  if says_unknown(form) or form.bytes.any(byte => byte.is_digit()) { return [form] }
+  if says_unknown(form) or has_number(form) { return [form] }
   split_at_or(form.replace("/", " or "))
 }
