@@ -1,6 +1,6 @@
 // Alder and Willow Flycatcher, alone on their plate, with a song typed for each.
-import test_tabs { BrowserTab, css }
-import ../helpers { open_guide, unresolved, verdicts }
+import test_tabs { BrowserTab, css, open_tab }
+import ../helpers { open_guide, restore_from, unresolved, verdicts }
 import ../samples/sample_birds
 import ../samples/sample_guide { first_guide }
 
@@ -49,4 +49,58 @@ test "a range is a mark against one that it doesn't reach" {
   (alder, willow) = each(("2 kHz-3 kHz", "4 kHz-8 kHz"), ("2½-3½ s", "4 s"), ("1/2-1 s", "1.5 s"))
   expect verdicts(with_songs(alder, willow))
     == ["Song: {alder.lower_ascii()} vs. {willow.lower_ascii()}"]
+}
+
+// Expects the key to say this now, after a reload, and in another browser after a restore.
+fn expect_lasting(tab: BrowserTab, verdict: Str) {
+  expect verdicts(tab) == [verdict]
+  tab.reload()
+  expect verdicts(tab) == [verdict]
+  tab.click("Backup")
+  tab.click("Save a backup")
+
+  other = open_tab("/", browser: "phone")
+  restore_from(other, tab.downloads()[0].body)
+  other.click("Replace")
+  expect verdicts(other) == [verdict]
+}
+
+test "either is printed where it was typed, unless it only leads up to an or" {
+  set_time_limit(120s)
+  (alder, willow, verdict) = each(
+    ("white patch on either side", "plain", "Song: white patch on either side vs. plain"),
+    ("either bog or thicket", "marsh", "Song: bog or thicket vs. marsh"),
+    ("Spots either white or buff", "large white spots", unresolved[..]),
+  )
+  expect_lasting(with_songs(alder, willow), verdict)
+}
+
+fn chips(tab: BrowserTab) -> List<Text> {
+  tab.texts(css(".field:has(input[aria-label='Song']) .chip > :first-child"))
+}
+
+test "an or that would be a form is refused, and stays in the field to be mended" {
+  set_time_limit(120s)
+  tab = open_flycatchers()
+  saved = tab.stored(:unsent, "guide")
+  tab.click("Edit Alder Flycatcher")
+  typed = each("WA, OR, CA", "OR, ID", "WA, OR", "OR")
+  tab.type(song_field(), typed)
+  if each(true, false) { tab.press("enter") }
+  tab.click("Save species")
+  expect tab.is_visible("Not saved. Mend the fields marked in red.")
+  expect tab.has_text(css(".field .danger"), "spell it out")
+  expect tab.value(song_field()) == typed and tab.stored(:unsent, "guide") == saved
+
+  tab.type(song_field(), "WA, Oregon")
+  tab.click("Save species")
+  tab.click("Edit Alder Flycatcher")
+  expect chips(tab) == ["wa", "oregon"]
+}
+
+test "an or may follow a comma" {
+  set_time_limit(120s)
+  tab = with_songs("Bog, or thicket", "marsh")
+  tab.click("Edit Alder Flycatcher")
+  expect chips(tab) == ["bog", "thicket"]
 }
