@@ -4,7 +4,7 @@ import ./plumage { Presence, main_id, no_season }
 import ./species { OtherPlumage, Species, max_plumages, words_in }
 import ./traits { Standard, Trait, allows_zero }
 import ./values { Range, Tenths, Value }
-import ./wording { tidy, tidy_words }
+import ./wording { is_stray_or, tidy, tidy_words }
 
 // Where a plumage gets a trait's value from.
 pub type Source = same | own | unknown
@@ -128,7 +128,10 @@ pub fn Entry.set_text(edit self, trait_id: Str, text: Str, plumage_id: Int = mai
 pub fn Entry.set_words(edit self, trait_id: Str, words: [Text], plumage_id: Int = main_id) {
   claim spares_others(old @bird, @bird, plumage_id)
 
-  forms = tidy_words(words)
+  // A built-in trait's field hands over "either black, red or blue" in pieces.
+  is_built_in = Standard.from_name(trait_id) is not none
+  forms =
+    tidy_words(words.map(it => if is_built_in { tidy(it).trim_prefix("either ") } else { it }))
   @record(trait_id, if forms.is_empty() { :unknown } else { :words(forms) }, plumage_id)
 }
 
@@ -185,11 +188,20 @@ fn Entry.has_fault(
   entered: Map<Text, Value>,
   traits: [Trait],
 ) -> Bool {
-  claim result or has_only_choices(entered, traits)
+  claim result or (has_only_choices(entered, traits) and has_no_stray_or(entered, traits))
 
   @bird.plumage_name_problem(name) is not none
     or traits.any(trait => @refusal(trait, plumage_id) is not none)
     or traits.any(trait => not stray_words(trait, words_in(entered, trait.id)).is_empty())
+    or traits.any(trait => words_in(entered, trait.id).any(form => is_stray_or(form)))
+}
+
+spec fn has_no_stray_or(recorded: Map<Text, Value>, traits: [Trait]) -> Bool {
+  every trait in traits {
+    if recorded.get(trait.id) is some(:words(forms)) {
+      every form in forms { not is_stray_or(form) }
+    }
+  }
 }
 
 spec fn has_only_choices(recorded: Map<Text, Value>, traits: [Trait]) -> Bool {
@@ -221,6 +233,11 @@ pub fn Entry.finish(self, others: [Species], traits: [Trait]) -> Species? {
   claim if result is some(saved) {
     has_only_choices(saved.recorded, traits)
       and every other in saved.other_plumages { has_only_choices(other.own, traits) }
+  }
+
+  claim if result is some(saved) {
+    has_no_stray_or(saved.recorded, traits)
+      and every other in saved.other_plumages { has_no_stray_or(other.own, traits) }
   }
 
   if @name_problem(others) is not none { return none }

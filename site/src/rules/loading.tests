@@ -50,6 +50,15 @@ test "alternatives that were saved as one form are read as several" {
   expect read_guide(saved) == book
 }
 
+test "a backup with an or for a form opens with it, and that value is unknown until it's mended" {
+  var book = first_guide
+  book.add_trait("Range", :free_words, none)
+  book.species[0].recorded["own-22"] = :words(["wa", "or", "ca"])
+  expect read_guide(json.encode(book)) == book
+  expect not book.species[0].whole().value("own-22").is_known()
+  expect Entry(book.species[0]).finish([], book.traits()) is none
+}
+
 test "a form that outlives its trait can't make the guide unreadable" {
   var draft = Entry(first_guide.species[0])
   draft.set_words("own-22", ["trill"])

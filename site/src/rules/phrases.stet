@@ -12,10 +12,11 @@ pub const words_for_unknown: List<Text> = [
 
 const unknown_phrases = words_for_unknown.map(word => " {unpunctuated(word)} ")
 
-// "na" has to stand alone, since "na na na" is a song.
+// "na" has to stand alone, since "na na na" is a song. An "or" by itself can't be saved, but may be
+// in a backup, and a plate can't print it.
 pub fn says_unknown(form: Str) -> Bool {
   plain = " {unpunctuated(form)} "
-  plain == " na " or unknown_phrases.any(phrase => plain.contains(phrase))
+  plain is " na " | " or " or unknown_phrases.any(phrase => plain.contains(phrase))
 }
 
 const apostrophes = "'’‘ʼ`"
@@ -24,7 +25,7 @@ const dashes = "-‐‑‒–—―−"
 // Signs such as "+", "<" and "♂" aren't here, since each means something.
 const punctuation = dashes + "_.,:;!?/*()[]\"“”„«»…"
 
-fn unpunctuated(form: Str) -> Text {
+pub fn unpunctuated(form: Str) -> Text {
   var plain = ""
   for character in form.chars {
     if apostrophes.contains("{character}") { continue }
@@ -38,8 +39,21 @@ fn unpunctuated(form: Str) -> Text {
 pub type Phrasing { readings: List<Reading>, terms: List<List<Text>> }
 
 pub fn Phrasing.new(forms: [Text]) -> Phrasing {
-  plain = forms.map(form => in_decimals(form))
+  plain = forms.map(form => without_either(in_decimals(form)))
   Phrasing { readings: readings(plain), terms: plain.map(form => terms_in(form)) }
+}
+
+fn without_either(form: Str) -> Text {
+  var kept = "", rest = form
+  while not rest.is_empty() {
+    (gap, after_gap) = unicode.split_prefix_where(rest, it => not unicode.is_letter(it))
+    (word, after_word) = unicode.split_prefix_where(after_gap, it => unicode.is_letter(it))
+    kept.add(gap)
+    if word != "either" { kept.add(word) }
+    rest = after_word
+  }
+
+  kept
 }
 
 // Whether a form in one list could be read as saying the same as a form in the other. A doubtful

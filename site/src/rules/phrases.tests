@@ -251,6 +251,20 @@ test "phrases still differ if each has a word of its own, or one only denies the
   expect differ(a, b)
 }
 
+test "either makes no difference to a verdict, wherever it stands" {
+  (a, b) = each(
+    ("patch on either side", "white patch on one side"),
+    ("either-side patch", "white side patch"),
+    ("(either bog or thicket)", "wet bog"),
+    ("no either spots", "spots"),
+    ("either side", "either end"),
+    ("dark or either pale brown", "darkbrown"),
+  )
+  expect differ(a, b) == differ(a.replace("either", ""), b.replace("either", ""))
+}
+
+expect differ("neither side", "n side")
+
 test "any text can be read, and overlaps itself" (form: Text, others: List<Text>) {
   expect Phrasing(others + [form]).could_overlap(Phrasing([form]))
 }

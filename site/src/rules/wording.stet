@@ -2,7 +2,7 @@
 // difference between two birds.
 import unicode
 import ./numbers { has_number }
-import ./phrases { says_unknown }
+import ./phrases { says_unknown, unpunctuated }
 
 // Capitals and spacing are evened out, or "Trill" would count as different from "trill".
 pub fn tidy(word: Str) -> Text {
@@ -17,34 +17,60 @@ pub fn tidy(word: Str) -> Text {
 }
 
 // Each form that the words name, once. A plate joins forms with "or", so "bog or thicket" has to be
-// two of them, or it would pass for a difference from "thicket".
+// two of them, or it would pass for a difference from "thicket". An "or" that joins nothing may be
+// Oregon, so it's kept as a form, for `is_stray_or` to find.
 pub fn tidy_words(words: [Text]) -> List<Text> {
   var kept = List<Text>()
-  for form in words.flat_map(it => forms_in(it)) {
-    if not kept.has(form) { kept.push(form) }
+  for typed in words {
+    for form in forms_in(typed, follows_word: not kept.is_empty()) {
+      if not kept.has(form) { kept.push(form) }
+    }
   }
 
   kept
 }
 
-fn forms_in(typed: Str) -> List<Text> {
-  var text = tidy(typed)
-  if text.contains("(or ") { text = text.replace("(", " ").replace(")", " ") }
-  forms = split_at_or(text.replace(",", " or ").replace(";", " or "))
-  forms.flat_map(form => split_at_slashes(form))
-}
+// Whether a form is an "or" with no word after it, or ends in one. A plate can't print that.
+pub fn is_stray_or(form: Str) -> Bool { unpunctuated(form.cut_last(' ').1 else form) == "or" }
 
-fn split_at_or(text: Str) -> List<Text> {
-  var forms = List<Text>(), form = List<Text>()
-  for word in "{text} or".words() {
-    if word is not "or" | "and/or" | "either" {
-      form.push(respelled(word))
-    } else if not form.is_empty() {
-      forms.push(form.join(" "))
-      form.clear()
+fn forms_in(typed: Str, follows_word: Bool) -> List<Text> {
+  var text = tidy(typed), forms = List<Text>()
+  if text.contains("(or ") { text = text.replace("(", " ").replace(")", " ") }
+  text = text.replace(",", ";")
+  for part in text.split(';') {
+    for form in split_at_or(part, follows_word or not forms.is_empty()) {
+      for piece in split_at_slashes(form) {
+        forms.append(split_at_or(piece, follows_word or not forms.is_empty()))
+      }
     }
   }
 
+  has_or = text.replace(";", " ").replace("/", " ").words().list().has("or")
+  if has_or and forms.size > 1 { without_first_either(forms) } else { forms }
+}
+
+fn without_first_either(forms: [Text]) -> List<Text> {
+  if forms[0] == "either" { return forms[1..] }
+  [Text(forms[0].trim_prefix("either "))] + forms[1..]
+}
+
+fn is_or(word: Str) -> Bool { word is "or" | "and/or" }
+
+fn split_at_or(text: Str, follows_word: Bool) -> List<Text> {
+  words = text.words().list()
+  var forms = List<Text>(), form = List<Text>()
+  for at, word in words {
+    if not is_or(word) {
+      form.push(respelled(word))
+      continue
+    }
+
+    if not form.is_empty() { forms.push(replace(edit form, []).join(" ")) }
+    joins = (follows_word or at > 0) and words.get(at + 1) is some(next) and not is_or(next)
+    if not joins { forms.push("or") }
+  }
+
+  if not form.is_empty() { forms.push(form.join(" ")) }
   forms
 }
 
@@ -55,5 +81,5 @@ fn respelled(word: Str) -> Text {
 // In "n/a", or with a number as in "5 notes/sec", a slash doesn't offer a choice.
 fn split_at_slashes(form: Str) -> List<Text> {
   if says_unknown(form) or has_number(form) { return [form] }
-  split_at_or(form.replace("/", " or "))
+  form.split('/').list().map(piece => Text(piece))
 }

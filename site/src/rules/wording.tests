@@ -32,7 +32,18 @@ test "a form that offers no choice is kept whole" {
 }
 
 test "however they were joined, forms have nothing left to split" {
-  pieces = ["a", "1", " or ", "or", "/", ",", "(", " "]
+  pieces = ["a", "1", " or ", "or", "/", ",", "(", " ", "either "]
   forms = tidy_words(["{each(pieces)}{each(pieces)}{each(pieces)} b"])
   expect tidy_words(forms) == forms
 }
+
+test "an or that joins nothing is found, however it's punctuated" {
+  typed =
+    each("WA, OR.", "WA (OR)", "coast (OR, WA)", "WA or OR", "(or bog)", "bog and/or", "OR ID")
+  expect tidy_words([typed]).any(form => is_stray_or(form))
+}
+
+expect not tidy_words(["moor, tee-or, OR-WA border or ?"]).any(form => is_stray_or(form))
+expect tidy_words(["bog", "or thicket"]) == ["bog", "thicket"]
+expect tidy_words(["either bog, marsh or thicket"]) == ["bog", "marsh", "thicket"]
+expect tidy_words(["either side", "plain"]) == ["either side", "plain"]
