@@ -176,6 +176,8 @@
 .field .caption { order: -1 }
 .followed { padding: 0.4rem 0.7rem; border: 1px dashed var(--border); border-radius: var(--radius); overflow-wrap: anywhere }
 .field .multi-select input { flex: 1 1 1.5rem; width: 1.5rem; min-width: 0 }
+.field .own-words.is-typing input { flex-basis: 8rem }
+.own-words .chip > :first-child { flex: 0 1 auto; min-width: 0; white-space: normal; overflow-wrap: anywhere; text-align: start }
 
 .months { display: grid; grid-template-columns: repeat(6, 1fr); gap: 2px }
 .months button { display: grid; grid-template: auto 1.1rem / 1fr; gap: 0; padding-block: 0.3rem; background: var(--panel); text-align: center }

@@ -4,6 +4,7 @@ import ./plumage { Presence, main_id, no_season }
 import ./species { OtherPlumage, Species, max_plumages, words_in }
 import ./traits { Standard, Trait, allows_zero }
 import ./values { Range, Tenths, Value }
+import ./word_entry { WordEntry }
 import ./wording { is_stray_or, tidy, tidy_words }
 
 // Where a plumage gets a trait's value from.
@@ -12,13 +13,15 @@ pub type Source = same | own | unknown
 // A plumage's id, and a trait's.
 type Field = (Int, Text)
 
-// Measurements are kept in `typed`, since half of one may not be a range. An own value that's
-// still empty is recorded as unknown, so `set_unknown` has the fields that were chosen to be.
+// Measurements are kept in `typed`, since half of one may not be a range, and `word_entries` has
+// the fields of words with text that hasn't been entered. An own value that's still empty is
+// recorded as unknown, so `set_unknown` has the fields that were chosen to be.
 pub data Entry {
   bird: Species,
   typed: Map<Field, Text>,
   set_unknown: Set<Field>,
   last_plumage_id: Int,
+  word_entries: Map<Field, WordEntry> = Map(),
 }
 
 pub fn Entry.new(bird: Species) -> Entry {
@@ -104,6 +107,7 @@ pub fn Entry.set_source(edit self, trait_id: Str, source: Source, plumage_id: In
 
   field: Field = (plumage_id, trait_id)
   _ = @typed.swap_remove(field)
+  _ = @word_entries.swap_remove(field)
   if source == :unknown { @set_unknown.add(field) } else { _ = @set_unknown.swap_remove(field) }
 }
 
@@ -133,6 +137,23 @@ pub fn Entry.set_words(edit self, trait_id: Str, words: [Text], plumage_id: Int 
   forms =
     tidy_words(words.map(it => if is_built_in { tidy(it).trim_prefix("either ") } else { it }))
   @record(trait_id, if forms.is_empty() { :unknown } else { :words(forms) }, plumage_id)
+}
+
+pub fn Entry.word_entry(self, trait_id: Str, plumage_id: Int) -> WordEntry {
+  @word_entries.get((plumage_id, trait_id)) else WordEntry { entered: @words(trait_id, plumage_id) }
+}
+
+// The record follows each keystroke, so a save can't miss text that was never entered.
+pub fn Entry.set_word_entry(edit self, trait_id: Str, words: WordEntry, plumage_id: Int) {
+  claim spares_others(old @bird, @bird, plumage_id)
+
+  @set_words(trait_id, words.forms(), plumage_id: plumage_id)
+  field: Field = (plumage_id, trait_id)
+  if words.is_typing() {
+    @word_entries[field] = words
+  } else {
+    _ = @word_entries.swap_remove(field)
+  }
 }
 
 fn Entry.record(edit self, trait_id: Str, value: Value, plumage_id: Int) {

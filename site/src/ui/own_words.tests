@@ -1,6 +1,6 @@
 // Alder and Willow Flycatcher, alone on their plate, with a song typed for each.
-import test_tabs { BrowserTab, css, open_tab }
-import ../helpers { open_guide, restore_from, unresolved, verdicts }
+import test_tabs { BrowserTab, css, open_tab, role }
+import ../helpers { add_plumage, open_guide, restore_from, set_source, unresolved, verdicts }
 import ../samples/sample_birds
 import ../samples/sample_guide { first_guide }
 
@@ -89,7 +89,7 @@ test "an or that would be a form is refused, and stays in the field to be mended
   if each(true, false) { tab.press("enter") }
   tab.click("Save species")
   expect tab.is_visible("Not saved. Mend the fields marked in red.")
-  expect tab.has_text(css(".field .danger"), "spell it out")
+  expect tab.has_text(css(".field .danger"), "spell the word out")
   expect tab.value(song_field()) == typed and tab.stored(:unsent, "guide") == saved
 
   tab.type(song_field(), "WA, Oregon")
@@ -103,4 +103,98 @@ test "an or may follow a comma" {
   tab = with_songs("Bog, or thicket", "marsh")
   tab.click("Edit Alder Flycatcher")
   expect chips(tab) == ["bog", "thicket"]
+}
+
+fn open_alder() -> BrowserTab {
+  tab = open_flycatchers()
+  tab.click("Edit Alder Flycatcher")
+  tab.focus(song_field())
+  tab
+}
+
+fn enter(tab: BrowserTab, text: Str) {
+  tab.type(song_field(), text)
+  tab.press("enter")
+}
+
+fn press_keys(tab: BrowserTab, text: Str) {
+  for character in text.chars {
+    tab.press(if character == ' ' { "space" } else { "{character}" })
+  }
+}
+
+test "a value that's typed a key at a time is read whole, and isn't refused halfway" {
+  set_time_limit(120s)
+  tab = open_alder()
+  press_keys(tab, "either bog, or")
+  expect not tab.is_visible(css(".field .danger"))
+  press_keys(tab, " fen")
+  tab.press("enter")
+  expect chips(tab) == ["bog", "fen"] and tab.value(song_field()) == ""
+}
+
+test "a form is corrected in its place, and Escape puts it back" {
+  set_time_limit(120s)
+  tab = open_alder()
+  enter(tab, "bog, fen, moor")
+  tab.click("Correct: fen")
+  expect tab.value(song_field()) == "fen" and chips(tab) == ["bog", "moor"]
+  enter(tab, "marsh or heath")
+  expect chips(tab) == ["bog", "marsh", "heath", "moor"]
+
+  tab.press("backspace")
+  expect tab.value(song_field()) == "moor"
+  tab.press("escape")
+  tab.click("Remove: marsh")
+  expect chips(tab) == ["bog", "heath", "moor"] and tab.value(song_field()) == ""
+}
+
+test "refused text outlasts a click on a chip and a look at another plumage" {
+  set_time_limit(120s)
+  tab = open_alder()
+  add_plumage(tab, "juvenile")
+  set_source(tab, "juvenile", "Song", "Its own")
+  enter(tab, "CA")
+  enter(tab, "WA, OR")
+  expect tab.is_visible(css(".field .danger"))
+  tab.click("Correct: ca")
+  tab.click(role(:tab, "adult"))
+  tab.click("Save species")
+  expect chips(tab) == ["ca"] and tab.value(song_field()) == "WA, OR"
+
+  tab.type("Song in this plumage", "Unknown")
+  tab.type("Song in this plumage", "Its own")
+  expect chips(tab) == [] and tab.value(song_field()) == ""
+}
+
+test "another bird's words are offered for the form that's being typed" {
+  set_time_limit(120s)
+  tab = with_songs("buzz", "dry trill")
+  tab.click("Edit Alder Flycatcher")
+  tab.type(song_field(), "pip, tri")
+  tab.click(role(:option, "dry trill"))
+  expect chips(tab) == ["buzz", "pip", "dry trill"]
+}
+
+test "each line of a pasted list is a form" {
+  set_time_limit(120s)
+  tab = open_alder()
+  tab.paste(song_field(), "bog\r\nwet thicket\tfen\n")
+  tab.press("enter")
+  expect chips(tab) == ["bog", "wet thicket", "fen"]
+}
+
+test "leaving the field makes its chips, and doesn't move Save species away from a click" {
+  set_time_limit(120s)
+  tab = open_alder()
+  tab.resize(1280, 1600)
+  tab.type(song_field(), "bog, fen")
+  tab.click("Scientific name")
+  expect chips(tab) == ["bog", "fen"]
+
+  tab.type(song_field(), "moor, heath, wet thicket, dry scrub, alder swamp, willow swamp")
+  tab.hover("Save species")
+  tab.pointer_down()
+  tab.pointer_up()
+  expect not tab.is_visible("Save species")
 }

@@ -4,8 +4,8 @@ import widgets/combobox { MultiSelect, Option }
 import ../rules/entry { Entry, Source, stray_words }
 import ../rules/plumage { Plumage, Presence, main_id }
 import ../rules/traits { Standard, Trait, months }
-import ../rules/wording { tidy, tidy_words }
-import ./store
+import ../rules/wording { tidy }
+import ./own_words { OwnWordsField }
 
 pub fn shown_name(plumage_name: Str) -> Text {
   if tidy(plumage_name).is_empty() { "unnamed" } else { plumage_name.trim() }
@@ -42,8 +42,15 @@ pub view TraitField(edit draft: Entry, trait: Trait, plumage: Plumage, shows_pro
         plumage_id={plumage.id}
         shows_problem={shows_problem}
       />
+    } else if trait.kind is :choice(choices) {
+      <ChoicesField draft={edit @draft} trait={trait} choices={choices} plumage_id={plumage.id}/>
     } else {
-      <WordsField draft={edit @draft} trait={trait} plumage_id={plumage.id}/>
+      <OwnWordsField
+        draft={edit @draft}
+        trait={trait}
+        plumage_id={plumage.id}
+        shows_problem={shows_problem}
+      />
     }
   </div>
 }
@@ -63,28 +70,14 @@ view MeasureField(edit draft: Entry, trait: Trait, plumage_id: Int, shows_proble
   if @refusal is some(refusal) { <small class="danger">{refusal.message}</small> }
 }
 
-// Offering the words that other species use keeps one thing from going by two names.
-fn words_for(trait: Trait) -> List<Text> {
-  if trait.kind is :choice(choices) { return choices }
-  tidy_words(store.current.species.flat_map(bird => bird.words_used(trait.id)))
-}
-
-// Enter picks the first that isn't chosen. That may complete one of a fixed list, but the author's
-// own "trill" isn't short for "dry trill".
-fn matching(trait: Trait, typed: Text, chosen: [Text]) -> List<Text> {
-  words = words_for(trait).filter(word => text_search.contains(word, typed))
-  if trait.kind != :free_words or typed.is_empty() { return words }
-  if chosen.has(typed) { [] } else { [typed] + words.filter(word => word != typed) }
-}
-
 fn as_options(words: [Text]) -> List<Option> {
   words.map(word => Option { value: word, label: word })
 }
 
-view WordsField(edit draft: Entry, trait: Trait, plumage_id: Int) {
+view ChoicesField(edit draft: Entry, trait: Trait, choices: [Text], plumage_id: Int) {
   var typed = ""
   live chosen = @draft.words(trait.id, plumage_id)
-  live offered = matching(trait, tidy(@typed), @chosen)
+  live offered = choices.filter(word => text_search.contains(word, tidy(@typed)))
   live strays = stray_words(trait, @chosen)
 
   // Even a fixed list takes any word, since the field would otherwise drop what it doesn't know.
@@ -100,9 +93,7 @@ view WordsField(edit draft: Entry, trait: Trait, plumage_id: Int) {
     on.change={@draft.set_words(trait.id, value.map(it => it.value), plumage_id: plumage_id)}
   />
   if @strays.first() is some(stray) {
-    <small class="danger">
-      "Replace “{stray}” with one of these: {words_for(trait).join(", ")}."
-    </small>
+    <small class="danger">"Replace “{stray}” with one of these: {choices.join(", ")}."</small>
   }
 }
 
