@@ -198,3 +198,25 @@ test "leaving the field makes its chips, and doesn't move Save species away from
   tab.pointer_up()
   expect not tab.is_visible("Save species")
 }
+
+test "a thousands comma is printed as it was typed" {
+  set_time_limit(120s)
+  expect_lasting(with_songs("1,000 m", "2,000 m"), "Song: 1,000 m vs. 2,000 m")
+}
+
+test "a thousands comma makes no mark, and any other comma starts a form" {
+  set_time_limit(120s)
+  (alder, willow) = each(("1,000 m", "1000 m"), ("500-1,500 m", "800 m"), ("3,4 eggs", "4 eggs"))
+  expect verdicts(with_songs(alder, willow)) == [unresolved]
+}
+
+test "a thousands comma outlasts being typed a key at a time, and being corrected" {
+  set_time_limit(120s)
+  tab = open_alder()
+  press_keys(tab, "1,000 m,3,4")
+  tab.press("enter")
+  tab.click("Correct: 1,000 m")
+  press_keys(tab, " up")
+  tab.press("enter")
+  expect chips(tab) == ["1,000 m up", "3", "4"]
+}
