@@ -316,3 +316,15 @@ test "each word that's typed is there after a reload, or else the species isn't 
     expect (typed, reloaded_song(typed.upper_ascii())) == (typed, expected_forms(sentence))
   }
 }
+
+test "a comma cuts digits in two unless it has one before it and just three after it" {
+  groups = ["7", "12", "345", "6789", " 500", "250 m", "125.5", "x"]
+  typed = [each(groups), each(groups), each(groups)]
+  var forms = [typed[0].trim()].map(it => Text(it))
+  for at in 1..3 {
+    joins = typed[at] is "345" | "250 m" | "125.5" and typed[at - 1] is not "250 m" | "x"
+    if joins { forms[forms.size - 1].add(",{typed[at]}") } else { forms.push(typed[at].trim()) }
+  }
+
+  expect reloaded_song(typed.join(",")).map(it => Set.of(it)) == Set.of(forms)
+}

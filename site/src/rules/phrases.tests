@@ -84,6 +84,16 @@ test "a form covers just its lowest number to its highest, however they're writt
   expect (first, second, differ(first, second)) == (first, second, not could_meet)
 }
 
+test "large numbers differ by their sizes, with or without their commas" {
+  sizes = [1, 500, 800, 1000, 1500, 12_500, 1_000_000]
+  (low, high, other) = (each(sizes), each(sizes), each(sizes))
+  ends = [low, high].map(it => if each(true, false) { it.with_commas() } else { "{it}" })
+  range = if low == high { ends[0] } else { ends.join("-") }
+  unit = each(" m", "m")
+  expect differ("up at {range}{unit}", "{other.with_commas()}{unit}")
+    == not (min(low, high) <= other <= max(low, high))
+}
+
 test "a number that can be read in two ways overlaps what either would" {
   (a, b) = each(
     ("500/800 m", "800 m"),
