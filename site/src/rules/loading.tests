@@ -50,6 +50,13 @@ test "alternatives that were saved as one form are read as several" {
   expect read_guide(saved) == book
 }
 
+test "words that were saved in pieces stay so" {
+  var book = first_guide
+  book.add_trait("Song", :free_words, none)
+  book.species[0].recorded["own-22"] = :words(["1", "000 m", "white patch on", "side"])
+  expect read_guide(json.encode(book)) == book
+}
+
 test "a backup with an or for a form opens with it, and that value is unknown until it's mended" {
   var book = first_guide
   book.add_trait("Range", :free_words, none)

@@ -41,6 +41,11 @@ pub fn has_number(form: Str) -> Bool {
   form.char_list().any(character => character.is_digit() or is_fraction_sign(character))
 }
 
+// Whether the comma at this byte has a digit before it, and just three after it.
+pub fn is_thousands_comma(text: Str, at: Size) -> Bool {
+  text.bytes[..at].last() is some('0'..='9') and text.bytes.skip(at + 1, digit) == at + 4
+}
+
 // Writes "2½" as "2 1/2".
 fn without_fraction_signs(form: Str) -> Text {
   var text = ""
@@ -77,9 +82,10 @@ fn leading_fraction(numerals: [Numeral]) -> Fraction? {
 }
 
 // The form with each of its numbers written in one way, so that "2 1/2", "2½" and "2.50" are all
-// "2.5". A doubtful fraction gives its value and its separate numbers too.
+// "2.5". A doubtful fraction gives its value and its separate numbers too. Any comma that's left in
+// a form is one of thousands.
 pub fn in_decimals(form: Str) -> Text {
-  (numerals, rest) = numerals_in(without_fraction_signs(form))
+  (numerals, rest) = numerals_in(without_fraction_signs(form.replace(",", "")))
   var text = "", at = 0
   while numerals.get(at) is some(numeral) {
     text.add(numeral.before)

@@ -33,8 +33,11 @@ pub fn WordEntry.correct(edit self, form: Str) {
 
 pub fn WordEntry.drop_text(edit self) { (@text, @correcting) = ("", none) }
 
-// The text up to its last comma or semicolon, and the form that's being typed after that.
+// The text up to its last comma or semicolon, and the form that's being typed after that. A comma
+// needs a space after it here, since "1,0" may be the start of "1,000".
 pub fn WordEntry.cut_at_last_form(self) -> (Str, Str) {
-  start = @text.replace(";", ",").find_last(',').map(at => at + 1) else 0
+  start = @text.replace(", ", "; ").find_last(';').map(at => at + 1) else 0
   (@text[..start], @text[start..])
 }
+
+expect WordEntry { entered: [], text: "pip, 1,0" }.cut_at_last_form() == ("pip,", " 1,0")

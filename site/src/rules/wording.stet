@@ -1,7 +1,7 @@
 // Evens out the words that people type, so that two ways of writing one thing aren't taken for a
 // difference between two birds.
 import unicode
-import ./numbers { has_number }
+import ./numbers { has_number, is_thousands_comma }
 import ./phrases { says_unknown, unpunctuated }
 
 // Capitals and spacing are evened out, or "Trill" would count as different from "trill".
@@ -36,7 +36,7 @@ pub fn is_stray_or(form: Str) -> Bool { unpunctuated(form.cut_last(' ').1 else f
 fn forms_in(typed: Str, follows_word: Bool) -> List<Text> {
   var text = tidy(typed), forms = List<Text>()
   if text.contains("(or ") { text = text.replace("(", " ").replace(")", " ") }
-  text = text.replace(",", ";")
+  text = with_semicolons(text)
   for part in text.split(';') {
     for form in split_at_or(part, follows_word or not forms.is_empty()) {
       for piece in split_at_slashes(form) {
@@ -47,6 +47,18 @@ fn forms_in(typed: Str, follows_word: Bool) -> List<Text> {
 
   has_or = text.replace(";", " ").replace("/", " ").words().list().has("or")
   if has_or and forms.size > 1 { without_first_either(forms) } else { forms }
+}
+
+// Puts a semicolon in place of each comma that starts a form.
+fn with_semicolons(text: Str) -> Text {
+  var marked = ""
+  for (at, character) in unicode.char_indices(text) {
+    marked.push_char(
+      if character == ',' and not is_thousands_comma(text, at) { ';' } else { character }
+    )
+  }
+
+  marked
 }
 
 fn without_first_either(forms: [Text]) -> List<Text> {
