@@ -220,3 +220,16 @@ test "a thousands comma outlasts being typed a key at a time, and being correcte
   tab.press("enter")
   expect chips(tab) == ["1,000 m up", "3", "4"]
 }
+
+test "a no may go on to the later forms, and is printed just once" {
+  set_time_limit(120s)
+  (alder, willow, is_mark) = each(
+    ("no eye ring or eyebrow", "no eyebrow", false),
+    ("no eye ring or eyebrow", "eyebrow", false),
+    ("wings with no bars or spots", "no spots", false),
+    ("no eye ring or eyebrow", "eye ring", true),
+    ("No white rump", "white rump", true),
+  )
+  verdict: Text = if is_mark { "Song: {alder.lower_ascii()} vs. {willow}" } else { unresolved }
+  expect verdicts(with_songs(alder, willow)) == [verdict]
+}
