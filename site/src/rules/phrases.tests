@@ -261,6 +261,50 @@ test "phrases still differ if each has a word of its own, or one only denies the
   expect differ(a, b)
 }
 
+// A form that names one of a bird's features, with these words in front.
+data Mention { lead: Text, feature: Text }
+
+fn mentions(edit rng: random.Rng) -> List<Mention> {
+  List.filled_by(1 + rng.below(3), _ => Mention {
+    lead: one_of(";;;no ;not ;head with no ", edit rng),
+    feature: one_of("crest;eye ring;dark cheek patch;mask", edit rng),
+  })
+}
+
+// Each way in which a reader could take one of these forms.
+fn meanings(value: [Mention]) -> List<Mention> {
+  var found = List<Mention>(), denials = List<Text>()
+  for mention in value {
+    found.push(mention)
+    if mention.lead.is_empty() {
+      for denial in denials { found.push(Mention { ..mention, lead: denial }) }
+    } else {
+      denials.push(if mention.lead == "not " { "not " } else { "no " })
+    }
+  }
+
+  found
+}
+
+fn says_all_of(long: Mention, short: Mention) -> Bool {
+  long.feature == short.feature
+    and short.lead.words().list().all(word => long.lead.words().list().has(word))
+    and long.lead != "no {short.lead}"
+    and long.lead != "not {short.lead}"
+}
+
+test "two values differ just if they do whichever later forms a no or a not goes on to" {
+  set_time_limit(120s)
+  var rng = random.new(each(0..2000))
+  (a, b) = (mentions(edit rng), mentions(edit rng))
+  could_agree = meanings(a).any(x => meanings(b).any(y => says_all_of(x, y) or says_all_of(y, x)))
+  joiner = each(" or ", ", ")
+  [first, second] = [a, b].map(value => value.map(it => it.lead + it.feature).join(joiner))
+    else panic("there are two")
+
+  expect (first, second, differ(first, second)) == (first, second, not could_agree)
+}
+
 test "either makes no difference to a verdict, wherever it stands" {
   (a, b) = each(
     ("patch on either side", "white patch on one side"),
