@@ -40,7 +40,28 @@ pub type Phrasing { readings: List<Reading>, terms: List<List<Text>> }
 
 pub fn Phrasing.new(forms: [Text]) -> Phrasing {
   plain = forms.map(form => without_either(in_decimals(form)))
-  Phrasing { readings: readings(plain), terms: plain.map(form => terms_in(form)) }
+  denied = carried_denials(plain)
+  Phrasing {
+    readings: readings(plain) + denied.map(form => read(form)),
+    terms: (plain + denied).map(form => terms_in(form)),
+  }
+}
+
+pub fn denials_in(form: Str) -> List<Text> { terms_in(form).filter(term => term is "no" | "not") }
+
+// "no eye ring or eyebrow" may also say "no eyebrow". A form with its own "no" takes no other.
+fn carried_denials(forms: [Text]) -> List<Text> {
+  var denied = List<Text>(), earlier = Set<Text>()
+  for form in forms {
+    own = denials_in(form)
+    if own.is_empty() {
+      for denial in earlier { denied.push("{denial} {form}") }
+    }
+
+    for denial in own { earlier.add(denial) }
+  }
+
+  denied
 }
 
 fn without_either(form: Str) -> Text {

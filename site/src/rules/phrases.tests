@@ -305,6 +305,10 @@ test "two values differ just if they do whichever later forms a no or a not goes
   expect (first, second, differ(first, second)) == (first, second, not could_agree)
 }
 
+expect not differ("eyebrow, no eye ring or eyebrow", "no eyebrow")
+expect differ("eyebrow or no eye ring", "no eyebrow")
+expect differ("no eye ring, no eyebrow", "eyebrow")
+
 test "either makes no difference to a verdict, wherever it stands" {
   (a, b) = each(
     ("patch on either side", "white patch on one side"),

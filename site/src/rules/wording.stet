@@ -2,7 +2,7 @@
 // difference between two birds.
 import unicode
 import ./numbers { has_number, is_thousands_comma }
-import ./phrases { says_unknown, unpunctuated }
+import ./phrases { denials_in, says_unknown, unpunctuated }
 
 // Capitals and spacing are evened out, or "Trill" would count as different from "trill".
 pub fn tidy(word: Str) -> Text {
@@ -23,11 +23,21 @@ pub fn tidy_words(words: [Text]) -> List<Text> {
   var kept = List<Text>()
   for typed in words {
     for form in forms_in(typed, follows_word: not kept.is_empty()) {
-      if not kept.has(form) { kept.push(form) }
+      if kept.find(form) is some(at) {
+        if not is_denied_later(form, kept[at + 1..]) { continue }
+        _ = kept.remove(at)
+      }
+
+      kept.push(form)
     }
   }
 
   kept
+}
+
+// "spots, no bars or spots" may say "no spots", so it's the later "spots" that has to be kept.
+fn is_denied_later(repeated: Str, between: [Text]) -> Bool {
+  denials_in(repeated).is_empty() and between.any(form => not denials_in(form).is_empty())
 }
 
 // Whether a form is an "or" with no word after it, or ends in one. A plate can't print that.
