@@ -1,5 +1,5 @@
 import test_tabs { BrowserTab, css, open_tab }
-import ../helpers { pair_key }
+import ../helpers { add_bird, pair_key }
 
 with test_tabs
 
@@ -44,4 +44,18 @@ test "taking off one of an unresolved pair clears its flag" {
   expect tab.count(css(".unresolved")) == 0
   tab.click("Take off Alder Flycatcher")
   expect tab.texts(css(".verdict")) == ["It takes two birds to compare."]
+}
+
+test "shapes and colors are picked over a measurement, when as few of them will do" {
+  set_time_limit(120s)
+  tab = open_tab("/")
+  tab.click("New plate")
+  for name in ["Willet", "Great Egret", "Sharp-shinned Hawk", "Cooper's Hawk", "Alder Flycatcher"] {
+    add_bird(tab, name)
+  }
+
+  expect tab.texts(css(".verdict")) == ["10 of 10 pairs told apart, with 2 marks."]
+  expect shown(tab) == ["Tail shape", "Cheek color"]
+  tab.type("Use Cheek color", "Never")
+  expect shown(tab) == ["Bill shape", "Length"]
 }
