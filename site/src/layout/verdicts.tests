@@ -84,6 +84,11 @@ fn count_settled(columns: [Column], birds: Int) -> Int {
   pairs_among(birds).count(((a, b)) => columns.any(it => it.separates(a, b)))
 }
 
+// How many marks there are, and how many of them are measurements or seasons.
+fn effort(marks: [Column]) -> (Int, Int) {
+  (marks.size, marks.count(it => it.trait.kind is :measure(_) | :season))
+}
+
 fn expect_fewest(marks: [Column], columns: [Column], birds: Int) {
   allowed = columns.filter(it => it.usage != :left_out)
   pinned = columns.filter(it => it.usage == :pinned)
@@ -91,7 +96,7 @@ fn expect_fewest(marks: [Column], columns: [Column], birds: Int) {
   expect count_settled(marks, birds) == count_settled(allowed, birds)
   for bits in 0..1 << allowed.size {
     rivals = up_to(allowed.size).filter(at => (bits >> at) & 1 == 1).map(at => allowed[at])
-    if rivals.size < marks.size and pinned.all(it => rivals.has(it)) {
+    if effort(rivals) < effort(marks) and pinned.all(it => rivals.has(it)) {
       expect count_settled(rivals, birds) < count_settled(marks, birds)
     }
   }

@@ -1,5 +1,6 @@
 import random
 import ./species { Species }
+import ./traits { Kind }
 import ./values { Value }
 
 // A bird is written as a word for each trait. Each letter is a form that the trait takes in that
@@ -80,4 +81,38 @@ test "no shorter set of traits settles as many pairs" (seed: u32) {
     columns = all_columns.filter(column => (subset >> column) & 1 == 1)
     if columns.size == marks.size - 1 { expect count_settled(rows, columns) < most }
   }
+}
+
+// A set is judged by its size, then by its measurements and seasons, then by how late its traits
+// are.
+fn rank(columns: [Int], kinds: [Kind]) -> (Int, Int, Int) {
+  (columns.size, columns.count(column => kinds[column] is :measure(_) | :season), columns.sum())
+}
+
+test "no set as short has fewer measurements and seasons, or as few and earlier traits" {
+  set_time_limit(120s)
+  var rng = random.new(each(0..300))
+  forms = ["a", "a", "b", "c", "ab", "?"]
+  rows = List.filled_by(2 + rng.below(max_birds - 1), _ => {
+    List.filled_by(7, _ => "{forms[rng.below(forms.size)]}").join(" ")
+  })
+
+  // The search never looks at what kind of value a trait has, so letters will do for all of them.
+  all_kinds = [Kind.free_words, :choice([]), :measure("g"), :season]
+  kinds = List.filled_by(7, _ => all_kinds[rng.below(all_kinds.size)])
+  usable = List.filled_by(7, at => Trait { ..numbered_traits(7)[at], kind: kinds[at] })
+  all_columns: List<Int> = [0, 1, 2, 3, 4, 5, 6]
+  pinned = all_columns.filter(_ => rng.below(10) == 0)
+
+  marks = choose_marks(birds_from(rows), usable, pinned.map(column => "{column}"))
+  most = count_settled(rows, all_columns)
+  var ranks = List<(Int, Int, Int)>()
+  for subset in 0..128 {
+    columns = all_columns.filter(column => (subset >> column) & 1 == 1)
+    if pinned.all(it => columns.has(it)) and count_settled(rows, columns) == most {
+      ranks.push(rank(columns, kinds))
+    }
+  }
+
+  expect rank(marks.filter_map(mark => mark.id.to_int()), kinds) == ranks.min()
 }
