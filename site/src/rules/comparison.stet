@@ -51,7 +51,13 @@ fn search(birds: [Bird], usable: [Trait], pinned: [Text]) -> List<Text> {
     if pinned.has(trait.id) { settled |= pair_bits(birds, trait) }
   }
 
-  cover.smallest(usable.map(trait => pair_bits(birds, trait)), settled).map(at => usable[at].id)
+  // A birder can see a shape or a color, and can only guess at a measurement.
+  candidates = usable.map(trait => cover.Candidate {
+    set: pair_bits(birds, trait),
+    is_last_resort: trait.kind is :measure(_) | :season,
+  })
+
+  cover.smallest(candidates, settled).map(at => usable[at].id)
 }
 
 // Has a bit for each pair of birds, which is set if the trait separates them.

@@ -11,8 +11,8 @@ pub type Kind = measure(unit: Text) | choice(List<Text>) | free_words | season
 // A trait with no `part` is about the whole bird, and is written under its name.
 pub data Trait { key id: Text, label: Text, kind: Kind, part: Part? }
 
-// These are in order of how easy they are to judge in the field, which settles ties between
-// equally short sets of marks. A trait with a noun reads as "Yellow legs".
+// These are in order of how easy they are to judge in the field, which settles the last ties
+// between sets of marks. A trait with a noun reads as "Yellow legs".
 pub table Standard | label: Str       | noun: Str | part: Part? {
   bill_shape       | "Bill shape"     | "bill"    | :bill
   bill_color       | "Bill color"     | "bill"    | :bill
