@@ -68,8 +68,8 @@ data Fraction { value: F64, numeral_count: Size, is_doubtful: Bool }
 fn leading_fraction(numerals: [Numeral]) -> Fraction? {
   at = if numerals.get(1)?.before is some(" " | "-") { 1 } else { 0 }
   [over, under, ..] = numerals[at..] else return none
-  whole = if at == 1 { try numerals[0].written.to_int() } else { 0 }
-  (top, bottom) = (try over.written.to_int(), try under.written.to_int())
+  whole = if at == 1 { try numerals[0].written.parse_digits(10) } else { 0 }
+  (top, bottom) = (try over.written.parse_digits(10), try under.written.parse_digits(10))
   if under.before.trim() != "/" or bottom == 0 { return none }
 
   is_plain = under.before == "/" and top < bottom and top.gcd(bottom) == 1

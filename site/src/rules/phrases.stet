@@ -39,6 +39,9 @@ pub fn unpunctuated(form: Str) -> Text {
 pub type Phrasing { readings: List<Reading>, terms: List<List<Text>> }
 
 pub fn Phrasing.new(forms: [Text]) -> Phrasing {
+  // Any text can be read. The proofs about marks rely on that.
+  claim never panics
+
   plain = forms.map(form => without_either(in_decimals(form)))
   denied = carried_denials(plain)
   Phrasing {
@@ -65,16 +68,18 @@ fn carried_denials(forms: [Text]) -> List<Text> {
 }
 
 fn without_either(form: Str) -> Text {
-  var kept = "", rest = form
-  while not rest.is_empty() {
-    (gap, after_gap) = unicode.split_prefix_where(rest, it => not unicode.is_letter(it))
-    (word, after_word) = unicode.split_prefix_where(after_gap, it => unicode.is_letter(it))
-    kept.add(gap)
-    if word != "either" { kept.add(word) }
-    rest = after_word
+  var kept = "", word = ""
+  for character in form.chars {
+    if unicode.is_letter(character) {
+      word.push_char(character)
+    } else {
+      if word != "either" { kept.add(word) }
+      kept.push_char(character)
+      word.clear()
+    }
   }
 
-  kept
+  if word == "either" { kept } else { kept + word }
 }
 
 // Whether a form in one list could be read as saying the same as a form in the other. A doubtful
