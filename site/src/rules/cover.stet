@@ -3,9 +3,8 @@
 
 pub data Candidate { set: u32, is_last_resort: Bool = false }
 
-data Selection { positions: List<Size> = [], last_resorts: Int = 0, position_sum: Int = 0 }
-
-fn Selection.cost(self) -> (Int, Int, Int) { (@positions.size, @last_resorts, @position_sum) }
+// The cost is how many positions there are, how many of them are last resorts, and their sum.
+data Selection { positions: List<Size> = [], cost: (Int, Int, Int) = (0, 0, 0) }
 
 // Returns the positions of the sets to add to `start`, in order. Among equally short answers, it
 // prefers the one with the fewest last resorts, and then the one whose positions add up to least.
@@ -17,18 +16,14 @@ pub fn smallest(candidates: [Candidate], start: u32) -> List<Size> {
   best[start] = Selection {}
   for position, candidate in candidates {
     everything |= candidate.set
+    extra = if candidate.is_last_resort { 1 } else { 0 }
     for union, chosen in copy best {
-      longer = Selection {
-        positions: chosen.positions + [position],
-        last_resorts: chosen.last_resorts + (if candidate.is_last_resort { 1 } else { 0 }),
-        position_sum: chosen.position_sum + position,
-      }
-
-      if best.get(union | candidate.set) is some(known) and known.cost() <= longer.cost() {
-        continue
-      }
-
-      best[union | candidate.set] = longer
+      wider = union | candidate.set
+      if wider == union { continue }
+      (count, last_resorts, sum) = chosen.cost
+      cost = (count + 1, last_resorts + extra, sum + position)
+      if best.get(wider) is some(known) and known.cost <= cost { continue }
+      best[wider] = Selection { positions: chosen.positions + [position], cost }
     }
   }
 
