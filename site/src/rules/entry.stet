@@ -5,7 +5,7 @@ import ./species { OtherPlumage, Species, max_plumages, words_in }
 import ./traits { Standard, Trait, allows_zero }
 import ./values { Range, Tenths, Value }
 import ./word_entry { WordEntry }
-import ./wording { is_stray_or, tidy, tidy_words }
+import ./wording { is_stray_or, tidy, tidy_choices, tidy_words }
 
 // Where a plumage gets a trait's value from.
 pub type Source = same | own | unknown
@@ -132,10 +132,7 @@ pub fn Entry.set_text(edit self, trait_id: Str, text: Str, plumage_id: Int = mai
 pub fn Entry.set_words(edit self, trait_id: Str, words: [Text], plumage_id: Int = main_id) {
   claim spares_others(old @bird, @bird, plumage_id)
 
-  // A built-in trait's field hands over "either black, red or blue" in pieces.
-  is_built_in = Standard.from_name(trait_id) is not none
-  forms =
-    tidy_words(words.map(it => if is_built_in { tidy(it).trim_prefix("either ") } else { it }))
+  forms = if Standard.from_name(trait_id) is none { tidy_words(words) } else { tidy_choices(words) }
   @record(trait_id, if forms.is_empty() { :unknown } else { :words(forms) }, plumage_id)
 }
 

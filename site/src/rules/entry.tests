@@ -45,9 +45,9 @@ test "a word that isn't a choice stops the save until it's mended" {
     == Value.words(["yellow", "gray", "black"])
 }
 
-test "either may still lead up to a list of choices, which its field splits at commas" {
+test "either and or only join a built-in trait's choices, which its field splits at commas" {
   var entry = Entry(Species { id: 1, name: "Wren" })
-  entry.set_words("leg_color", ["Either black", "red", "or blue"])
+  entry.set_words("leg_color", ["Either black", "red", "or blue or"])
   expect entry.words("leg_color", main_id) == ["black", "red", "blue"]
 }
 

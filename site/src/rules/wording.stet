@@ -35,6 +35,12 @@ pub fn tidy_words(words: [Text]) -> List<Text> {
   kept
 }
 
+// A built-in trait's field hands over "either black, red or blue" in pieces. None of its choices
+// has "either" or "or", so those can only be joiners.
+pub fn tidy_choices(words: [Text]) -> List<Text> {
+  tidy_words(words.map(it => " {tidy(it)} ".replace(" either ", " or "))).filter(it => it != "or")
+}
+
 // "spots, no bars or spots" may say "no spots", so it's the later "spots" that has to be kept.
 fn is_denied_later(repeated: Str, between: [Text]) -> Bool {
   denials_in(repeated).is_empty() and between.any(form => not denials_in(form).is_empty())
