@@ -1,5 +1,5 @@
 import test_tabs { css, open_tab, role }
-import ./helpers { add_bird, callouts, chosen_birds, pair_key, title }
+import ./helpers { add_bird, callouts, chosen_birds, pair_key, title, unresolved }
 
 with test_tabs
 
@@ -39,8 +39,7 @@ test "adding a bird updates the callouts, and taking it off puts them back" {
 test "a pair that nothing separates is flagged" {
   tab = open_tab("/")
   tab.type("Open a plate", "Confusing Flycatchers")
-  expect pair_key(tab)[5..]
-    == ["Alder Flycatcher vs. Willow Flycatcher", "Unresolved: no trait shown here separates them"]
+  expect pair_key(tab)[5..] == ["Alder Flycatcher vs. Willow Flycatcher", unresolved]
 }
 
 test "Enter adds the bird whose name was typed, though a longer name contains it" {

@@ -2,6 +2,7 @@ import json
 import test_tabs { BrowserTab, TestFile, becomes_true, css, open_tab, role }
 import ./layout/formats { Format }
 import ./layout/sheet { Sheet }
+import ./layout/strips { Strip }
 import ./rules/bird { BirdId }
 import ./rules/guide { Guide }
 import ./rules/plate { Block, Plate }
@@ -39,6 +40,16 @@ pub fn restore_from(tab: BrowserTab, contents: [u8]) {
   tab.type(css("input[type=file]"), "backup.json")
 }
 
+// Saves a backup, and returns a tab of another browser in which that has been restored.
+pub fn restored_elsewhere(tab: BrowserTab) -> BrowserTab {
+  tab.click("Backup")
+  tab.click("Save a backup")
+  other = open_tab("/", browser: "phone")
+  restore_from(other, tab.downloads()[0].body)
+  other.click("Replace")
+  other
+}
+
 pub fn wholes(species_ids: [Int]) -> List<BirdId> { species_ids.map(species => BirdId { species }) }
 
 // It has every block and as many birds as fit, and its last pair is unresolved.
@@ -63,7 +74,13 @@ pub fn sheet_for(shown: Plate, format: Format) -> Sheet {
   sheet.lay_out(shown, first_guide.study(shown), format)
 }
 
-// The rest is for the cases of plumages, which start from a Teal and a Garganey.
+// The text of each label, with its lines joined.
+pub fn labels_in(drawn: [Strip]) -> List<Text> {
+  items = drawn.flat_map(strip => strip.items)
+  items.filter_map(item => if item is :label(label) { label.lines.join(" ") } else { none })
+}
+
+// The tests of plumages start from a Teal and a Garganey.
 fn duck(id: Int, name: Str, crown: Str, length: Range) -> Species {
   var bird = Species { id, name, build: :duck }
   bird.recorded["crown_color"] = :words([crown])

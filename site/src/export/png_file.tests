@@ -1,6 +1,6 @@
 import test_tabs
 import ../art/geometry { Bounds, Point, at, bounds_of }
-import ../helpers { exported, full_plate, open_plate, sheet_for }
+import ../helpers { exported, full_plate, open_plate, sheet_for, unresolved }
 import ../layout/formats { Format }
 import ../layout/strips { Item }
 import ./png_reader { Pixels, read_png }
@@ -11,7 +11,7 @@ test "a picture has every shape and every line of text on its plate, in its plac
   pixels = read_png(exported(open_plate(full_plate()), "{format.label} picture (PNG)").body)
   whole = sheet_for(full_plate(), format).in_one_piece()
   expect (F64(pixels.width), F64(pixels.height)) == (format.outer_width() * 3.0, whole.height * 3.0)
-  expect whole.items.last() is some(:label(flag)) and flag.lines[0].starts_with("Unresolved")
+  expect whole.items.last() is some(:label(flag)) and flag.lines.join(" ") == unresolved
 
   expect_shapes(pixels, whole.items)
   for item in whole.items {

@@ -1,14 +1,9 @@
-import ../helpers { full_plate, sheet_for, wholes }
+import ../helpers { full_plate, labels_in, sheet_for, wholes }
 import ../rules/plate { Block }
 import ../rules/species { Species }
 import ../rules/traits
 import ../rules/values { Range }
 import ../samples/sample_guide { first_guide }
-
-fn words_in(drawn: [Strip]) -> List<Text> {
-  items = drawn.flat_map(strip => strip.items)
-  items.filter_map(item => if item is :label(label) { label.lines.join(" ") } else { none })
-}
 
 test "the switch changes nothing above the key" {
   set_time_limit(120s)
@@ -19,7 +14,7 @@ test "the switch changes nothing above the key" {
 
 test "with the key off, only an unresolved pair of the fifteen is left" {
   keyless = Plate { ..full_plate(), shows_key: false }
-  expect words_in(lay_out(keyless, first_guide.study(keyless), each(Format.all)))
+  expect labels_in(lay_out(keyless, first_guide.study(keyless), each(Format.all)))
     == ["Alder Flycatcher vs. Willow Flycatcher", helpers.unresolved]
 }
 
@@ -39,7 +34,7 @@ fn terns() -> List<Species> {
 
 fn left_at_foot(birds: [Species], blocks: [Block]) -> List<Text> {
   keyless = Plate { id: 1, bird_ids: wholes([1, 2, 3]), blocks, shows_key: false }
-  words_in(lay_out(keyless, keyless.study(birds, traits.standard), :phone))
+  labels_in(lay_out(keyless, keyless.study(birds, traits.standard), :phone))
 }
 
 const by_season: List<Text> = ["Tern 1 vs. Tern 2", "Season: Jan vs. Jul"]

@@ -1,6 +1,6 @@
 import random
 import ../art/geometry { Bounds }
-import ../helpers { six_plumages, unresolved }
+import ../helpers { labels_in, six_plumages, unresolved }
 import ../rules/comparison { max_birds }
 import ../rules/species { Species }
 import ../rules/traits
@@ -60,11 +60,6 @@ test "a plate with no birds, or with nothing recorded, is tidy too" {
   expect_tidy([Species { id: 1, name: "One" }, Species { id: 2, name: "Two" }], [], format)
 }
 
-fn words_in(drawn: [Strip]) -> List<Text> {
-  items = drawn.flat_map(strip => strip.items)
-  items.filter_map(item => if item is :label(label) { label.lines.join(" ") } else { none })
-}
-
 test "six plumages are tidy on a plate with every block, and each name is there in full" {
   var book = six_plumages()
   names = ["male", "female", "juvenile", "eclipse male", "chick", "first-winter female, worn"]
@@ -76,11 +71,11 @@ test "six plumages are tidy on a plate with every block, and each name is there 
   expect_tidy_sheet(laid_out)
   for section in laid_out.sections.filter(it => it.block != :note) {
     for at, name in names {
-      expect words_in(section.strips).has("{"ABCDEF"[at..at + 1]}. Teal ({name})")
+      expect labels_in(section.strips).has("{"ABCDEF"[at..at + 1]}. Teal ({name})")
     }
   }
 
-  key = words_in(laid_out.pair_key[1..])
+  key = labels_in(laid_out.pair_key[1..])
   expect key.size == 2 * 15
   expect key[28..] == ["Teal (chick) vs. Teal (first-winter female, worn)", unresolved]
 }
@@ -96,7 +91,7 @@ test "the table says which birds each value rules out, and an unknown rules out 
     pinned: ["bill_length"],
   }
 
-  expect words_in(lay_out(plate, plate.study(birds, traits.standard), :print).sections[0].strips)
+  expect labels_in(lay_out(plate, plate.study(birds, traits.standard), :print).sections[0].strips)
       .join(" | ")
     == [
       "MARKS SIDE BY SIDE | Bill shape | Bill length",

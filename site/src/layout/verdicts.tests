@@ -1,6 +1,7 @@
 // Enters random species as the form would, and compares all that their plate says about them with a
 // model. The model knows what was typed, and shares no code with the rules.
 import random
+import ../helpers { labels_in, unresolved }
 import ../rules/bird { BirdId }
 import ../rules/comparison { max_birds }
 import ../rules/entry { Entry }
@@ -102,14 +103,8 @@ fn expect_fewest(marks: [Column], columns: [Column], birds: Int) {
   }
 }
 
-fn words_in(drawn: [Strip]) -> List<Text> {
-  items = drawn.flat_map(strip => strip.items)
-  items.filter_map(item => if item is :label(label) { label.lines.join(" ") } else { none })
-}
-
 fn verdict(marks: [Column], a: Int, b: Int) -> Text {
-  mark = marks.first_where(it => it.separates(a, b))
-    else return "Unresolved: no trait shown here separates them"
+  mark = marks.first_where(it => it.separates(a, b)) else return unresolved
 
   "{mark.trait.label}: {mark.text(a)} vs. {mark.text(b)}"
 }
@@ -117,7 +112,7 @@ fn verdict(marks: [Column], a: Int, b: Int) -> Text {
 // Each bird's name comes somewhere among its own callouts, which take two labels each.
 fn expect_callouts(drawn: [Strip], marks: [Column], names: [Text]) {
   var labels =
-    words_in(drawn).filter(it => not it.starts_with("Not drawn") and it != "plumage 0 shown")
+    labels_in(drawn).filter(it => not it.starts_with("Not drawn") and it != "plumage 0 shown")
   for bird, name in names {
     wanted = marks.filter_map(it => it.callout(bird))
     count = 1 + 2 * wanted.size
@@ -224,11 +219,11 @@ test "a plate's marks, key, callouts and table agree with a model" {
 
   (format, across) = each((Format.print, 4), (Format.phone, 2))
   laid_out = sheet.lay_out(book.plates[0], study, format)
-  expect words_in(laid_out.pair_key[1..])
+  expect labels_in(laid_out.pair_key[1..])
     == pairs_among(birds).flat_map(((a, b)) => ["{names[a]} vs. {names[b]}", verdict(marks, a, b)])
   expect_callouts(laid_out.sections[0].strips[1..], marks, names)
   tables = marks.chunks(across).list().flat_map(it => table_words(it, names))
-  expect words_in(laid_out.sections[1].strips[1..])
+  expect labels_in(laid_out.sections[1].strips[1..])
     == if marks.is_empty() { ["There are no marks to compare."] } else { tables }
 
   keyless = Plate {
@@ -237,6 +232,6 @@ test "a plate's marks, key, callouts and table agree with a model" {
     blocks: Block.all.filter(_ => rng.below(3) == 0),
   }
 
-  expect words_in(sheet.lay_out(keyless, book.study(keyless), format).pair_key)
+  expect labels_in(sheet.lay_out(keyless, book.study(keyless), format).pair_key)
     == entries_left(keyless.blocks, marks, columns, names)
 }

@@ -1,5 +1,5 @@
 import test_tabs { BrowserTab, css, open_tab, role, wait }
-import ../helpers { restore_from, title }
+import ../helpers { restore_from, restored_elsewhere, title }
 import ../samples/sample_guide { first_guide }
 
 with test_tabs
@@ -7,12 +7,7 @@ with test_tabs
 test "a backup carries the guide to another browser, and restoring it can be undone" {
   tab = open_tab("/")
   tab.type("Title", "Waders")
-  tab.click("Backup")
-  tab.click("Save a backup")
-
-  other = open_tab("/", browser: "phone")
-  restore_from(other, tab.downloads()[0].body)
-  other.click("Replace")
+  other = restored_elsewhere(tab)
   expect title(other) == "Waders" and other.is_visible("Restored 21 species and 4 plates.")
   other.click("Undo")
   expect title(other) == "Shorebirds of the Mudflats"

@@ -1,5 +1,5 @@
 import test_tabs { css, open_tab }
-import ../helpers { exported }
+import ../helpers { exported, unresolved }
 
 with test_tabs
 
@@ -15,7 +15,7 @@ test "the phone file says just what the phone layout shows, whichever layout is 
   expect file.text().contains(`viewBox="0 0 390`)
   tab.click("Phone layout")
   expect lines_in(file.text()) == tab.texts(css(".paper tspan"))
-  expect lines_in(file.text()).last() == "Unresolved: no trait shown here separates them"
+  expect lines_in(file.text()).last() == unresolved
 }
 
 test "a title can't put markup in a file" {

@@ -1,5 +1,5 @@
 import test_tabs { BrowserTab, css, open_tab }
-import ../helpers { add_bird, pair_key }
+import ../helpers { add_bird, pair_key, unresolved }
 
 with test_tabs
 
@@ -32,8 +32,7 @@ test "leaving out a trait finds another, or else flags the pair and says why" {
   tab.type("Use Leg color", "Never")
   expect tab.texts(css(".verdict")) == ["2 of 3 pairs told apart, with 1 mark."]
   expect tab.is_visible("Leg color would separate them, but it's set to Never.")
-  expect pair_key(tab)[5..]
-    == ["Willet vs. Greater Yellowlegs", "Unresolved: no trait shown here separates them"]
+  expect pair_key(tab)[5..] == ["Willet vs. Greater Yellowlegs", unresolved]
 }
 
 test "taking off one of an unresolved pair clears its flag" {

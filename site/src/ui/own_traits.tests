@@ -1,6 +1,6 @@
 import json
 import test_tabs { BrowserTab, css, open_tab, role }
-import ../helpers { ducks, exported, open_guide, pair_key, restore_from }
+import ../helpers { ducks, exported, open_guide, pair_key, restored_elsewhere, unresolved }
 import ../rules/guide { Guide, unsaved_id }
 import ../rules/species { Species }
 import ../rules/wording { tidy_words }
@@ -99,7 +99,7 @@ test "a song that the author doesn't know tells no birds apart, whichever apostr
   add_trait(tab, "Song")
   record_song(tab, "Alder", "Don’t know")
   record_song(tab, "Willow", "fitz-bew")
-  expect pair_key(tab)[6] == "Unresolved: no trait shown here separates them"
+  expect pair_key(tab)[6] == unresolved
 }
 
 test "values that overlap aren't a mark just because they're written differently" {
@@ -110,7 +110,7 @@ test "values that overlap aren't a mark just because they're written differently
   add_trait(tab, "Song")
   record_song(tab, "Alder", alder)
   record_song(tab, "Willow", willow)
-  expect pair_key(tab)[6] == "Unresolved: no trait shown here separates them"
+  expect pair_key(tab)[6] == unresolved
 }
 
 test "Enter keeps a new song, though it's part of one that's on offer" {
@@ -151,7 +151,7 @@ test "a phrase isn't a mark against its own part, since a bird in a thicket coul
   add_trait(tab, "Habitat")
   record_words(tab, "Habitat", "Alder", "bog and thicket")
   record_words(tab, "Habitat", "Willow", "thicket")
-  expect pair_key(tab)[6] == "Unresolved: no trait shown here separates them"
+  expect pair_key(tab)[6] == unresolved
 }
 
 test "Marks says that only words are compared beside an own trait of words, and the plate doesn't" {
@@ -197,8 +197,8 @@ test "an own measurement can be zero or start at zero, and only a blank is unkno
   (alder, willow, verdict) = each(
     ("0-0.4", "0.5-1", "Eye ring width: 0–0.4 mm vs. 0.5–1 mm"),
     ("0", "1", "Eye ring width: 0 mm vs. 1 mm"),
-    ("0", "0-1", "Unresolved: no trait shown here separates them"),
-    ("", "1", "Unresolved: no trait shown here separates them"),
+    ("0", "0-1", unresolved[..]),
+    ("", "1", unresolved[..]),
   )
   expect pair_key(record_eye_rings(alder, willow))[6] == verdict
 }
@@ -208,12 +208,7 @@ test "a zero is still there after a reload, in its form and in a restored backup
   tab = record_eye_rings("0", "1")
   tab.reload()
   expect pair_key(tab)[6] == "Eye ring width: 0 mm vs. 1 mm"
-  tab.click("Backup")
-  tab.click("Save a backup")
-
-  other = open_tab("/", browser: "phone")
-  restore_from(other, tab.downloads()[0].body)
-  other.click("Replace")
+  other = restored_elsewhere(tab)
   other.type("Open a plate", "Confusing Flycatchers")
   expect pair_key(other)[6] == "Eye ring width: 0 mm vs. 1 mm"
   other.click("Edit Alder Flycatcher")

@@ -1,6 +1,6 @@
 // Alder and Willow Flycatcher, alone on their plate, with a song typed for each.
-import test_tabs { BrowserTab, css, open_tab, role }
-import ../helpers { add_plumage, open_guide, restore_from, set_source, unresolved, verdicts }
+import test_tabs { BrowserTab, css, role }
+import ../helpers { add_plumage, open_guide, restored_elsewhere, set_source, unresolved, verdicts }
 import ../samples/sample_birds
 import ../samples/sample_guide { first_guide }
 
@@ -56,13 +56,7 @@ fn expect_lasting(tab: BrowserTab, verdict: Str) {
   expect verdicts(tab) == [verdict]
   tab.reload()
   expect verdicts(tab) == [verdict]
-  tab.click("Backup")
-  tab.click("Save a backup")
-
-  other = open_tab("/", browser: "phone")
-  restore_from(other, tab.downloads()[0].body)
-  other.click("Replace")
-  expect verdicts(other) == [verdict]
+  expect verdicts(restored_elsewhere(tab)) == [verdict]
 }
 
 test "either is printed where it was typed, unless it only leads up to an or" {

@@ -1,5 +1,5 @@
 import test_tabs { BrowserTab, css, open_tab, role }
-import ../helpers { callouts, chosen_birds, pair_key }
+import ../helpers { callouts, chosen_birds, pair_key, unresolved, verdicts }
 
 with test_tabs
 
@@ -22,7 +22,7 @@ test "a species with nothing recorded isn't drawn, and is told from no other" {
   tab.type("Name", "Mystery")
   tab.click("Save species")
   expect callouts(tab).ends_with("Not drawn, since its length isn't recorded | D. Mystery")
-  expect pair_key(tab).count(line => line.starts_with("Unresolved")) == 3
+  expect verdicts(tab).count(verdict => verdict == unresolved) == 3
   expect tab.texts(css(".unresolved p"))[0]
     .starts_with("Not yet recorded for one or both: Bill shape, Bill color, Leg color and")
 }
@@ -33,11 +33,11 @@ test "a record that comes to overlap another stops being a mark" {
   tab.type(css("input[aria-label='Leg color']"), "yel")
   tab.click(role(:option, "yellow"))
   tab.click("Save species")
-  expect pair_key(tab)[6] == "Unresolved: no trait shown here separates them"
+  expect verdicts(tab)[2] == unresolved
   tab.click(css(".unresolved button", text: "Open Willet"))
   tab.type("Length (cm)", "33.1-41")
   tab.click("Save species")
-  expect pair_key(tab)[6] == "Length: 33.1–41 cm vs. 29–33 cm"
+  expect verdicts(tab)[2] == "Length: 33.1–41 cm vs. 29–33 cm"
 }
 
 test "a record opens with its measurements, and saving it untouched changes nothing" {
@@ -102,8 +102,7 @@ test "grey is gray, and so overlaps it" {
   tab.type(css("input[aria-label='Leg color']"), "grey")
   if each(true, false) { tab.press("enter") }
   tab.click("Save species")
-  expect pair_key(tab)[5..]
-    == ["Willet vs. Greater Yellowlegs", "Unresolved: no trait shown here separates them"]
+  expect pair_key(tab)[5..] == ["Willet vs. Greater Yellowlegs", unresolved]
 }
 
 test "a species isn't saved without a color that was typed but not understood" {
@@ -120,7 +119,7 @@ test "a species isn't saved without a color that was typed but not understood" {
   tab.click("Remove: slate")
   tab.type(css("input[aria-label='Leg color']"), "orange")
   tab.click("Save species")
-  expect pair_key(tab)[6] == "Leg color: gray vs. yellow or orange"
+  expect verdicts(tab)[2] == "Leg color: gray vs. yellow or orange"
   expect tab.stored(:unsent, "guide") is not none
 }
 

@@ -1,7 +1,7 @@
 // Two tabs share one guide, and a form may stay open in one while the other changes it.
 import json
 import test_tabs { BrowserTab, css, open_tab, role }
-import ../helpers { add_plumage, chosen_birds, ducks, open_guide, title, wholes }
+import ../helpers { add_plumage, chosen_birds, ducks, open_guide, restore_from, title, wholes }
 import ../rules/species { Species }
 
 with test_tabs
@@ -84,9 +84,7 @@ fn carry_out(tab: BrowserTab, work: Work, name: Str) {
       tab.click(if work == :edit_newest { "Save species" } else { "Delete species" })
     }
     :restore_backup => {
-      tab.add_file("{name}.json", "application/json", json.encode(small_guide))
-      tab.click("Backup")
-      tab.type(css("input[type=file]"), "{name}.json")
+      restore_from(tab, json.encode(small_guide))
       tab.click("Replace")
     }
   }

@@ -1,8 +1,8 @@
 // A whole Teal, which has a male and a female, beside a Garganey.
-import test_tabs { BrowserTab, css, open_tab, role, wait }
+import test_tabs { BrowserTab, css, role, wait }
 import ../helpers {
-  add_plumage, callouts, ducks, open_guide, replace_word, restore_from, set_source, unresolved,
-  verdicts,
+  add_plumage, callouts, ducks, open_guide, replace_word, restored_elsewhere, set_source,
+  unresolved, verdicts,
 }
 
 with test_tabs
@@ -12,15 +12,6 @@ fn change(tab: BrowserTab, bird: Str, make_change: fn()) {
   make_change()
   tab.click("Save species")
   expect not tab.is_visible("Save species")
-}
-
-fn restored_elsewhere(tab: BrowserTab) -> BrowserTab {
-  tab.click("Backup")
-  tab.click("Save a backup")
-  other = open_tab("/", browser: "phone")
-  restore_from(other, tab.downloads()[0].body)
-  other.click("Replace")
-  other
 }
 
 test "its length runs from the lowest to the highest, over any gap" {

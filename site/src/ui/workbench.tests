@@ -1,7 +1,7 @@
 // The switch that leaves off the key.
 import json
 import test_tabs { BrowserTab, css, open_tab }
-import ../helpers { add_bird, callouts, exported, pair_key, restore_from, unresolved }
+import ../helpers { add_bird, callouts, exported, pair_key, restored_elsewhere, unresolved }
 import ../rules/guide { Guide }
 import ../samples/sample_guide { first_guide }
 
@@ -118,11 +118,7 @@ test "the switch is one step of Undo, and is kept by a reload and in a backup" {
   tab.reload()
   expect ends_with_note(tab)
 
-  tab.click("Backup")
-  tab.click("Save a backup")
-  other = open_tab("/", browser: "phone")
-  restore_from(other, tab.downloads()[0].body)
-  other.click("Replace")
+  other = restored_elsewhere(tab)
   other.type("Open a plate", "Hawks at the Feeder")
   expect ends_with_note(other)
 }
