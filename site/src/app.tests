@@ -1,5 +1,5 @@
 import test_tabs { css, open_tab, role }
-import ./helpers { add_bird, callouts, chosen_birds, pair_key, title, unresolved }
+import ./helpers { add_bird, callouts, chosen_birds, open_sample, pair_key, title, unresolved }
 
 with test_tabs
 
@@ -37,8 +37,7 @@ test "adding a bird updates the callouts, and taking it off puts them back" {
 }
 
 test "a pair that nothing separates is flagged" {
-  tab = open_tab("/")
-  tab.type("Open a plate", "Confusing Flycatchers")
+  tab = open_sample("Confusing Flycatchers")
   expect pair_key(tab)[5..] == ["Alder Flycatcher vs. Willow Flycatcher", unresolved]
 }
 
@@ -117,8 +116,7 @@ test "every screen fits a phone" {
 
 test "as the browser draws them, the birds measure their recorded sizes against the scale bar" {
   set_time_limit(120s)
-  tab = open_tab("/")
-  tab.type("Open a plate", "Hawks at the Feeder")
+  tab = open_sample("Hawks at the Feeder")
   tab.click(each("Print layout", "Phone layout"))
   bars = tab.bounding_boxes(css("[aria-label='Scale bar, 20 cm']"))
   expect bars.size == 2 and (bars[0].width - bars[1].width).abs() < 0.1

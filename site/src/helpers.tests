@@ -11,6 +11,12 @@ import ./rules/values { Range }
 import ./samples/sample_birds
 import ./samples/sample_guide { first_guide }
 
+pub fn open_sample(plate_title: Str) -> BrowserTab {
+  tab = open_tab("/")
+  tab.type("Open a plate", plate_title)
+  tab
+}
+
 pub fn add_bird(tab: BrowserTab, name: Str) {
   tab.type("Add a bird", name)
   tab.click(role(:option, name))
@@ -132,10 +138,19 @@ pub fn verdicts(tab: BrowserTab) -> List<Text> {
   pair_key(tab)[1..].chunks(2).map(entry => entry[1])
 }
 
+pub fn edit_species(tab: BrowserTab, bird: Str, make_change: fn()) {
+  tab.click("Edit {bird}")
+  make_change()
+  tab.click("Save species")
+  expect not tab.is_visible("Save species")
+}
+
+pub fn words_field(label: Str) -> Text { css("input[aria-label='{label}']") }
+
 // Replaces a field's words with one, and doesn't press Enter.
 pub fn replace_word(tab: BrowserTab, label: Str, from: Str?, to: Str) {
   if from is some(word) { tab.click("Remove: {word}") }
-  tab.type(css("input[aria-label='{label}']"), to)
+  tab.type(words_field(label), to)
 }
 
 pub fn set_source(tab: BrowserTab, plumage: Str, label: Str, source: Str) {
@@ -146,4 +161,39 @@ pub fn set_source(tab: BrowserTab, plumage: Str, label: Str, source: Str) {
 pub fn add_plumage(tab: BrowserTab, name: Str) {
   tab.click("Add plumage")
   tab.type("Plumage name", name)
+}
+
+pub fn add_trait(tab: BrowserTab, label: Str, unit: Str = "") {
+  tab.click(role(:tab, "Traits"))
+  tab.type("Trait", label)
+  tab.type("Unit, if it's a measurement", unit)
+  tab.click("Add trait")
+  tab.click(role(:tab, "Plates"))
+}
+
+// Alder and Willow Flycatcher, alone on their plate. No built-in trait tells them apart, so the
+// tests of own traits start from here.
+pub fn open_flycatchers() -> BrowserTab {
+  tab = open_sample("Confusing Flycatchers")
+  tab.click("Take off Eastern Phoebe")
+  tab
+}
+
+// This doesn't press Enter, since many people won't.
+pub fn record(tab: BrowserTab, flycatcher: Str, field: Str, typed: Str) {
+  edit_species(tab, "{flycatcher} Flycatcher", () => tab.type(field, typed))
+}
+
+// Adds a trait, and gives each of the two flycatchers a value of it.
+pub fn record_trait(tab: BrowserTab, label: Str, alder: Str, willow: Str, unit: Str = "") {
+  add_trait(tab, label, unit: unit)
+  field = if unit.is_empty() { words_field(label) } else { "{label} ({unit})" }
+  record(tab, "Alder", field, alder)
+  record(tab, "Willow", field, willow)
+}
+
+pub fn with_songs(alder: Str, willow: Str) -> BrowserTab {
+  tab = open_flycatchers()
+  record_trait(tab, "Song", alder, willow)
+  tab
 }

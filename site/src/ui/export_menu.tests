@@ -1,5 +1,5 @@
 import test_tabs { css, open_tab }
-import ../helpers { exported, unresolved }
+import ../helpers { exported, open_sample, unresolved }
 
 with test_tabs
 
@@ -8,8 +8,7 @@ fn lines_in(svg: Str) -> List<Text> {
 }
 
 test "the phone file says just what the phone layout shows, whichever layout is open" {
-  tab = open_tab("/")
-  tab.type("Open a plate", "Confusing Flycatchers")
+  tab = open_sample("Confusing Flycatchers")
   file = exported(tab, "Phone drawing (SVG)")
   expect file.name == "Confusing Flycatchers (phone).svg"
   expect file.text().contains(`viewBox="0 0 390`)

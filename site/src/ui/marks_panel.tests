@@ -1,5 +1,5 @@
 import test_tabs { BrowserTab, css, open_tab }
-import ../helpers { add_bird, pair_key, unresolved }
+import ../helpers { add_bird, open_sample, pair_key, unresolved }
 
 with test_tabs
 
@@ -36,8 +36,7 @@ test "leaving out a trait finds another, or else flags the pair and says why" {
 }
 
 test "taking off one of an unresolved pair clears its flag" {
-  tab = open_tab("/")
-  tab.type("Open a plate", "Confusing Flycatchers")
+  tab = open_sample("Confusing Flycatchers")
   expect tab.is_visible("Alder Flycatcher vs. Willow Flycatcher is unresolved.")
   tab.click("Take off Willow Flycatcher")
   expect tab.count(css(".unresolved")) == 0

@@ -1,89 +1,66 @@
 import json
 import test_tabs { BrowserTab, css, open_tab, role }
-import ../helpers { ducks, exported, open_guide, pair_key, restored_elsewhere, unresolved }
+import ../helpers {
+  add_bird, add_trait, ducks, exported, open_flycatchers, open_guide, record, record_trait,
+  restored_elsewhere, unresolved, verdicts, with_songs, words_field,
+}
 import ../rules/guide { Guide, unsaved_id }
 import ../rules/species { Species }
 import ../rules/wording { tidy_words }
 
 with test_tabs
 
-fn add_trait(tab: BrowserTab, label: Str, unit: Str = "") {
-  tab.click(role(:tab, "Traits"))
-  tab.type("Trait", label)
-  tab.type("Unit, if it's a measurement", unit)
-  tab.click("Add trait")
-  tab.click(role(:tab, "Plates"))
-  tab.type("Open a plate", "Confusing Flycatchers")
-}
-
-// This doesn't press Enter, since many people won't.
-fn record_words(tab: BrowserTab, label: Str, bird: Str, words: Str) {
-  tab.click("Edit {bird} Flycatcher")
-  tab.type(css("input[aria-label='{label}']"), words)
-  tab.click("Save species")
-}
-
-fn record_song(tab: BrowserTab, bird: Str, song: Str) { record_words(tab, "Song", bird, song) }
-
 test "a song resolves a pair once both are recorded and differ by more than capitals" {
   set_time_limit(120s)
-  tab = open_tab("/")
+  tab = open_flycatchers()
   add_trait(tab, "Song")
-  record_song(tab, "Alder", "fee-bee-o")
-  expect pair_key(tab)[6].starts_with("Unresolved")
-  record_song(tab, "Willow", "Fee-Bee-O")
-  expect pair_key(tab)[6].starts_with("Unresolved")
+  record(tab, "Alder", words_field("Song"), "fee-bee-o")
+  expect verdicts(tab) == [unresolved]
+  record(tab, "Willow", words_field("Song"), "Fee-Bee-O")
+  expect verdicts(tab) == [unresolved]
   tab.click("Undo")
-  record_song(tab, "Willow", "fitz-bew")
-  expect pair_key(tab)[6] == "Song: fee-bee-o vs. fitz-bew"
+  record(tab, "Willow", words_field("Song"), "fitz-bew")
+  expect verdicts(tab) == ["Song: fee-bee-o vs. fitz-bew"]
 
   // A trait that's deleted and added again starts out empty.
   tab.click(role(:tab, "Traits"))
   expect tab.is_visible("Recorded for 2 species")
   tab.click("Delete Song")
   add_trait(tab, "Song")
-  expect pair_key(tab)[6].starts_with("Unresolved")
+  expect verdicts(tab) == [unresolved]
 }
 
 test "a bird that has either of two songs isn't told from one that has one of them" {
   set_time_limit(120s)
-  tab = open_tab("/")
-  add_trait(tab, "Song")
-  record_song(tab, "Alder", each("buzz or trill", "buzz, trill"))
-  record_song(tab, "Willow", "trill")
-  expect pair_key(tab)[6].starts_with("Unresolved")
+  tab = with_songs(each("buzz or trill", "buzz, trill"), "trill")
+  expect verdicts(tab) == [unresolved]
   tab.click("Undo")
-  record_song(tab, "Willow", "whistle")
-  expect pair_key(tab)[6] == "Song: buzz or trill vs. whistle"
+  record(tab, "Willow", words_field("Song"), "whistle")
+  expect verdicts(tab) == ["Song: buzz or trill vs. whistle"]
 }
 
 test "Enter keeps a song that's typed in full, though a longer one contains it" {
   set_time_limit(120s)
-  tab = open_tab("/")
+  tab = open_flycatchers()
+  add_bird(tab, "Eastern Phoebe")
   add_trait(tab, "Song")
   for (bird, song) in [
     ("Eastern Phoebe", "dry trill,"), ("Alder Flycatcher", "trill,"),
     ("Willow Flycatcher", "trill"),
   ] {
     tab.click("Edit {bird}")
-    tab.type(css("input[aria-label='Song']"), song)
+    tab.type(words_field("Song"), song)
     if not song.ends_with(",") { tab.press("enter") }
     tab.click("Save species")
   }
 
-  expect pair_key(tab)[6].starts_with("Unresolved")
+  expect verdicts(tab)[0] == unresolved
 }
 
 test "a trait with a unit is compared as a range" {
-  tab = open_tab("/")
-  add_trait(tab, "Weight", unit: "g")
-  for (bird, weight) in [("Alder", "12-14"), ("Willow", "14.5-16")] {
-    tab.click("Edit {bird} Flycatcher")
-    tab.type("Weight (g)", weight)
-    tab.click("Save species")
-  }
-
-  expect pair_key(tab)[6] == "Weight: 12–14 g vs. 14.5–16 g"
+  tab = open_flycatchers()
+  record_trait(tab, "Weight", "12-14", "14.5-16", unit: "g")
+  expect verdicts(tab) == ["Weight: 12–14 g vs. 14.5–16 g"]
 }
 
 test "a trait's name can't be used twice" {
@@ -95,34 +72,26 @@ test "a trait's name can't be used twice" {
 
 test "a song that the author doesn't know tells no birds apart, whichever apostrophe he types" {
   set_time_limit(120s)
-  tab = open_tab("/")
-  add_trait(tab, "Song")
-  record_song(tab, "Alder", "Don’t know")
-  record_song(tab, "Willow", "fitz-bew")
-  expect pair_key(tab)[6] == unresolved
+  expect verdicts(with_songs("Don’t know", "fitz-bew")) == [unresolved]
 }
 
 test "values that overlap aren't a mark just because they're written differently" {
   set_time_limit(120s)
   (alder, willow) =
     each(("3-5 notes", "4-6 notes"), ("Trill.", "trill"), ("slow or fast trill", "slow trill"))
-  tab = open_tab("/")
-  add_trait(tab, "Song")
-  record_song(tab, "Alder", alder)
-  record_song(tab, "Willow", willow)
-  expect pair_key(tab)[6] == unresolved
+  expect verdicts(with_songs(alder, willow)) == [unresolved]
 }
 
 test "Enter keeps a new song, though it's part of one that's on offer" {
   set_time_limit(120s)
-  tab = open_tab("/")
+  tab = open_flycatchers()
   add_trait(tab, "Song")
-  record_song(tab, "Alder", "quick chirrup")
+  record(tab, "Alder", words_field("Song"), "quick chirrup")
   tab.click("Edit Willow Flycatcher")
-  tab.type(css("input[aria-label='Song']"), "chirr")
+  tab.type(words_field("Song"), "chirr")
   tab.press("enter")
   tab.click("Save species")
-  expect pair_key(tab)[6] == "Song: quick chirrup vs. chirr"
+  expect verdicts(tab) == ["Song: quick chirrup vs. chirr"]
 }
 
 test "what's typed for an own trait is what's recorded, whatever is on offer and however it ends" {
@@ -139,7 +108,7 @@ test "what's typed for an own trait is what's recorded, whatever is on offer and
   tab = open_tab("/")
   tab.store(:unsent, "guide", json.encode(book))
   tab.click("Edit Ruff")
-  tab.type(css("input[aria-label='Song']"), "trill")
+  tab.type(words_field("Song"), "trill")
   tab.press(each("enter", "tab"))
   wanted = Set.of(book.species[1].main().words("own-2") + ["trill"])
   expect Set.of(tab.texts(css(".chip > :first-child"))) == wanted
@@ -147,26 +116,19 @@ test "what's typed for an own trait is what's recorded, whatever is on offer and
 
 test "a phrase isn't a mark against its own part, since a bird in a thicket could be either" {
   set_time_limit(120s)
-  tab = open_tab("/")
-  add_trait(tab, "Habitat")
-  record_words(tab, "Habitat", "Alder", "bog and thicket")
-  record_words(tab, "Habitat", "Willow", "thicket")
-  expect pair_key(tab)[6] == unresolved
+  tab = open_flycatchers()
+  record_trait(tab, "Habitat", "bog and thicket", "thicket")
+  expect verdicts(tab) == [unresolved]
 }
 
 test "Marks says that only words are compared beside an own trait of words, and the plate doesn't" {
   set_time_limit(120s)
-  tab = open_tab("/")
-  add_trait(tab, "Habitat")
-  add_trait(tab, "Weight", unit: "g")
-  for (bird, habitat, weight) in [("Alder", "over 3", "12"), ("Willow", "4", "15")] {
-    tab.click("Edit {bird} Flycatcher")
-    tab.type("Weight (g)", weight)
-    tab.type(css("input[aria-label='Habitat']"), habitat)
-    tab.click("Save species")
-  }
+  tab = open_flycatchers()
+  record_trait(tab, "Habitat", "over 3", "4")
+  record_trait(tab, "Weight", "12", "15", unit: "g")
+  add_bird(tab, "Eastern Phoebe")  // Marks then lists built-in traits too.
+  expect verdicts(tab)[0] == "Habitat: over 3 vs. 4"
 
-  expect pair_key(tab)[6] == "Habitat: over 3 vs. 4"
   remark = "Only its words are compared, so check that they mean different things."
   expect tab.is_visible("Use Weight") and tab.is_visible("Use Wing pattern")
   expect tab.texts(css(".remark")) == [remark]
@@ -179,16 +141,9 @@ test "Marks says that only words are compared beside an own trait of words, and 
   expect not tab.is_visible(remark)
 }
 
-fn record_eye_rings(alder: Str, willow: Str) -> BrowserTab {
-  tab = open_tab("/")
-  add_trait(tab, "Eye ring width", unit: "mm")
-  for (bird, width) in [("Alder", alder), ("Willow", willow)] {
-    tab.click("Edit {bird} Flycatcher")
-    tab.type("Eye ring width (mm)", width)
-    tab.click("Save species")
-    expect not tab.is_visible("Save species")
-  }
-
+fn with_eye_rings(alder: Str, willow: Str) -> BrowserTab {
+  tab = open_flycatchers()
+  record_trait(tab, "Eye ring width", alder, willow, unit: "mm")
   tab
 }
 
@@ -200,17 +155,17 @@ test "an own measurement can be zero or start at zero, and only a blank is unkno
     ("0", "0-1", unresolved[..]),
     ("", "1", unresolved[..]),
   )
-  expect pair_key(record_eye_rings(alder, willow))[6] == verdict
+  expect verdicts(with_eye_rings(alder, willow)) == [verdict]
 }
 
 test "a zero is still there after a reload, in its form and in a restored backup" {
   set_time_limit(120s)
-  tab = record_eye_rings("0", "1")
+  tab = with_eye_rings("0", "1")
   tab.reload()
-  expect pair_key(tab)[6] == "Eye ring width: 0 mm vs. 1 mm"
+  expect verdicts(tab) == ["Eye ring width: 0 mm vs. 1 mm"]
   other = restored_elsewhere(tab)
   other.type("Open a plate", "Confusing Flycatchers")
-  expect pair_key(other)[6] == "Eye ring width: 0 mm vs. 1 mm"
+  expect verdicts(other) == ["Eye ring width: 0 mm vs. 1 mm"]
   other.click("Edit Alder Flycatcher")
   expect other.value("Eye ring width (mm)") == "0"
 }
@@ -225,6 +180,6 @@ test "words that only a female has are counted, and offered for other birds" {
   expect tab.is_visible("Recorded for 1 species")
   tab.click(role(:tab, "Plates"))
   tab.click("Edit Garganey")
-  tab.type(css("input[aria-label='Call']"), "qu")
+  tab.type(words_field("Call"), "qu")
   expect tab.is_visible(role(:option, "quack"))
 }

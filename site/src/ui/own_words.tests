@@ -1,32 +1,11 @@
 // Alder and Willow Flycatcher, alone on their plate, with a song typed for each.
 import test_tabs { BrowserTab, css, role }
-import ../helpers { add_plumage, open_guide, restored_elsewhere, set_source, unresolved, verdicts }
-import ../samples/sample_birds
-import ../samples/sample_guide { first_guide }
+import ../helpers {
+  add_plumage, add_trait, open_flycatchers, restored_elsewhere, set_source, unresolved, verdicts,
+  with_songs, words_field,
+}
 
 with test_tabs
-
-fn song_field() -> Text { css("input[aria-label='Song']") }
-
-fn open_flycatchers() -> BrowserTab {
-  var book = first_guide
-  book.add_trait("Song", :free_words, none)
-  book.plates.retain(plate => plate.title == "Confusing Flycatchers")
-  book.plates[0].remove_bird(sample_birds.named("Eastern Phoebe").whole().id)
-  open_guide(book)
-}
-
-fn with_songs(alder: Str, willow: Str) -> BrowserTab {
-  tab = open_flycatchers()
-  for (bird, song) in [("Alder", alder), ("Willow", willow)] {
-    tab.click("Edit {bird} Flycatcher")
-    tab.type(song_field(), song)
-    tab.click("Save species")
-    expect not tab.is_visible("Save species")
-  }
-
-  tab
-}
 
 test "a range isn't a mark against a number or a range that it overlaps" {
   set_time_limit(120s)
@@ -56,7 +35,9 @@ fn expect_lasting(tab: BrowserTab, verdict: Str) {
   expect verdicts(tab) == [verdict]
   tab.reload()
   expect verdicts(tab) == [verdict]
-  expect verdicts(restored_elsewhere(tab)) == [verdict]
+  other = restored_elsewhere(tab)
+  other.type("Open a plate", "Confusing Flycatchers")
+  expect verdicts(other) == [verdict]
 }
 
 test "either is printed where it was typed, unless it only leads up to an or" {
@@ -76,17 +57,18 @@ fn chips(tab: BrowserTab) -> List<Text> {
 test "an or that would be a form is refused, and stays in the field to be mended" {
   set_time_limit(120s)
   tab = open_flycatchers()
+  add_trait(tab, "Song")
   saved = tab.stored(:unsent, "guide")
   tab.click("Edit Alder Flycatcher")
   typed = each("WA, OR, CA", "OR, ID", "WA, OR", "OR")
-  tab.type(song_field(), typed)
+  tab.type(words_field("Song"), typed)
   if each(true, false) { tab.press("enter") }
   tab.click("Save species")
   expect tab.is_visible("Not saved. Mend the fields marked in red.")
   expect tab.has_text(css(".field .danger"), "spell the word out")
-  expect tab.value(song_field()) == typed and tab.stored(:unsent, "guide") == saved
+  expect tab.value(words_field("Song")) == typed and tab.stored(:unsent, "guide") == saved
 
-  tab.type(song_field(), "WA, Oregon")
+  tab.type(words_field("Song"), "WA, Oregon")
   tab.click("Save species")
   tab.click("Edit Alder Flycatcher")
   expect chips(tab) == ["wa", "oregon"]
@@ -101,13 +83,14 @@ test "an or may follow a comma" {
 
 fn open_alder() -> BrowserTab {
   tab = open_flycatchers()
+  add_trait(tab, "Song")
   tab.click("Edit Alder Flycatcher")
-  tab.focus(song_field())
+  tab.focus(words_field("Song"))
   tab
 }
 
 fn enter(tab: BrowserTab, text: Str) {
-  tab.type(song_field(), text)
+  tab.type(words_field("Song"), text)
   tab.press("enter")
 }
 
@@ -124,7 +107,7 @@ test "a value that's typed a key at a time is read whole, and isn't refused half
   expect not tab.is_visible(css(".field .danger"))
   press_keys(tab, " fen")
   tab.press("enter")
-  expect chips(tab) == ["bog", "fen"] and tab.value(song_field()) == ""
+  expect chips(tab) == ["bog", "fen"] and tab.value(words_field("Song")) == ""
 }
 
 test "a form is corrected in its place, and Escape puts it back" {
@@ -132,15 +115,15 @@ test "a form is corrected in its place, and Escape puts it back" {
   tab = open_alder()
   enter(tab, "bog, fen, moor")
   tab.click("Correct: fen")
-  expect tab.value(song_field()) == "fen" and chips(tab) == ["bog", "moor"]
+  expect tab.value(words_field("Song")) == "fen" and chips(tab) == ["bog", "moor"]
   enter(tab, "marsh or heath")
   expect chips(tab) == ["bog", "marsh", "heath", "moor"]
 
   tab.press("backspace")
-  expect tab.value(song_field()) == "moor"
+  expect tab.value(words_field("Song")) == "moor"
   tab.press("escape")
   tab.click("Remove: marsh")
-  expect chips(tab) == ["bog", "heath", "moor"] and tab.value(song_field()) == ""
+  expect chips(tab) == ["bog", "heath", "moor"] and tab.value(words_field("Song")) == ""
 }
 
 test "refused text outlasts a click on a chip and a look at another plumage" {
@@ -154,18 +137,18 @@ test "refused text outlasts a click on a chip and a look at another plumage" {
   tab.click("Correct: ca")
   tab.click(role(:tab, "adult"))
   tab.click("Save species")
-  expect chips(tab) == ["ca"] and tab.value(song_field()) == "WA, OR"
+  expect chips(tab) == ["ca"] and tab.value(words_field("Song")) == "WA, OR"
 
   tab.type("Song in this plumage", "Unknown")
   tab.type("Song in this plumage", "Its own")
-  expect chips(tab) == [] and tab.value(song_field()) == ""
+  expect chips(tab) == [] and tab.value(words_field("Song")) == ""
 }
 
 test "another bird's words are offered for the form that's being typed" {
   set_time_limit(120s)
   tab = with_songs("buzz", "dry trill")
   tab.click("Edit Alder Flycatcher")
-  tab.type(song_field(), "pip, tri")
+  tab.type(words_field("Song"), "pip, tri")
   tab.click(role(:option, "dry trill"))
   expect chips(tab) == ["buzz", "pip", "dry trill"]
 }
@@ -173,7 +156,7 @@ test "another bird's words are offered for the form that's being typed" {
 test "each line of a pasted list is a form" {
   set_time_limit(120s)
   tab = open_alder()
-  tab.paste(song_field(), "bog\r\nwet thicket\tfen\n")
+  tab.paste(words_field("Song"), "bog\r\nwet thicket\tfen\n")
   tab.press("enter")
   expect chips(tab) == ["bog", "wet thicket", "fen"]
 }
@@ -182,11 +165,11 @@ test "leaving the field makes its chips, and doesn't move Save species away from
   set_time_limit(120s)
   tab = open_alder()
   tab.resize(1280, 1600)
-  tab.type(song_field(), "bog, fen")
+  tab.type(words_field("Song"), "bog, fen")
   tab.click("Scientific name")
   expect chips(tab) == ["bog", "fen"]
 
-  tab.type(song_field(), "moor, heath, wet thicket, dry scrub, alder swamp, willow swamp")
+  tab.type(words_field("Song"), "moor, heath, wet thicket, dry scrub, alder swamp, willow swamp")
   tab.hover("Save species")
   tab.pointer_down()
   tab.pointer_up()

@@ -1,5 +1,5 @@
 import test_tabs { BrowserTab, css, open_tab, role }
-import ../helpers { callouts, chosen_birds, pair_key, unresolved, verdicts }
+import ../helpers { callouts, chosen_birds, pair_key, unresolved, verdicts, words_field }
 
 with test_tabs
 
@@ -9,7 +9,7 @@ test "a new species goes on the plate with its size, season and marks" {
   tab.type("Name", "Dunlin")
   tab.type("Length (cm)", "16 to 22")
   for month in ["Jan: absent", "Feb: absent", "Feb: common"] { tab.click(month) }
-  tab.type(css("input[aria-label='Leg color']"), "bla")
+  tab.type(words_field("Leg color"), "bla")
   tab.click(role(:option, "black"))
   tab.click("Save species")
   expect callouts(tab).ends_with("Black legs | unlike A, B, C | D. Dunlin")
@@ -30,7 +30,7 @@ test "a species with nothing recorded isn't drawn, and is told from no other" {
 test "a record that comes to overlap another stops being a mark" {
   tab = open_tab("/")
   tab.click("Edit Willet")
-  tab.type(css("input[aria-label='Leg color']"), "yel")
+  tab.type(words_field("Leg color"), "yel")
   tab.click(role(:option, "yellow"))
   tab.click("Save species")
   expect verdicts(tab)[2] == unresolved
@@ -89,7 +89,7 @@ test "a deleted species leaves its plate, and Undo puts it back in its place" {
 test "a choice that's typed in full is kept, with or without Enter" {
   tab = open_tab("/")
   tab.click("Edit Whimbrel")
-  tab.type(css("input[aria-label='Leg color']"), "blue")
+  tab.type(words_field("Leg color"), "blue")
   if each(true, false) { tab.press("enter") }
   tab.click("Save species")
   expect callouts(tab).contains("Gray or blue legs | unlike C")
@@ -99,7 +99,7 @@ test "grey is gray, and so overlaps it" {
   set_time_limit(120s)
   tab = open_tab("/")
   tab.click("Edit Greater Yellowlegs")
-  tab.type(css("input[aria-label='Leg color']"), "grey")
+  tab.type(words_field("Leg color"), "grey")
   if each(true, false) { tab.press("enter") }
   tab.click("Save species")
   expect pair_key(tab)[5..] == ["Willet vs. Greater Yellowlegs", unresolved]
@@ -109,7 +109,7 @@ test "a species isn't saved without a color that was typed but not understood" {
   set_time_limit(120s)
   tab = open_tab("/")
   tab.click("Edit Greater Yellowlegs")
-  tab.type(css("input[aria-label='Leg color']"), "slate")
+  tab.type(words_field("Leg color"), "slate")
   if each(true, false) { tab.press("enter") }
   tab.click("Save species")
   expect tab.is_visible("Not saved. Mend the fields marked in red.")
@@ -117,7 +117,7 @@ test "a species isn't saved without a color that was typed but not understood" {
   expect tab.stored(:unsent, "guide") is none
 
   tab.click("Remove: slate")
-  tab.type(css("input[aria-label='Leg color']"), "orange")
+  tab.type(words_field("Leg color"), "orange")
   tab.click("Save species")
   expect verdicts(tab)[2] == "Leg color: gray vs. yellow or orange"
   expect tab.stored(:unsent, "guide") is not none
@@ -126,7 +126,7 @@ test "a species isn't saved without a color that was typed but not understood" {
 test "Enter completes a choice that's half typed" {
   tab = open_tab("/")
   tab.click("Edit Whimbrel")
-  tab.type(css("input[aria-label='Leg color']"), "blu")
+  tab.type(words_field("Leg color"), "blu")
   tab.press("enter")
   tab.click("Save species")
   expect callouts(tab).contains("Gray or blue legs | unlike C")

@@ -1,7 +1,9 @@
 // Two tabs share one guide, and a form may stay open in one while the other changes it.
 import json
 import test_tabs { BrowserTab, css, open_tab, role }
-import ../helpers { add_plumage, chosen_birds, ducks, open_guide, restore_from, title, wholes }
+import ../helpers {
+  add_plumage, add_trait, chosen_birds, ducks, open_guide, restore_from, title, wholes, words_field,
+}
 import ../rules/species { Species }
 
 with test_tabs
@@ -48,13 +50,6 @@ test "a form that was left open doesn't replace a different species" {
   expect chosen_birds(first)[3..] == ["D. Sanderling"]
 }
 
-fn add_trait(tab: BrowserTab, label: Str) {
-  tab.click(role(:tab, "Traits"))
-  tab.type("Trait", label)
-  tab.click("Add trait")
-  tab.click(role(:tab, "Plates"))
-}
-
 fn saved_in(tab: BrowserTab) -> Guide {
   text = tab.stored(:unsent, "guide") else panic("nothing is saved")
   book = read_guide(text) else panic("the saved guide can't be read")
@@ -99,7 +94,7 @@ test "whatever another tab does while a form is open, saving it loses the work o
   add_trait(first, "Song")
   second.click("Edit Dunlin")
   second.type("Name", "Red-backed Sandpiper")
-  second.type(css("input[aria-label='Song']"), "trill,")
+  second.type(words_field("Song"), "trill,")
   opened = saved_in(first).species.last()
 
   carry_out(first, each(Work.all), "One")

@@ -1,26 +1,19 @@
 // A whole Teal, which has a male and a female, beside a Garganey.
 import test_tabs { BrowserTab, css, role, wait }
 import ../helpers {
-  add_plumage, callouts, ducks, open_guide, replace_word, restored_elsewhere, set_source,
-  unresolved, verdicts,
+  add_plumage, callouts, ducks, edit_species, open_guide, replace_word, restored_elsewhere,
+  set_source, unresolved, verdicts,
 }
 
 with test_tabs
-
-fn change(tab: BrowserTab, bird: Str, make_change: fn()) {
-  tab.click("Edit {bird}")
-  make_change()
-  tab.click("Save species")
-  expect not tab.is_visible("Save species")
-}
 
 test "its length runs from the lowest to the highest, over any gap" {
   set_time_limit(120s)
   tab = open_guide(ducks())
   expect verdicts(tab) == [unresolved]
-  change(tab, "Garganey", () => tab.type("Length (cm)", "39-41"))
+  edit_species(tab, "Garganey", () => tab.type("Length (cm)", "39-41"))
   expect verdicts(tab) == ["Length: 30–38 cm vs. 39–41 cm"]
-  change(tab, "Garganey", () => tab.type("Length (cm)", "33.2-33.8"))
+  edit_species(tab, "Garganey", () => tab.type("Length (cm)", "33.2-33.8"))
   expect verdicts(tab) == [unresolved]
 }
 
@@ -30,7 +23,7 @@ test "each drawing of it says which plumage is shown, and its wingspan is that o
   expect callouts(tab) == "male shown | A. Teal | B. Garganey"
   tab.click("Add In flight")
   (source, wingspan) = each(("Its own", "Wingspan 50–59 cm"), ("Unknown", "Wingspan not recorded"))
-  change(tab, "Teal", () => {
+  edit_species(tab, "Teal", () => {
     tab.type("Wingspan (cm)", "53-59")
     set_source(tab, "female", "Wingspan", source)
     if source == "Its own" { tab.type("Wingspan (cm)", "50-55") }
@@ -43,27 +36,27 @@ test "each drawing of it says which plumage is shown, and its wingspan is that o
 test "it's drawn just when its main plumage has a length" {
   set_time_limit(120s)
   tab = open_guide(ducks())
-  change(tab, "Teal", () => set_source(tab, "female", "Length", "Unknown"))
+  edit_species(tab, "Teal", () => set_source(tab, "female", "Length", "Unknown"))
   expect callouts(tab) == "male shown | A. Teal | B. Garganey"
   tab.click("Undo")
-  change(tab, "Teal", () => tab.type("Length (cm)", ""))
+  edit_species(tab, "Teal", () => tab.type("Length (cm)", ""))
   expect callouts(tab) == "Not drawn, since its length isn't recorded | A. Teal | B. Garganey"
 }
 
 test "the female's bill follows the male's, is her own or is unknown" {
   set_time_limit(180s)
   tab = open_guide(ducks())
-  change(tab, "Garganey", () => replace_word(tab, "Bill color", "black", "gray"))
+  edit_species(tab, "Garganey", () => replace_word(tab, "Bill color", "black", "gray"))
   expect verdicts(tab) == ["Bill color: black vs. gray"]
-  change(tab, "Teal", () => replace_word(tab, "Bill color", "black", "yellow"))
+  edit_species(tab, "Teal", () => replace_word(tab, "Bill color", "black", "yellow"))
   expect verdicts(tab) == ["Bill color: yellow vs. gray"]
-  change(tab, "Teal", () => {
+  edit_species(tab, "Teal", () => {
     set_source(tab, "female", "Bill color", "Its own")
     replace_word(tab, "Bill color", none, "orange")
   })
 
   expect verdicts(tab) == ["Bill color: yellow or orange vs. gray"]
-  change(tab, "Teal", () => set_source(tab, "female", "Bill color", "Unknown"))
+  edit_species(tab, "Teal", () => set_source(tab, "female", "Bill color", "Unknown"))
   expect verdicts(tab) == [unresolved]
   tab.reload()
   expect verdicts(tab) == [unresolved]
@@ -71,7 +64,7 @@ test "the female's bill follows the male's, is her own or is unknown" {
   other = restored_elsewhere(tab)
   expect verdicts(other) == [unresolved]
   wait(10s)  // Until then, the toast is over the form's buttons.
-  change(other, "Teal", () => set_source(other, "female", "Bill color", "Same as male"))
+  edit_species(other, "Teal", () => set_source(other, "female", "Bill color", "Same as male"))
   expect verdicts(other) == ["Bill color: yellow vs. gray"]
 }
 
@@ -92,10 +85,10 @@ fn bar_thicknesses(tab: BrowserTab, name: Str) -> List<F64> {
 test "its season has every plumage's months, and is unknown if one has none" {
   set_time_limit(180s)
   tab = open_guide(ducks())
-  change(tab, "Teal", () => press_months(tab, "Oct Nov Dec Jan Feb Mar", "absent"))
-  change(tab, "Garganey", () => press_months(tab, "Apr May Jun Jul Aug", "absent"))
+  edit_species(tab, "Teal", () => press_months(tab, "Oct Nov Dec Jan Feb Mar", "absent"))
+  edit_species(tab, "Garganey", () => press_months(tab, "Apr May Jun Jul Aug", "absent"))
   expect verdicts(tab) == ["Season: Oct–Mar vs. Apr–Aug"]
-  change(tab, "Teal", () => {
+  edit_species(tab, "Teal", () => {
     add_plumage(tab, "juvenile")
     set_source(tab, "juvenile", "Season", "Its own")
     for presence in ["absent", "common"] { press_months(tab, "Aug Sep", presence) }
@@ -103,7 +96,7 @@ test "its season has every plumage's months, and is unknown if one has none" {
 
   expect verdicts(tab) == [unresolved]
   expect bar_thicknesses(tab, "Teal: Aug–Mar") == [11.0, 11.0, 11.0, 3.0, 3.0, 11.0, 11.0, 11.0]
-  change(tab, "Teal", () => {
+  edit_species(tab, "Teal", () => {
     tab.click(role(:tab, "juvenile"))
     press_months(tab, "Aug Sep", "scarce")
   })
@@ -118,18 +111,18 @@ test "an own trait has every plumage's words, and can be deleted" {
   var book = ducks()
   book.add_trait("Call", :free_words, none)
   tab = open_guide(book)
-  change(tab, "Garganey", () => replace_word(tab, "Call", none, "rattle"))
-  change(tab, "Teal", () => {
+  edit_species(tab, "Garganey", () => replace_word(tab, "Call", none, "rattle"))
+  edit_species(tab, "Teal", () => {
     replace_word(tab, "Call", none, "dry trill")
     set_source(tab, "female", "Call", "Its own")
     replace_word(tab, "Call", none, "quack")
   })
 
   expect verdicts(tab) == ["Call: dry trill or quack vs. rattle"]
-  change(tab, "Garganey", () => replace_word(tab, "Call", "rattle", "trill"))
+  edit_species(tab, "Garganey", () => replace_word(tab, "Call", "rattle", "trill"))
   expect verdicts(tab) == [unresolved]
   tab.click("Undo")
-  change(tab, "Teal", () => {
+  edit_species(tab, "Teal", () => {
     tab.click(role(:tab, "female"))
     replace_word(tab, "Call", "quack", "not sure")
   })

@@ -1,7 +1,9 @@
 // The switch that leaves off the key.
 import json
 import test_tabs { BrowserTab, css, open_tab }
-import ../helpers { add_bird, callouts, exported, pair_key, restored_elsewhere, unresolved }
+import ../helpers {
+  add_bird, callouts, exported, open_sample, pair_key, restored_elsewhere, unresolved,
+}
 import ../rules/guide { Guide }
 import ../samples/sample_guide { first_guide }
 
@@ -9,12 +11,6 @@ with test_tabs
 
 const switch = "Show the key"
 const hint = "A pair stays at the foot if it's unresolved, or no block shows its marks."
-
-fn open_sample(title: Str) -> BrowserTab {
-  tab = open_tab("/")
-  tab.type("Open a plate", title)
-  tab
-}
 
 fn open_new(title: Str, birds: [Text]) -> BrowserTab {
   tab = open_tab("/")
