@@ -2,6 +2,7 @@ test "tidy words stay as they are" (words: List<Text>) {
   expect tidy_words(tidy_words(words)) == tidy_words(words)
 }
 
+expect tidy_words(["dry trill,", "trill,"]) == ["dry trill", "trill"]
 expect tidy_words([" Dry  Trill", "dry trill", " "]) == ["dry trill"]
 expect tidy_words(["dry\u{a0}trill", "dry trill\u{200b}"]) == ["dry trill"]
 

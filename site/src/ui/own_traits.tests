@@ -1,8 +1,8 @@
 import json
 import test_tabs { BrowserTab, css, open_tab, role }
 import ../helpers {
-  add_bird, add_trait, ducks, exported, open_flycatchers, open_guide, record, record_trait,
-  restored_elsewhere, unresolved, verdicts, with_songs, words_field,
+  add_bird, add_trait, ducks, edit_species, exported, open_flycatchers, open_guide, record,
+  record_trait, restored_elsewhere, unresolved, verdicts, with_songs, words_field,
 }
 import ../rules/guide { Guide, unsaved_id }
 import ../rules/species { Species }
@@ -44,15 +44,13 @@ test "Enter keeps a song that's typed in full, though a longer one contains it" 
   tab = open_flycatchers()
   add_bird(tab, "Eastern Phoebe")
   add_trait(tab, "Song")
-  for (bird, song) in [
-    ("Eastern Phoebe", "dry trill,"), ("Alder Flycatcher", "trill,"),
-    ("Willow Flycatcher", "trill"),
-  ] {
-    tab.click("Edit {bird}")
-    tab.type(words_field("Song"), song)
-    if not song.ends_with(",") { tab.press("enter") }
-    tab.click("Save species")
-  }
+  edit_species(tab, "Eastern Phoebe", () => tab.type(words_field("Song"), "dry trill"))
+  record(tab, "Alder", words_field("Song"), "trill")
+  edit_species(tab, "Willow Flycatcher", () => {
+    tab.type(words_field("Song"), "trill")
+    tab.press("enter")
+    expect tab.is_visible("Remove: trill")
+  })
 
   expect verdicts(tab)[0] == unresolved
 }

@@ -94,7 +94,7 @@ test "whatever another tab does while a form is open, saving it loses the work o
   add_trait(first, "Song")
   second.click("Edit Dunlin")
   second.type("Name", "Red-backed Sandpiper")
-  second.type(words_field("Song"), "trill,")
+  second.type(words_field("Song"), "trill")
   opened = saved_in(first).species.last()
 
   carry_out(first, each(Work.all), "One")

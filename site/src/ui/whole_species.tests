@@ -1,5 +1,5 @@
 // A whole Teal, which has a male and a female, beside a Garganey.
-import test_tabs { BrowserTab, css, role, wait }
+import test_tabs { BrowserTab, css, role }
 import ../helpers {
   add_plumage, callouts, ducks, edit_species, open_guide, replace_word, restored_elsewhere,
   set_source, unresolved, verdicts,
@@ -63,7 +63,6 @@ test "the female's bill follows the male's, is her own or is unknown" {
 
   other = restored_elsewhere(tab)
   expect verdicts(other) == [unresolved]
-  wait(10s)  // Until then, the toast is over the form's buttons.
   edit_species(other, "Teal", () => set_source(other, "female", "Bill color", "Same as male"))
   expect verdicts(other) == ["Bill color: yellow vs. gray"]
 }
