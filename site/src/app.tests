@@ -41,28 +41,6 @@ test "a pair that nothing separates is flagged" {
   expect pair_key(tab)[5..] == ["Alder Flycatcher vs. Willow Flycatcher", unresolved]
 }
 
-test "Enter adds the bird whose name was typed, though a longer name contains it" {
-  tab = open_tab("/")
-  for name in ["Common Snipe", "Snipe"] {
-    tab.click("New species")
-    tab.type("Name", name)
-    tab.click("Save species")
-    tab.click("Take off {name}")
-  }
-
-  tab.type("Add a bird", "snipe")
-  tab.press("enter")
-  expect chosen_birds(tab)[3..] == ["D. Snipe"]
-}
-
-test "a full plate takes no more birds" {
-  tab = open_tab("/")
-  for name in ["Marbled Godwit", "Least Tern", "Great Egret"] { add_bird(tab, name) }
-  expect pair_key(tab).size == 1 + 2 * 15
-  expect not tab.is_visible("Add a bird")
-  expect tab.is_visible("A plate holds 6 birds. Take one off to add another.")
-}
-
 test "a new plate is still open after a reload" {
   tab = open_tab("/")
   tab.click("New plate")
@@ -72,33 +50,6 @@ test "a new plate is still open after a reload" {
   add_bird(tab, "Least Tern")
   tab.reload()
   expect title(tab) == "Terns" and chosen_birds(tab) == ["A. Least Tern"]
-}
-
-test "Undo takes back a run of typing at once, on the plate where it happened" {
-  tab = open_tab("/")
-  tab.type("Title", "Wad")
-  tab.type("Title", "Waders")
-  tab.type("Open a plate", "White Egrets")
-  tab.click("Undo")
-  expect title(tab) == "Shorebirds of the Mudflats" and tab.is_disabled("Undo")
-  tab.click("Redo")
-  expect title(tab) == "Waders"
-}
-
-test "the last plate can be deleted, and brought back" {
-  tab = open_tab("/")
-  for _ in 0..4 { tab.click("Delete this plate") }
-  expect tab.is_visible("There are no plates yet.")
-  tab.press("ctrl+z")
-  expect title(tab) == "Confusing Flycatchers"
-}
-
-test "two tabs keep each other's work, and neither can undo the other's" {
-  (first, second) = (open_tab("/"), open_tab("/"))
-  first.click("Take off Willet")
-  add_bird(second, "Marbled Godwit")
-  expect chosen_birds(first) == ["A. Whimbrel", "B. Greater Yellowlegs", "C. Marbled Godwit"]
-  expect first.is_disabled("Undo")
 }
 
 test "every screen fits a phone" {

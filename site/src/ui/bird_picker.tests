@@ -1,4 +1,4 @@
-import test_tabs { BrowserTab, css, role }
+import test_tabs { BrowserTab, css, open_tab, role }
 import ../helpers {
   add_bird, add_plumage, callouts, chosen_birds, ducks, exported, open_guide, pair_key, set_source,
   unresolved, verdicts, wholes,
@@ -6,6 +6,28 @@ import ../helpers {
 import ../rules/species { Species }
 
 with test_tabs
+
+test "Enter adds the bird whose name was typed, though a longer name contains it" {
+  tab = open_tab("/")
+  for name in ["Common Snipe", "Snipe"] {
+    tab.click("New species")
+    tab.type("Name", name)
+    tab.click("Save species")
+    tab.click("Take off {name}")
+  }
+
+  tab.type("Add a bird", "snipe")
+  tab.press("enter")
+  expect chosen_birds(tab)[3..] == ["D. Snipe"]
+}
+
+test "a full plate takes no more birds" {
+  tab = open_tab("/")
+  for name in ["Marbled Godwit", "Least Tern", "Great Egret"] { add_bird(tab, name) }
+  expect pair_key(tab).size == 1 + 2 * 15
+  expect not tab.is_visible("Add a bird")
+  expect tab.is_visible("A plate holds 6 birds. Take one off to add another.")
+}
 
 fn open_birds(names: [Text]) -> BrowserTab {
   var book = ducks()

@@ -1,5 +1,7 @@
 import test_tabs { BrowserTab, css, open_tab }
-import ../helpers { add_bird, open_sample, pair_key, unresolved }
+import ../helpers {
+  add_bird, exported, open_flycatchers, open_sample, pair_key, record_trait, unresolved, verdicts,
+}
 
 with test_tabs
 
@@ -56,4 +58,24 @@ test "shapes and colors are picked over a measurement, when as few of them will 
   expect shown(tab) == ["Tail shape", "Cheek color"]
   tab.type("Use Cheek color", "Never")
   expect shown(tab) == ["Bill shape", "Length"]
+}
+
+test "Marks says that only words are compared beside an own trait of words, and the plate doesn't" {
+  set_time_limit(120s)
+  tab = open_flycatchers()
+  record_trait(tab, "Habitat", "over 3", "4")
+  record_trait(tab, "Weight", "12", "15", unit: "g")
+  add_bird(tab, "Eastern Phoebe")  // Marks then lists built-in traits too.
+  expect verdicts(tab)[0] == "Habitat: over 3 vs. 4"
+
+  remark = "Only its words are compared, so check that they mean different things."
+  expect tab.is_visible("Use Weight") and tab.is_visible("Use Wing pattern")
+  expect tab.texts(css(".remark")) == [remark]
+  expect tab.texts(css(".candidates li:has(.remark) .name")) == ["Habitat"]
+
+  // A PNG is painted from the same layout as the SVG.
+  svg = exported(tab, "Print drawing (SVG)").text()
+  expect svg.contains("Habitat") and not svg.contains("compared")
+  tab.set_printing(true)
+  expect not tab.is_visible(remark)
 }

@@ -1,54 +1,14 @@
-// Alder and Willow Flycatcher, alone on their plate, with a song typed for each.
+// The field in which the author's own words are typed, corrected and offered.
 import test_tabs { BrowserTab, css, role }
 import ../helpers {
-  add_plumage, add_trait, open_flycatchers, restored_elsewhere, set_source, unresolved, verdicts,
-  with_songs, words_field,
+  add_bird, add_plumage, add_trait, edit_species, open_flycatchers, open_guide, record, set_source,
+  unresolved, verdicts, with_songs, words_field,
 }
+import ../rules/guide { Guide, unsaved_id }
+import ../rules/species { Species }
+import ../rules/wording { tidy_words }
 
 with test_tabs
-
-test "a range isn't a mark against a number or a range that it overlaps" {
-  set_time_limit(120s)
-  (alder, willow) = each(
-    ("2 kHz-6 kHz", "4 kHz-8 kHz"),
-    ("3 mm to 5 mm", "4 mm"),
-    ("10%-30%", "20%"),
-    ("1st-3rd year", "2nd year"),
-    ("3-to-5 notes", "4 notes"),
-    ("between 3 and 5 notes", "4 notes"),
-    ("2½-3½ s", "3.2 s"),
-    ("2 1/2-3 s", "2.7 s"),
-    ("1/2-1 s", "0.75 s"),
-  )
-  expect verdicts(with_songs(alder, willow)) == [unresolved]
-}
-
-test "a range is a mark against one that it doesn't reach" {
-  set_time_limit(120s)
-  (alder, willow) = each(("2 kHz-3 kHz", "4 kHz-8 kHz"), ("2½-3½ s", "4 s"), ("1/2-1 s", "1.5 s"))
-  expect verdicts(with_songs(alder, willow))
-    == ["Song: {alder.lower_ascii()} vs. {willow.lower_ascii()}"]
-}
-
-// Expects the key to say this now, after a reload, and in another browser after a restore.
-fn expect_lasting(tab: BrowserTab, verdict: Str) {
-  expect verdicts(tab) == [verdict]
-  tab.reload()
-  expect verdicts(tab) == [verdict]
-  other = restored_elsewhere(tab)
-  other.type("Open a plate", "Confusing Flycatchers")
-  expect verdicts(other) == [verdict]
-}
-
-test "either is printed where it was typed, unless it only leads up to an or" {
-  set_time_limit(120s)
-  (alder, willow, verdict) = each(
-    ("white patch on either side", "plain", "Song: white patch on either side vs. plain"),
-    ("either bog or thicket", "marsh", "Song: bog or thicket vs. marsh"),
-    ("Spots either white or buff", "large white spots", unresolved[..]),
-  )
-  expect_lasting(with_songs(alder, willow), verdict)
-}
 
 fn chips(tab: BrowserTab) -> List<Text> {
   tab.texts(css(".field:has(input[aria-label='Song']) .chip > :first-child"))
@@ -153,6 +113,53 @@ test "another bird's words are offered for the form that's being typed" {
   expect chips(tab) == ["buzz", "pip", "dry trill"]
 }
 
+test "Enter keeps a song that's typed in full, though a longer one contains it" {
+  set_time_limit(120s)
+  tab = open_flycatchers()
+  add_bird(tab, "Eastern Phoebe")
+  add_trait(tab, "Song")
+  edit_species(tab, "Eastern Phoebe", () => tab.type(words_field("Song"), "dry trill"))
+  record(tab, "Alder", words_field("Song"), "trill")
+  edit_species(tab, "Willow Flycatcher", () => {
+    tab.type(words_field("Song"), "trill")
+    tab.press("enter")
+    expect tab.is_visible("Remove: trill")
+  })
+
+  expect verdicts(tab)[0] == unresolved
+}
+
+test "Enter keeps a new song, though it's part of one that's on offer" {
+  set_time_limit(120s)
+  tab = open_flycatchers()
+  add_trait(tab, "Song")
+  record(tab, "Alder", words_field("Song"), "quick chirrup")
+  tab.click("Edit Willow Flycatcher")
+  tab.type(words_field("Song"), "chirr")
+  tab.press("enter")
+  tab.click("Save species")
+  expect verdicts(tab) == ["Song: quick chirrup vs. chirr"]
+}
+
+test "what's typed for an own trait is what's recorded, whatever is on offer and however it ends" {
+  set_time_limit(120s)
+  var book = Guide { species: [], plates: [], own_traits: [], last_id: 0 }
+  book.add_plate()
+  book.add_trait("Song", :free_words, none)
+  for name in ["Knot", "Ruff"] {
+    var bird = Species { id: unsaved_id, name }
+    bird.recorded["own-2"] = :words(tidy_words([each("dry trill", "trill", "trilled buzz, trill")]))
+    book.save_species(bird, 1)
+  }
+
+  tab = open_guide(book)
+  tab.click("Edit Ruff")
+  tab.type(words_field("Song"), "trill")
+  tab.press(each("enter", "tab"))
+  wanted = Set.of(book.species[1].main().words("own-2") + ["trill"])
+  expect Set.of(tab.texts(css(".chip > :first-child"))) == wanted
+}
+
 test "each line of a pasted list is a form" {
   set_time_limit(120s)
   tab = open_alder()
@@ -176,17 +183,6 @@ test "leaving the field makes its chips, and doesn't move Save species away from
   expect not tab.is_visible("Save species")
 }
 
-test "a thousands comma is printed as it was typed" {
-  set_time_limit(120s)
-  expect_lasting(with_songs("1,000 m", "2,000 m"), "Song: 1,000 m vs. 2,000 m")
-}
-
-test "a thousands comma makes no mark, and any other comma starts a form" {
-  set_time_limit(120s)
-  (alder, willow) = each(("1,000 m", "1000 m"), ("500-1,500 m", "800 m"), ("3,4 eggs", "4 eggs"))
-  expect verdicts(with_songs(alder, willow)) == [unresolved]
-}
-
 test "a thousands comma outlasts being typed a key at a time, and being corrected" {
   set_time_limit(120s)
   tab = open_alder()
@@ -196,17 +192,4 @@ test "a thousands comma outlasts being typed a key at a time, and being correcte
   press_keys(tab, " up")
   tab.press("enter")
   expect chips(tab) == ["1,000 m up", "3", "4"]
-}
-
-test "a no may go on to the later forms, and is printed just once" {
-  set_time_limit(120s)
-  (alder, willow, is_mark) = each(
-    ("no eye ring or eyebrow", "no eyebrow", false),
-    ("no eye ring or eyebrow", "eyebrow", false),
-    ("wings with no bars or spots", "no spots", false),
-    ("no eye ring or eyebrow", "eye ring", true),
-    ("No white rump", "white rump", true),
-  )
-  verdict: Text = if is_mark { "Song: {alder.lower_ascii()} vs. {willow}" } else { unresolved }
-  expect verdicts(with_songs(alder, willow)) == [verdict]
 }

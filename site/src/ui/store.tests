@@ -2,7 +2,8 @@
 import json
 import test_tabs { BrowserTab, css, open_tab, role }
 import ../helpers {
-  add_plumage, add_trait, chosen_birds, ducks, open_guide, restore_from, title, wholes, words_field,
+  add_bird, add_plumage, add_trait, chosen_birds, ducks, open_guide, restore_from, title, wholes,
+  words_field,
 }
 import ../rules/species { Species }
 
@@ -12,6 +13,14 @@ fn add_species(tab: BrowserTab, name: Str) {
   tab.click("New species")
   tab.type("Name", name)
   tab.click("Save species")
+}
+
+test "two tabs keep each other's work, and neither can undo the other's" {
+  (first, second) = (open_tab("/"), open_tab("/"))
+  first.click("Take off Willet")
+  add_bird(second, "Marbled Godwit")
+  expect chosen_birds(first) == ["A. Whimbrel", "B. Greater Yellowlegs", "C. Marbled Godwit"]
+  expect first.is_disabled("Undo")
 }
 
 test "saving a species that another tab has undone doesn't lose the guide" {
