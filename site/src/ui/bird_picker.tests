@@ -1,4 +1,4 @@
-import test_tabs { BrowserTab, css, open_tab, role }
+import test_tabs { BrowserTab, css, open_tab }
 import ../helpers {
   add_bird, add_plumage, callouts, chosen_birds, ducks, exported, open_guide, pair_key, set_source,
   unresolved, verdicts, wholes,
@@ -6,6 +6,29 @@ import ../helpers {
 import ../rules/species { Species }
 
 with test_tabs
+
+fn options_for(tab: BrowserTab, typed: Str) -> List<Text> {
+  tab.type("Add a bird", typed)
+  tab.texts(css("[role=listbox] [role=option]"))
+}
+
+test "birds that are drawn like those on the plate are offered first, and then the rest by name" {
+  tab = open_tab("/")
+  tab.click("Add a bird")
+  names = options_for(tab, "")
+  expect names[..4]
+    == ["Lesser Yellowlegs", "Long-billed Curlew", "Marbled Godwit", "Alder Flycatcher"]
+  expect names.size == 20 and names[3..] == names[3..].sorted()
+}
+
+test "a bird is found by part of either name, but punctuation isn't overlooked" {
+  tab = open_tab("/")
+  for typed in ["accipiter", "sharp-shinned"] {
+    expect options_for(tab, typed) == ["Sharp-shinned Hawk"]
+  }
+
+  for typed in ["sharp shinned", "coopers"] { expect options_for(tab, typed) == [] }
+}
 
 test "Enter adds the bird whose name was typed, though a longer name contains it" {
   tab = open_tab("/")
@@ -41,8 +64,7 @@ fn open_birds(names: [Text]) -> BrowserTab {
 fn three_ducks() -> BrowserTab { open_birds(["Teal (male)", "Teal (female)", "Garganey"]) }
 
 fn offered(tab: BrowserTab, typed: Str) -> List<Text> {
-  tab.type("Add a bird", typed)
-  tab.texts(role(:option)).filter(name => name.starts_with(typed))
+  options_for(tab, typed).filter(name => name.starts_with(typed))
 }
 
 test "a plumage is compared by its own values" {

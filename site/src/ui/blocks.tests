@@ -1,5 +1,5 @@
 import test_tabs { BrowserTab, css, open_tab, wait }
-import ../helpers { pair_key }
+import ../helpers { edit_species, open_sample, pair_key }
 
 with test_tabs
 
@@ -59,4 +59,17 @@ test "solid ink paints a bird in one color" {
   expect tab.count(colored) > 0
   tab.click("Solid ink silhouettes")
   expect tab.count(colored) == 0
+}
+
+test "a bird with no wingspan isn't drawn in flight, but is still among the silhouettes" {
+  set_time_limit(120s)
+  tab = open_sample("Hawks at the Feeder")
+  edit_species(tab, "Cooper's Hawk", () => tab.type("Wingspan (cm)", ""))
+  expect tab.texts(css(".block-flight svg:not(:first-child) tspan")).join(" ")
+    == [
+      "A. Sharp-shinned Hawk Wingspan 43–68 cm",
+      "Not drawn, since its wingspan isn't recorded B. Cooper's Hawk",
+    ].join(" ")
+  expect tab.count(css(".block-flight [aria-label^=Cooper]")) == 0
+  expect tab.count(css(".block-silhouettes [aria-label^=Cooper]")) == 1
 }

@@ -1,6 +1,7 @@
 import test_tabs { BrowserTab, css, open_tab }
 import ../helpers {
-  add_bird, exported, open_flycatchers, open_sample, pair_key, record_trait, unresolved, verdicts,
+  add_bird, callouts, exported, open_flycatchers, open_sample, pair_key, record, record_trait,
+  unresolved, verdicts,
 }
 
 with test_tabs
@@ -27,6 +28,29 @@ test "pinning a trait drops the mark that it makes needless" {
   expect shown(tab) == ["Bill shape", "Leg color"]
 }
 
+test "a pinned trait that separates no pair is ticked, and only the table shows it" {
+  set_time_limit(120s)
+  tab = open_tab("/")
+  tab.type("Use Bill shape", "Always")
+  tab.click("Take off Whimbrel")
+  expect tab.texts(css(".verdict")) == ["1 of 1 pair told apart, with 2 marks."]
+  expect tab.texts(css(".candidates .is-shown div > *"))
+    == ["Bill shape", "0 of 1 pair", "Leg color", "1 of 1 pair"]
+  expect callouts(tab)
+    == [
+      "Gray legs | unlike B | A. Willet | Tringa semipalmata",
+      "Yellow legs | unlike A | B. Greater Yellowlegs | Tringa melanoleuca",
+    ].join(" | ")
+
+  tab.click("Add Comparison")
+  expect tab.texts(css(".block-comparison text")).join(" | ")
+    == [
+      "MARKS SIDE BY SIDE | Bill shape | Leg color",
+      "A. Willet | straight | gray | unlike B",
+      "B. Greater Yellowlegs | straight or upturned | yellow | unlike A",
+    ].join(" | ")
+}
+
 test "leaving out a trait finds another, or else flags the pair and says why" {
   tab = open_tab("/")
   tab.type("Use Bill shape", "Never")
@@ -35,6 +59,17 @@ test "leaving out a trait finds another, or else flags the pair and says why" {
   expect tab.texts(css(".verdict")) == ["2 of 3 pairs told apart, with 1 mark."]
   expect tab.is_visible("Leg color would separate them, but it's set to Never.")
   expect pair_key(tab)[5..] == ["Willet vs. Greater Yellowlegs", unresolved]
+}
+
+test "an unresolved pair's advice names what isn't recorded, until everything is" {
+  set_time_limit(120s)
+  tab = open_sample("Confusing Flycatchers")
+  expect tab.texts(css(".unresolved p"))
+    == ["Not yet recorded for one or both: Bill length. A trait of your own may help too."]
+  record(tab, "Alder", "Bill length (mm)", "8-10")
+  record(tab, "Willow", "Bill length (mm)", "10-11")
+  expect tab.texts(css(".unresolved p"))
+    == ["Every trait overlaps. A trait of your own may separate them."]
 }
 
 test "taking off one of an unresolved pair clears its flag" {

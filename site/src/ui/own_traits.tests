@@ -1,8 +1,8 @@
 // Adding and deleting traits of your own, and what a measurement of your own can be.
-import test_tabs { BrowserTab, open_tab, role }
+import test_tabs { BrowserTab, css, open_tab, role }
 import ../helpers {
-  add_trait, ducks, open_flycatchers, open_guide, record, record_trait, restored_elsewhere,
-  unresolved, verdicts, words_field,
+  add_trait, callouts, ducks, edit_species, open_flycatchers, open_guide, record, record_trait,
+  restored_elsewhere, unresolved, verdicts, words_field,
 }
 
 with test_tabs
@@ -31,6 +31,54 @@ test "a trait with a unit is compared as a range" {
   tab = open_flycatchers()
   record_trait(tab, "Weight", "12-14", "14.5-16", unit: "g")
   expect verdicts(tab) == ["Weight: 12–14 g vs. 14.5–16 g"]
+}
+
+test "a comma in a measurement is a decimal point, so one of thousands is refused" {
+  set_time_limit(120s)
+  tab = open_flycatchers()
+  record_trait(tab, "Weight", "3,4", "4", unit: "g")
+  expect verdicts(tab) == ["Weight: 3.4 g vs. 4 g"]
+  tab.click("Edit Alder Flycatcher")
+  tab.type("Weight (g)", "1,000")
+  tab.click("Save species")
+  expect tab.texts(css(".field .danger")) == ["Use at most one decimal place, as in 5.8."]
+}
+
+// The outlines of the callouts' poles, and of the dots at which those end.
+fn pointers(tab: BrowserTab) -> List<Text?> {
+  shapes = ".block-silhouettes svg:not(:first-child) > polygon"
+  List.filled_by(
+    tab.count(css(shapes)),
+    at => tab.attribute(css("{shapes}:nth-of-type({at + 1})"), "points"),
+  )
+}
+
+test "a trait's callout points at the part that was chosen for it, and isn't under the name" {
+  set_time_limit(120s)
+  tab = open_flycatchers()
+  tab.click(role(:tab, "Traits"))
+  tab.type("Trait", "eye color")
+  tab.type("Its callout points at", "the face")
+  tab.click("Add trait")
+  tab.click(role(:tab, "Plates"))
+  record(tab, "Alder", words_field("Eye color"), "Greyish")
+  record(tab, "Willow", words_field("Eye color"), "red")
+  expect callouts(tab)
+    == [
+      "Eye color: greyish | unlike B | A. Alder Flycatcher | Empidonax alnorum",
+      "Eye color: red | unlike A | B. Willow Flycatcher | Empidonax traillii",
+    ].join(" | ")
+
+  // The callouts of Cheek color point at the face too.
+  own_pointers = pointers(tab)
+  tab.type("Use Eye color", "Never")
+  expect pointers(tab) != own_pointers
+  edit_species(tab, "Willow Flycatcher", () => {
+    tab.click(css(".field:has(input[aria-label='Cheek color']) [aria-label='Remove: olive']"))
+    tab.type(words_field("Cheek color"), "gray")
+  })
+
+  expect verdicts(tab) == ["Cheek color: olive vs. gray"] and pointers(tab) == own_pointers
 }
 
 test "a trait's name can't be used twice" {

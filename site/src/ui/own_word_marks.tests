@@ -101,3 +101,30 @@ test "a no may go on to the later forms, and is printed just once" {
   verdict: Text = if is_mark { "Song: {alder.lower_ascii()} vs. {willow}" } else { unresolved }
   expect verdicts(with_songs(alder, willow)) == [verdict]
 }
+
+test "a spelling, a space, a list or a without doesn't make a mark" {
+  set_time_limit(120s)
+  (alder, willow) = each(
+    ("greyish", "grayish"),
+    ("4mm", "4 mm"),
+    ("100, 200", "200"),
+    ("without eye ring", "eye ring"),
+  )
+  expect verdicts(with_songs(alder, willow)) == [unresolved]
+}
+
+test "grey is respelled only as a whole word, and an or between two words always joins them" {
+  set_time_limit(120s)
+  (alder, willow, verdict) = each(
+    ("Grey.", "buff", "Song: grey. vs. buff"),
+    ("WA, OR coast", "ID", "Song: wa or coast vs. id"),
+  )
+  expect verdicts(with_songs(alder, willow)) == [verdict]
+}
+
+test "a word or a number is taken whole, and only the listed ways of saying unknown count" {
+  set_time_limit(120s)
+  (alder, willow) =
+    each(("4mm", "4"), ("3/4 eggs", "4 eggs"), ("100,200", "200"), ("not yet known", "fitz-bew"))
+  expect verdicts(with_songs(alder, willow)) == ["Song: {alder} vs. {willow}"]
+}

@@ -1,5 +1,5 @@
 import test_tabs { open_tab }
-import ../helpers { title }
+import ../helpers { chosen_birds, title }
 
 with test_tabs
 
@@ -20,4 +20,28 @@ test "the last plate can be deleted, and brought back" {
   expect tab.is_visible("There are no plates yet.")
   tab.press("ctrl+z")
   expect title(tab) == "Confusing Flycatchers"
+}
+
+const with_willet: List<Text> = ["A. Whimbrel", "B. Willet", "C. Greater Yellowlegs"]
+const without_willet: List<Text> = ["A. Whimbrel", "B. Greater Yellowlegs"]
+
+test "Ctrl+Z undoes a step, and Ctrl+Shift+Z does it again" {
+  tab = open_tab("/")
+  tab.click("Take off Willet")
+  tab.press("ctrl+z")
+  expect chosen_birds(tab) == with_willet
+  tab.press("ctrl+shift+z")
+  expect chosen_birds(tab) == without_willet
+}
+
+test "Undo keeps 200 steps" {
+  set_time_limit(600s)
+  (presses, birds) = each((199, with_willet), (200, without_willet))
+  tab = open_tab("/")
+  tab.click("Take off Willet")
+  for _ in 0..presses { tab.click("Solid ink silhouettes") }
+
+  for _ in 0..200 { tab.click("Undo") }
+
+  expect chosen_birds(tab) == birds and tab.is_disabled("Undo")
 }
