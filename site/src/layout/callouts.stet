@@ -5,8 +5,8 @@
 import ../art/geometry { Point, at, circle, line }
 import ../art/shapes { paper }
 import ../art/side_view { Figure }
+import ../rules/bird_letters { letters }
 import ../rules/comparison { Callout }
-import ../rules/plate { letters }
 import ../rules/bird { Bird }
 import ../rules/traits { Part }
 import ./strips { Align, Strip, accent, muted, stack, text }

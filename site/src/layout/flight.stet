@@ -1,8 +1,9 @@
 // The block of birds in flight.
 import ../art/flight_view
-import ../rules/plate { Study, letter }
+import ../rules/bird_letters { letter }
 import ../rules/scale { Scale }
 import ../rules/bird { Bird }
+import ../rules/study { Study }
 import ../rules/traits { Standard }
 import ./formats { Format }
 import ./headings { heading_with_scale }

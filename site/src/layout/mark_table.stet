@@ -1,7 +1,8 @@
 // The block that sets each bird's marks side by side.
+import ../rules/bird_letters { letter, letters }
 import ../rules/comparison { unlike }
-import ../rules/plate { Study, letter, letters }
 import ../rules/bird { Bird }
+import ../rules/study { Study }
 import ../rules/traits { Trait }
 import ./formats { Format }
 import ./headings { heading }

@@ -7,6 +7,7 @@ import ../rules/comparison { max_birds }
 import ../rules/looks { Build }
 import ../rules/plate { Block, Plate }
 import ../rules/species { Species }
+import ../rules/study { Study }
 import ../rules/traits
 import ../rules/values { Range }
 import ../samples/sample_birds
@@ -60,7 +61,7 @@ fn is_enlarged(drawn: Bounds, pattern: Bounds, factor: F64) -> Bool {
 
 fn expect_one_scale(birds: [Species], blocks: [Block], is_solid: Bool, format: Format) {
   plate = Plate { id: 1, bird_ids: birds.map(bird => bird.whole().id), blocks, is_solid }
-  pictures = pictures_on(sheet.lay_out(plate, plate.study(birds, traits.standard), format))
+  pictures = pictures_on(sheet.lay_out(plate, Study(plate, birds, traits.standard), format))
   bars = centimeters(pictures)
   expect bars.size == blocks.size and bars.all(bar => is_close(bar, bars[0]))
 
@@ -117,7 +118,7 @@ test "and so are birds of any size" (flock: Flock, is_solid: Bool, format: Forma
 test "a scale bar is labeled with the length that it stands for" {
   bird = sample_birds.named(each("Field Sparrow", "Great Egret"))
   plate = Plate { id: 1, bird_ids: [bird.whole().id] }
-  laid_out = sheet.lay_out(plate, plate.study([bird], traits.standard), each(Format.all))
+  laid_out = sheet.lay_out(plate, Study(plate, [bird], traits.standard), each(Format.all))
   [.., :picture(name, _), :label(label)] =
     laid_out.sections[0].strips[0].items else panic("there's no bar")
   expect name == "Scale bar, {label.lines.join(" ")}"

@@ -2,7 +2,9 @@
 // all that's left are the entries without which a pair would be neither shown a mark nor flagged.
 import ../art/geometry { rectangle }
 import ../rules/comparison { Pair }
-import ../rules/plate { Plate, Study }
+import ../rules/foot { pairs_at_foot }
+import ../rules/plate { Plate }
+import ../rules/study { Study }
 import ./formats { Format }
 import ./headings { heading }
 import ./strips { Strip, gap, muted, rule, stack, text }
@@ -11,7 +13,7 @@ const warning_ink = 0x7a4a00
 const warning_wash = 0xfdeec5
 
 pub fn lay_out(plate: Plate, study: Study, format: Format) -> List<Strip> {
-  listed = plate.pairs_at_foot(study)
+  listed = pairs_at_foot(plate, study)
   if listed.is_empty() { return [] }
   columns = if format == :print and listed.size > 1 { 2 } else { 1 }
   top = if plate.shows_key {

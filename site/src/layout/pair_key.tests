@@ -34,7 +34,7 @@ fn terns() -> List<Species> {
 
 fn left_at_foot(birds: [Species], blocks: [Block]) -> List<Text> {
   keyless = Plate { id: 1, bird_ids: wholes([1, 2, 3]), blocks, shows_key: false }
-  labels_in(lay_out(keyless, keyless.study(birds, traits.standard), :phone))
+  labels_in(lay_out(keyless, Study(keyless, birds, traits.standard), :phone))
 }
 
 const by_season: List<Text> = ["Tern 1 vs. Tern 2", "Season: Jan vs. Jul"]

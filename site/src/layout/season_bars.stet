@@ -1,10 +1,11 @@
 // The block that shows when each bird is present.
 import ../art/geometry { rectangle }
 import ../art/shapes { Shape, filled }
-import ../rules/plate { Study, letter }
+import ../rules/bird_letters { letter }
 import ../rules/bird { Bird }
 import ../rules/plumage { Presence }
 import ../rules/species { Species }
+import ../rules/study { Study }
 import ../rules/traits { Standard, months }
 import ./formats { Format }
 import ./headings { heading }

@@ -3,9 +3,10 @@ import ../art/flight_view
 import ../art/geometry { rectangle }
 import ../art/shapes { ink, paper }
 import ../art/side_view
-import ../rules/plate { Block, Plate, Study }
+import ../rules/plate { Block, Plate }
 import ../rules/scale { Scale }
 import ../rules/plumage { Plumage }
+import ../rules/study { Study }
 import ../rules/traits { Standard }
 import ./flight
 import ./formats { Format }

@@ -31,7 +31,7 @@ fn overlap(a: Bounds, b: Bounds) -> Bool {
 
 fn expect_tidy(birds: [Species], pinned: [Text], format: Format) {
   plate = Plate { id: 1, bird_ids: birds.map(bird => bird.whole().id), blocks: Block.all, pinned }
-  expect_tidy_sheet(lay_out(plate, plate.study(birds, traits.standard), format))
+  expect_tidy_sheet(lay_out(plate, Study(plate, birds, traits.standard), format))
 }
 
 fn expect_tidy_sheet(laid_out: Sheet) {
@@ -91,7 +91,7 @@ test "the table says which birds each value rules out, and an unknown rules out 
     pinned: ["bill_length"],
   }
 
-  expect labels_in(lay_out(plate, plate.study(birds, traits.standard), :print).sections[0].strips)
+  expect labels_in(lay_out(plate, Study(plate, birds, traits.standard), :print).sections[0].strips)
       .join(" | ")
     == [
       "MARKS SIDE BY SIDE | Bill shape | Bill length",
@@ -128,7 +128,7 @@ test "both blocks of silhouettes are drawn to the scale that the bar shows" {
     blocks: [:flight, :silhouettes],
   }
 
-  sheet = lay_out(plate, plate.study(birds, traits.standard), each(Format.all))
+  sheet = lay_out(plate, Study(plate, birds, traits.standard), each(Format.all))
   centimeter = (picture_width(sheet, "Scale bar, 20 cm") else panic("there's no bar")) / 20.0
   names = [
     "Small",

@@ -2,10 +2,11 @@
 import ../art/geometry { rectangle }
 import ../art/shapes { Shape, filled, ink }
 import ../art/side_view
+import ../rules/bird_letters { letter }
 import ../rules/comparison { Callout, callouts_of }
-import ../rules/plate { Study, letter }
 import ../rules/scale { Scale }
 import ../rules/bird { Bird }
+import ../rules/study { Study }
 import ./callouts
 import ./formats { Format }
 import ./headings { heading_with_scale }

@@ -1,7 +1,7 @@
 // What the author is told about the marks, and about the pairs that they leave unresolved.
 import ./comparison { Pair }
-import ./plate { Study }
 import ./bird { separates }
+import ./study { Study }
 import ./traits { Trait }
 
 pub fn count_separated(study: Study, trait: Trait) -> Size {

@@ -1,8 +1,9 @@
 // Everything that the author has entered, and the ways in which it can change.
 import json { Json }
 import ./bird { BirdId }
-import ./plate { Plate, Study }
+import ./plate { Plate }
 import ./species { Species, find_bird, has_no_zero_size }
+import ./study { Study }
 import ./traits { Kind, Part, Trait, capitalized }
 import ./wording { tidy }
 
@@ -29,7 +30,7 @@ pub fn Guide.traits(self) -> List<Trait> {
   by_sight + @own_traits + traits.standard.filter(trait => trait.kind is not :choice(_))
 }
 
-pub fn Guide.study(self, plate: Plate) -> Study { plate.study(@species, @traits()) }
+pub fn Guide.study(self, plate: Plate) -> Study { Study(plate, @species, @traits()) }
 
 // Does nothing if the plate has gone, as it may have in another tab.
 pub fn Guide.change_plate(edit self, id: Int, change: pure fn(edit Plate)) {

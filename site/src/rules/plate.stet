@@ -1,9 +1,8 @@
-// A plate as its author has set it up, and the study that follows from that.
+// A plate as its author has set it up, which is all that's saved of it.
 import json { Json }
-import ./bird { Bird, BirdId, separates }
-import ./comparison { Pair, choose_marks, has_pair, is_truthful, max_birds, pairs_of, tell_apart }
-import ./species { Species, find_bird }
-import ./traits { Standard, Trait }
+import ./bird { BirdId }
+import ./comparison { max_birds }
+import ./species { Species }
 
 pub table Block | label: Str    | hint: Str {
   silhouettes   | "Silhouettes" | "To scale, with callouts"
@@ -142,106 +141,3 @@ pub fn Plate.set_usage(edit self, trait_id: Str, usage: Usage) {
     :left_out => @left_out.push(trait_id)
   }
 }
-
-// The birds on a plate, the marks that are shown, and the verdict on each pair. It's never saved,
-// so it can't fall behind the records that it comes from.
-pub type Study {
-  pub readonly birds: List<Bird>,
-  pub readonly marks: List<Trait>,
-  pub readonly pairs: List<Pair>,
-}
-  claim every second in 0..@birds.size {
-    every first in 0..second { has_pair(@pairs, first, second) }
-  }
-  claim every pair in @pairs { is_truthful(pair, @birds, @marks) }
-
-pub fn Plate.study(self, library: [Species], traits: [Trait]) -> Study {
-  // A pair is unresolved only if every trait that separates it was left out by the author.
-  claim every a in result.birds {
-    every b in result.birds {
-      if tell_apart(@usable(traits), a, b) { tell_apart(result.marks, a, b) }
-    }
-  }
-
-  // The study is of just the birds that were chosen.
-  claim every bird in result.birds { @bird_ids.has(bird.id) }
-  claim every id in @bird_ids {
-    if find_bird(library, id) is some(bird) { result.birds.has(bird) }
-  }
-
-  claim every mark in result.marks { traits.has(mark) and not @left_out.has(mark.id) }
-  claim every trait in traits {
-    if @pinned.has(trait.id) and not @left_out.has(trait.id) { result.marks.has(trait) }
-  }
-
-  birds = @bird_ids.filter_map(id => find_bird(library, id))
-  marks = choose_marks(birds, @usable(traits), @pinned)
-  Study { pairs: pairs_of(birds, marks), birds, marks }
-}
-
-// A plate has the same birds, marks and verdicts with its key on or off.
-pub proof fn key_changes_no_mark(plate: Plate, library: [Species], traits: [Trait]) {
-  claim Plate { ..plate, shows_key: false }.study(library, traits)
-    == Plate { ..plate, shows_key: true }.study(library, traits)
-}
-
-fn Plate.usable(self, traits: [Trait]) -> List<Trait> {
-  claim every trait in traits { result.has(trait) or @left_out.has(trait.id) }
-
-  traits.filter(trait => not @left_out.has(trait.id))
-}
-
-// The pairs that have an entry at the plate's foot. Each pair has to be shown a mark or flagged, so
-// even with the key off, one stays there unless a block shows what separates it.
-pub fn Plate.pairs_at_foot(self, study: Study) -> List<Pair> {
-  claim if @shows_key { result == study.pairs }
-  claim every pair in result { study.pairs.has(pair) }
-
-  // With the key off, callouts or the table leave just the flags.
-  claim if not @shows_key and (@blocks.has(:silhouettes) or @blocks.has(:comparison)) {
-    every pair in result { pair.marks.is_empty() }
-  }
-
-  // No reader is left with two birds, and neither a way to tell them apart nor a warning.
-  claim every second in 0..study.birds.size {
-    every first in 0..second {
-      has_pair(result, first, second) or any mark in study.marks {
-        separates(mark, study.birds[first], study.birds[second])
-          and can_be_read(mark, study.birds[first], @blocks)
-          and can_be_read(mark, study.birds[second], @blocks)
-      }
-    }
-  }
-
-  study.pairs.filter(pair => {
-    (a, b) = (study.birds[pair.first], study.birds[pair.second])
-    @shows_key or not pair.marks.any(mark => @blocks.any(block => block.shows(mark, a, b)))
-  })
-}
-
-// Whether a reader can find what a bird has for a mark, without the key.
-spec fn can_be_read(mark: Trait, bird: Bird, blocks: [Block]) -> Bool {
-  blocks.has(:silhouettes)
-    or blocks.has(:comparison)
-    or (blocks.has(:seasons) and mark.id == "season")
-    or (blocks.has(:flight) and mark.id == "wingspan" and bird.plumages[0].recorded.has("length"))
-}
-
-// Whether a block gives both birds' values of a mark that separates them.
-fn Block.shows(self, mark: Trait, a: Bird, b: Bird) -> Bool {
-  match self {
-    :silhouettes | :comparison => true
-    :seasons => mark.id == Standard.season.name
-
-    // A bird of unknown length isn't drawn, and then its wingspan isn't given either.
-    :flight => mark.id == Standard.wingspan.name
-      and a.drawn().range(:length) is not none
-      and b.drawn().range(:length) is not none
-    :note => false
-  }
-}
-
-// The letter by which the bird in this position is known on its plate.
-pub fn letter(position: Int) -> Text { "{Char(u8(65 + position))}" }
-
-pub fn letters(positions: [Size]) -> Text { positions.map(position => letter(position)).join(", ") }

@@ -4,9 +4,10 @@ import text_search
 import widgets/combobox { Combobox }
 import widgets/toasts
 import ../rules/bird { Bird, BirdId }
+import ../rules/bird_letters { letter }
 import ../rules/comparison { max_birds }
 import ../rules/looks { Build }
-import ../rules/plate { can_share_plate, letter }
+import ../rules/plate { can_share_plate }
 import ../rules/species { Species }
 import ../rules/wording { tidy }
 import ./pictures { Portrait }

@@ -2,7 +2,8 @@
 import icons { Icon }
 import ../rules/advice
 import ../rules/comparison { Pair }
-import ../rules/plate { Plate, Study, Usage }
+import ../rules/plate { Plate, Usage }
+import ../rules/study { Study }
 import ../rules/traits { Trait }
 import ./species_form
 import ./store

@@ -3,7 +3,9 @@ import icons { Icon }
 import widgets/toasts
 import ../layout/formats { Format }
 import ../layout/sheet
-import ../rules/plate { Plate, Study }
+import ../rules/foot { pairs_at_foot }
+import ../rules/plate { Plate }
+import ../rules/study { Study }
 import ./bird_picker { BirdPicker }
 import ./blocks { Tray }
 import ./export_menu { ExportMenu }
@@ -116,7 +118,7 @@ view KeySwitch(open: Plate, study: Study) {
       <input type="checkbox" role="switch" checked={open.shows_key} on.change={show_key(checked)}/>
       "Show the key"
     </label>
-    if not open.shows_key and not open.pairs_at_foot(study).is_empty() {
+    if not open.shows_key and not pairs_at_foot(open, study).is_empty() {
       <p class="muted">
         "A pair stays at the foot if it's unresolved, or no block shows its marks."
       </p>
