@@ -10,7 +10,7 @@ import ../rules/study { Study }
 import ./callouts
 import ./formats { Format }
 import ./headings { heading_with_scale }
-import ./strips { Strip, gap, muted, stack, tallest, text }
+import ./strips { Strip, gap, muted, stack, text }
 
 // One bird. `ground` is how far down its `drawing` the bird's lowest point is.
 data Cell { drawing: Strip, ground: F64, caption: Strip }

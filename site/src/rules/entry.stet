@@ -1,7 +1,7 @@
 // A species while it's being entered, and the checks that it has to pass.
 import unicode
 import ./plumage { Presence, main_id, no_season }
-import ./species { OtherPlumage, Species, max_plumages, words_in }
+import ./species { OtherPlumage, Species, max_plumages, recorded_words }
 import ./traits { Standard, Trait, allows_zero }
 import ./values { Range, Tenths, Value }
 import ./word_entry { WordEntry }
@@ -117,8 +117,8 @@ pub fn Entry.text(self, trait_id: Str, plumage_id: Int = main_id) -> Text {
 
 // The words that were entered for this plumage, and not any that it follows.
 pub fn Entry.words(self, trait_id: Str, plumage_id: Int) -> List<Text> {
-  other = @bird.other(plumage_id) else return words_in(@bird.recorded, trait_id)
-  words_in(other.own, trait_id)
+  other = @bird.other(plumage_id) else return recorded_words(@bird.recorded, trait_id)
+  recorded_words(other.own, trait_id)
 }
 
 pub fn Entry.set_text(edit self, trait_id: Str, text: Str, plumage_id: Int = main_id) {
@@ -210,8 +210,8 @@ fn Entry.has_fault(
 
   @bird.plumage_name_problem(name) is not none
     or traits.any(trait => @refusal(trait, plumage_id) is not none)
-    or traits.any(trait => not stray_words(trait, words_in(entered, trait.id)).is_empty())
-    or traits.any(trait => words_in(entered, trait.id).any(form => is_stray_or(form)))
+    or traits.any(trait => not stray_words(trait, recorded_words(entered, trait.id)).is_empty())
+    or traits.any(trait => recorded_words(entered, trait.id).any(form => is_stray_or(form)))
 }
 
 spec fn has_no_stray_or(recorded: Map<Text, Value>, traits: [Trait]) -> Bool {

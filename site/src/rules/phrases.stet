@@ -133,7 +133,7 @@ fn terms_in(form: Str) -> List<Text> {
     }
   }
 
-  words_in(spaced).map(word => "{word}")
+  split_at_spaces(spaced).map(word => "{word}")
 }
 
 fn is_punctuation(character: Char) -> Bool {
@@ -158,13 +158,13 @@ fn Reading.covers_a_number_of(self, other: Reading) -> Bool {
 fn readings(forms: [Text]) -> List<Reading> {
   var found = forms.map(form => read(form))
   for at, form in forms {
-    size = words_in(form).size
-    if forms[at..].first_where(it => words_in(it).size > size) is some(next) {
+    size = split_at_spaces(form).size
+    if forms[at..].first_where(it => split_at_spaces(it).size > size) is some(next) {
       found.push(read_in_place(form, next, 0))
     }
 
-    if forms[..at].last_where(it => words_in(it).size > size) is some(previous) {
-      found.push(read_in_place(form, previous, words_in(previous).size - size))
+    if forms[..at].last_where(it => split_at_spaces(it).size > size) is some(previous) {
+      found.push(read_in_place(form, previous, split_at_spaces(previous).size - size))
     }
   }
 
@@ -174,8 +174,8 @@ fn readings(forms: [Text]) -> List<Reading> {
 // Reads a form in place of as many of its neighbor's words. If that puts a number where there was
 // none, as "2 khz-3 khz or 8 khz" does in "2 8 khz", it makes no range.
 fn read_in_place(form: Str, neighbor: Str, start: Size) -> Reading {
-  var words = words_in(neighbor), lines_up = true
-  for at, word in words_in(form) {
+  var words = split_at_spaces(neighbor), lines_up = true
+  for at, word in split_at_spaces(form) {
     if starts_with_number(word) and not starts_with_number(words[start + at]) { lines_up = false }
     words[start + at] = word
   }
@@ -186,7 +186,7 @@ fn read_in_place(form: Str, neighbor: Str, start: Size) -> Reading {
 
 fn starts_with_number(word: Str) -> Bool { word.bytes.first() is some('0'..='9') }
 
-fn words_in(form: Str) -> List<Str> { form.words().list() }
+fn split_at_spaces(form: Str) -> List<Str> { form.words().list() }
 
 fn read(form: Str) -> Reading {
   var letters = ""

@@ -112,13 +112,14 @@ pub fn find_bird(library: [Species], id: BirdId) -> Bird? {
   library.first_where(it => it.id == id.species)?.bird(id)
 }
 
-pub fn words_in(recorded: Map<Text, Value>, trait_id: Str) -> List<Text> {
+pub fn recorded_words(recorded: Map<Text, Value>, trait_id: Str) -> List<Text> {
   if recorded.get(trait_id) is some(:words(words)) { words } else { [] }
 }
 
 // The words that any plumage has for a trait.
 pub fn Species.words_used(self, trait_id: Str) -> List<Text> {
-  words_in(@recorded, trait_id) + @other_plumages.flat_map(other => words_in(other.own, trait_id))
+  recorded_words(@recorded, trait_id)
+    + @other_plumages.flat_map(other => recorded_words(other.own, trait_id))
 }
 
 // Drops what's recorded for any other trait, and any value that its trait doesn't admit.

@@ -35,7 +35,7 @@ action offer(file: File) {
   @offered = backup
 }
 
-fn restore(backup: Guide) {
+fn restore_backup(backup: Guide) {
   store.change(book => book.replace_with(backup))
   toasts.show("Restored {contents(backup)}.")
   @offered = none
@@ -58,7 +58,7 @@ pub view RestoreDialog() {
       <footer class="row">
         <button on.click={save_backup()}>"Save a backup first"</button>
         <button autofocus on.click={@offered = none}>"Cancel"</button>
-        <button class="danger" on.click={restore(backup)}>"Replace"</button>
+        <button class="danger" on.click={restore_backup(backup)}>"Replace"</button>
       </footer>
     </div>
   </dialog.AlertDialog>

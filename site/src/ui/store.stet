@@ -77,16 +77,16 @@ pub fn add_plate() {
 
 pub fn step_back() {
   var book = copy @current
-  if @history.undo(edit book) { restore(book) }
+  if @history.undo(edit book) { step_to(book) }
 }
 
 pub fn step_forward() {
   var book = copy @current
-  if @history.redo(edit book) { restore(book) }
+  if @history.redo(edit book) { step_to(book) }
 }
 
 // Opens a plate that this changes, so that Undo doesn't do its work out of sight.
-fn restore(book: Guide) {
+fn step_to(book: Guide) {
   plates = copy @current.plates
   changed = book.plates.filter(it => not plates.has(it)).map(it => it.id)
   if not changed.has(@open_id.value) and changed.first() is some(id) { open(id) }
