@@ -53,8 +53,8 @@ fn enter(trait: Trait, level: Level, plumage_id: Int, edit draft: Entry) {
   if level == :unknown { return }
   text = text_for(trait, [level])
   match trait.kind {
-    :measure(_) => draft.set_text(trait.id, text.cut(' ').0, plumage_id: plumage_id)
-    :choice(_) | :free_words => draft.set_words(trait.id, [text], plumage_id: plumage_id)
+    :measure(_) => draft.set_text(trait.id, text.cut(' ').0, plumage_id)
+    :choice(_) | :free_words => draft.set_words(trait.id, [text], plumage_id)
     :season => {
       if level != :high { draft.set_month(0, :common, plumage_id) }
       if level != :low { draft.set_month(6, :scarce, plumage_id) }

@@ -111,7 +111,7 @@ pub fn Entry.set_source(edit self, trait_id: Str, source: Source, plumage_id: In
   if source == :unknown { @set_unknown.add(field) } else { _ = @set_unknown.swap_remove(field) }
 }
 
-pub fn Entry.text(self, trait_id: Str, plumage_id: Int = main_id) -> Text {
+pub fn Entry.text(self, trait_id: Str, plumage_id: Int) -> Text {
   @typed.get((plumage_id, trait_id)) else ""
 }
 
@@ -121,7 +121,7 @@ pub fn Entry.words(self, trait_id: Str, plumage_id: Int) -> List<Text> {
   recorded_words(other.own, trait_id)
 }
 
-pub fn Entry.set_text(edit self, trait_id: Str, text: Str, plumage_id: Int = main_id) {
+pub fn Entry.set_text(edit self, trait_id: Str, text: Str, plumage_id: Int) {
   claim spares_others(old @bird, @bird, plumage_id)
 
   @typed[(plumage_id, trait_id)] = text
@@ -129,7 +129,7 @@ pub fn Entry.set_text(edit self, trait_id: Str, text: Str, plumage_id: Int = mai
   @record(trait_id, value, plumage_id)
 }
 
-pub fn Entry.set_words(edit self, trait_id: Str, words: [Text], plumage_id: Int = main_id) {
+pub fn Entry.set_words(edit self, trait_id: Str, words: [Text], plumage_id: Int) {
   claim spares_others(old @bird, @bird, plumage_id)
 
   forms = if Standard.from_name(trait_id) is none { tidy_words(words) } else { tidy_choices(words) }
@@ -144,7 +144,7 @@ pub fn Entry.word_entry(self, trait_id: Str, plumage_id: Int) -> WordEntry {
 pub fn Entry.set_word_entry(edit self, trait_id: Str, words: WordEntry, plumage_id: Int) {
   claim spares_others(old @bird, @bird, plumage_id)
 
-  @set_words(trait_id, words.forms(), plumage_id: plumage_id)
+  @set_words(trait_id, words.forms(), plumage_id)
   field: Field = (plumage_id, trait_id)
   if words.is_typing() {
     @word_entries[field] = words
@@ -179,7 +179,7 @@ pub fn Entry.name_problem(self, others: [Species]) -> Text? {
 }
 
 // Why what was typed for a measurement can't be saved, if it can't.
-pub fn Entry.refusal(self, trait: Trait, plumage_id: Int = main_id) -> Refusal? {
+pub fn Entry.refusal(self, trait: Trait, plumage_id: Int) -> Refusal? {
   text = @text(trait.id, plumage_id)
   if text.is_blank() { return none }
   _ = read_measurement(trait.id, text) catch reason { return reason }

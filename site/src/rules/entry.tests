@@ -20,10 +20,10 @@ test "a range reads back as it's shown" (range: Range) { expect read_range(range
 
 test "clearing a field makes its trait unknown, and a slip can't be saved" {
   var entry = Entry(Species { id: 1, name: " Wren " })
-  entry.set_text("length", "10-12")
-  entry.set_text("length", "10-")
+  entry.set_text("length", "10-12", main_id)
+  entry.set_text("length", "10-", main_id)
   expect entry.finish([], standard) is none
-  entry.set_text("length", "")
+  entry.set_text("length", "", main_id)
   expect entry.finish([], standard) == Species { id: 1, name: "Wren" }
   expect entry.finish([Species { id: 2, name: "WREN" }], standard) is none
 }
@@ -31,29 +31,29 @@ test "clearing a field makes its trait unknown, and a slip can't be saved" {
 test "a built-in measurement of zero is refused, and never reaches the form's drawing" {
   trait = each(standard.filter(it => it.kind is :measure(_)))
   var entry = Entry(Species { id: 1, name: "Wren" })
-  entry.set_text(trait.id, each("0", "0-2"))
-  expect entry.refusal(trait) == Refusal.zero and entry.finish([], standard) is none
+  entry.set_text(trait.id, each("0", "0-2"), main_id)
+  expect entry.refusal(trait, main_id) == Refusal.zero and entry.finish([], standard) is none
   expect entry.bird.recorded.is_empty()
 }
 
 test "a word that isn't a choice stops the save until it's mended" {
   var entry = Entry(Species { id: 1, name: "Wren" })
-  entry.set_words("leg_color", ["yellow", "slate"])
+  entry.set_words("leg_color", ["yellow", "slate"], main_id)
   expect entry.finish([], standard) is none
-  entry.set_words("leg_color", ["yellow", "Grey or black"])
+  entry.set_words("leg_color", ["yellow", "Grey or black"], main_id)
   expect entry.finish([], standard)?.main().value("leg_color")
     == Value.words(["yellow", "gray", "black"])
 }
 
 test "either and or only join a built-in trait's choices, which its field splits at commas" {
   var entry = Entry(Species { id: 1, name: "Wren" })
-  entry.set_words("leg_color", ["Either black", "red", "or blue or"])
+  entry.set_words("leg_color", ["Either black", "red", "or blue or"], main_id)
   expect entry.words("leg_color", main_id) == ["black", "red", "blue"]
 }
 
 fn song(typed: Text) -> Value {
   var entry = Entry(Species { id: 1, name: "Wren" })
-  entry.set_words("own-1", [typed])
+  entry.set_words("own-1", [typed], main_id)
   entry.bird.main().value("own-1")
 }
 
@@ -83,8 +83,8 @@ const female = 1
 
 fn teal() -> Entry {
   var entry = Entry(Species { id: 1, name: "Teal", main_name: "male" })
-  entry.set_text("length", "34-38")
-  entry.set_words("bill_color", ["black"])
+  entry.set_text("length", "34-38", main_id)
+  entry.set_words("bill_color", ["black"], main_id)
   entry.set_month(0, :common, main_id)
   entry.add_plumage()
   entry.rename_plumage(female, " female ")
@@ -99,7 +99,7 @@ fn saved_female(entry: Entry, trait_id: Str) -> Value {
 test "a plumage starts as the same, and follows later changes to the main one" {
   var entry = teal()
   expect standard.all(trait => entry.source(trait.id, female) == :same)
-  entry.set_words("bill_color", ["yellow"])
+  entry.set_words("bill_color", ["yellow"], main_id)
   entry.set_month(1, :scarce, main_id)
   expect saved_female(entry, "bill_color") == :words(["yellow"])
   expect saved_female(entry, "season") == :months(["Jan", "Feb"])
@@ -121,12 +121,12 @@ test "neither unknown nor an own value that's left empty falls back, until it's 
 test "an own value that's cleared is unknown" {
   var entry = teal()
   for id in ["length", "bill_color"] { entry.set_source(id, :own, female) }
-  entry.set_text("length", "30-33", plumage_id: female)
-  entry.set_words("bill_color", ["orange"], plumage_id: female)
+  entry.set_text("length", "30-33", female)
+  entry.set_words("bill_color", ["orange"], female)
   expect saved_female(entry, "length") == :range(Range { low: 300, high: 330 })
   expect saved_female(entry, "bill_color") == :words(["orange"])
-  entry.set_text("length", "", plumage_id: female)
-  entry.set_words("bill_color", [], plumage_id: female)
+  entry.set_text("length", "", female)
+  entry.set_words("bill_color", [], female)
   expect ["length", "bill_color"].all(id => saved_female(entry, id) == :unknown)
 }
 
@@ -135,9 +135,9 @@ test "a slip in any plumage stops the save, until that trait is the same or unkn
   id = each("length", "bill_color")
   entry.set_source(id, :own, female)
   if id == "length" {
-    entry.set_text(id, each("0-2", "5.75"), plumage_id: female)
+    entry.set_text(id, each("0-2", "5.75"), female)
   } else {
-    entry.set_words(id, ["slate"], plumage_id: female)
+    entry.set_words(id, ["slate"], female)
   }
 
   expect entry.finish([], standard) is none and entry.faulty_plumages(standard) == [female]

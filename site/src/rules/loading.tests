@@ -68,7 +68,7 @@ test "a backup with an or for a form opens with it, and that value is unknown un
 
 test "a form that outlives its trait can't make the guide unreadable" {
   var draft = Entry(first_guide.species[0])
-  draft.set_words("own-22", ["trill"])
+  draft.set_words("own-22", ["trill"], main_id)
 
   // Another tab has restored a backup in which the song's id is another trait's.
   var book = first_guide
@@ -104,7 +104,7 @@ fn apply(edit book: Guide, step: Step) {
     :remove_traits => for trait in copy book.own_traits { book.remove_trait(trait.id) }
     :save_species(word) => {
       var draft = Entry(Species { id: unsaved_id, name: word })
-      for trait in book.own_traits { draft.set_words(trait.id, [word]) }
+      for trait in book.own_traits { draft.set_words(trait.id, [word], main_id) }
       book.save_species(draft.bird, 1)
     }
     :remove_species(id) => book.remove_species(id % 8)
@@ -165,8 +165,8 @@ test "an own measurement is kept as it's typed, and only a blank is unknown" (
   width = copy book.own_traits[0]
   for (name, measured) in [("Alder", first), ("Willow", second)] {
     var draft = Entry(Species { id: unsaved_id, name })
-    draft.set_text(width.id, each("0", "5"))
-    draft.set_text(width.id, measured?.text() else " ")
+    draft.set_text(width.id, each("0", "5"), main_id)
+    draft.set_text(width.id, measured?.text() else " ", main_id)
     book.save_species(draft.finish([], book.traits()) else panic("it was refused"), none)
   }
 
@@ -280,7 +280,7 @@ fn reloaded_song(typed: Text) -> List<Text>? {
   var book = Guide { species: [], plates: [], own_traits: [], last_id: 0 }
   book.add_trait("Song", :free_words, none)
   var draft = Entry(Species { id: unsaved_id, name: "Wren" })
-  draft.set_words("own-1", [typed])
+  draft.set_words("own-1", [typed], main_id)
   book.save_species(try draft.finish([], book.traits()), none)
   expect read_guide(json.encode(book)) == book
   book.species[0].main().words("own-1")

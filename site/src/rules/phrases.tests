@@ -2,13 +2,14 @@
 import random
 import ./bird { Bird, separates }
 import ./entry { Entry }
+import ./plumage { main_id }
 import ./species { Species }
 import ./traits { Trait }
 import ./values
 
 fn singing(typed: Text) -> Bird {
   var entry = Entry(Species { id: 1, name: "Wren" })
-  entry.set_words("own-1", [typed])
+  entry.set_words("own-1", [typed], main_id)
   entry.bird.whole()
 }
 

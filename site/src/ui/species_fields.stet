@@ -56,15 +56,15 @@ pub view TraitField(edit draft: Entry, trait: Trait, plumage: Plumage, shows_pro
 }
 
 view MeasureField(edit draft: Entry, trait: Trait, plumage_id: Int, shows_problem: Bool) {
-  live refusal = if shows_problem { @draft.refusal(trait, plumage_id: plumage_id) } else { none }
+  live refusal = if shows_problem { @draft.refusal(trait, plumage_id) } else { none }
 
   <label>
     <span class="caption">{caption(trait)}</span>
     <input
       placeholder="Not recorded"
       aria-invalid={@refusal is not none}
-      value={@draft.text(trait.id, plumage_id: plumage_id)}
-      on.input={@draft.set_text(trait.id, value, plumage_id: plumage_id)}
+      value={@draft.text(trait.id, plumage_id)}
+      on.input={@draft.set_text(trait.id, value, plumage_id)}
     />
   </label>
   if @refusal is some(refusal) { <small class="danger">{refusal.message}</small> }
@@ -90,7 +90,7 @@ view ChoicesField(edit draft: Entry, trait: Trait, choices: [Text], plumage_id: 
     chosen={as_options(@chosen)}
     options={as_options(@offered)}
     on.search={@typed = value}
-    on.change={@draft.set_words(trait.id, value.map(it => it.value), plumage_id: plumage_id)}
+    on.change={@draft.set_words(trait.id, value.map(it => it.value), plumage_id)}
   />
   if @strays.first() is some(stray) {
     <small class="danger">"Replace “{stray}” with one of these: {choices.join(", ")}."</small>
