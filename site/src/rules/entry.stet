@@ -1,9 +1,10 @@
 // A species while it's being entered, and the checks that it has to pass.
 import unicode
+import ./measurements { read_measurement }
 import ./plumage { Presence, main_id, no_season }
 import ./species { OtherPlumage, Species, max_plumages, recorded_words }
-import ./traits { Standard, Trait, allows_zero }
-import ./values { Range, Tenths, Value }
+import ./traits { Standard, Trait }
+import ./values { Value }
 import ./word_entry { WordEntry }
 import ./wording { is_stray_or, tidy, tidy_choices, tidy_words }
 
@@ -179,10 +180,10 @@ pub fn Entry.name_problem(self, others: [Species]) -> Text? {
 }
 
 // Why what was typed for a measurement can't be saved, if it can't.
-pub fn Entry.refusal(self, trait: Trait, plumage_id: Int) -> Refusal? {
+pub fn Entry.measurement_problem(self, trait: Trait, plumage_id: Int) -> Text? {
   text = @text(trait.id, plumage_id)
   if text.is_blank() { return none }
-  _ = read_measurement(trait.id, text) catch reason { return reason }
+  _ = read_measurement(trait.id, text) catch reason { return reason.message }
   none
 }
 
@@ -209,7 +210,7 @@ fn Entry.has_fault(
   claim result or (has_only_choices(entered, traits) and has_no_stray_or(entered, traits))
 
   @bird.plumage_name_problem(name) is not none
-    or traits.any(trait => @refusal(trait, plumage_id) is not none)
+    or traits.any(trait => @measurement_problem(trait, plumage_id) is not none)
     or traits.any(trait => not stray_words(trait, recorded_words(entered, trait.id)).is_empty())
     or traits.any(trait => recorded_words(entered, trait.id).any(form => is_stray_or(form)))
 }
@@ -270,38 +271,4 @@ pub fn Entry.finish(self, others: [Species], traits: [Trait]) -> Species? {
       name: unicode.trim(it.name),
     }),
   }
-}
-
-pub table Refusal | message: Str {
-  second_decimal  | "Use at most one decimal place, as in 5.8."
-  other_text      | "Write just a number or a range, like 14 or 0.5-18, with no unit or other text."
-  larger_first    | "The larger number is first. Put the smaller number first."
-  zero            | "This measurement has to be above zero. Leave it blank if it's unknown."
-  too_large       | "That number is too large. It has to be under a million."
-}
-
-fn read_measurement(trait_id: Str, text: Str) -> Range fails Refusal {
-  range = read_range(text)
-  if range.low == 0 and not allows_zero(trait_id) { fail Refusal.zero }
-  range
-}
-
-// Reads "14", "14.5-18" or "14 to 18".
-pub fn read_range(text: Str) -> Range fails Refusal {
-  plain = text.replace("–", "-").replace("to", "-")
-  (first, second) = plain.cut('-')
-  (low, high) = (read_tenths(first), read_tenths(second else first))
-  if low > high { fail Refusal.larger_first }
-  Range { low, high }
-}
-
-// A second decimal is refused rather than rounded, since rounding could make or hide an overlap.
-fn read_tenths(text: Str) -> Tenths fails Refusal {
-  plain = text.trim().replace(",", ".")
-  (before, after) = plain.cut('.')
-  decimals = after else "0"
-  whole = before.parse_size_clamped() else fail Refusal.other_text
-  tenth = decimals.parse_size_clamped() else fail Refusal.other_text
-  if decimals.size > 1 { fail Refusal.second_decimal }
-  Tenths.of(whole * 10 + tenth) else fail Refusal.too_large
 }

@@ -1,22 +1,7 @@
+import ./measurements { BadMeasurement }
 import ./phrases { words_for_unknown }
 import ./traits { standard }
-import ./values { are_apart }
-
-test "a measurement can be written in the usual ways" {
-  expect read_range(each("14.5-18", " 14,5 – 18 ", "14.5 to 18.0")) == Range { low: 145, high: 180 }
-  expect read_range("7") == Range { low: 70, high: 70 }
-}
-
-test "what isn't plainly a measurement is refused" {
-  expect read_range(
-    each("", "-3", "18-14", "14-", "1,200", "1.25", "1-2-3", "6 in", "9999999999999999999")
-  ) fails _
-}
-
-expect read_range("999999.9").high == values.max_tenths
-expect read_range("1000000") fails Refusal.too_large
-
-test "a range reads back as it's shown" (range: Range) { expect read_range(range.text()) == range }
+import ./values { Range, are_apart }
 
 test "clearing a field makes its trait unknown, and a slip can't be saved" {
   var entry = Entry(Species { id: 1, name: " Wren " })
@@ -32,8 +17,8 @@ test "a built-in measurement of zero is refused, and never reaches the form's dr
   trait = each(standard.filter(it => it.kind is :measure(_)))
   var entry = Entry(Species { id: 1, name: "Wren" })
   entry.set_text(trait.id, each("0", "0-2"), main_id)
-  expect entry.refusal(trait, main_id) == Refusal.zero and entry.finish([], standard) is none
-  expect entry.bird.recorded.is_empty()
+  expect entry.measurement_problem(trait, main_id) == BadMeasurement.zero.message
+  expect entry.finish([], standard) is none and entry.bird.recorded.is_empty()
 }
 
 test "a word that isn't a choice stops the save until it's mended" {

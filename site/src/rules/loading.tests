@@ -1,5 +1,5 @@
 import ../samples/sample_guide { first_guide }
-import ./bird { BirdId, separates }
+import ./bird { BirdId }
 import ./entry { Entry }
 import ./guide { unsaved_id }
 import ./plate { Block }
@@ -148,39 +148,6 @@ test "a guide whose last id is too low loses nothing" {
   if each(false, true) { book.add_plate() }
   if each(false, true) { book.add_trait("Song", :free_words, none) }
   expect read_guide(json.encode(Guide { ..book, last_id: each(0, book.last_id - 1) })) == book
-}
-
-// These are plain numbers, so that the test doesn't depend on what a Range can hold.
-type Reading = Int where 0 <= it <= 9_999_999
-data Measured { from: Reading, to: Reading } where from <= to
-
-fn Measured.text(self) -> Text { "{@from / 10}.{@from % 10}-{@to / 10}.{@to % 10}" }
-
-test "an own measurement is kept as it's typed, and only a blank is unknown" (
-  first: Measured?,
-  second: Measured?,
-) {
-  var book = Guide { species: [], plates: [], own_traits: [], last_id: 0 }
-  book.add_trait("Eye ring width", :measure("mm"), none)
-  width = copy book.own_traits[0]
-  for (name, measured) in [("Alder", first), ("Willow", second)] {
-    var draft = Entry(Species { id: unsaved_id, name })
-    draft.set_text(width.id, each("0", "5"), main_id)
-    draft.set_text(width.id, measured?.text() else " ", main_id)
-    book.save_species(draft.finish([], book.traits()) else panic("it was refused"), none)
-  }
-
-  birds = read_guide(json.encode(book))?.species else panic("the guide can't be read")
-  for at, measured in [first, second] {
-    value = birds[at].main().value(width.id)
-    expect value.is_known() == (measured is not none)
-    if measured is some(it) {
-      expect value is :range(range) and range.low == it.from and range.high == it.to
-    }
-  }
-
-  is_apart = (first, second) is (some(a), some(b)) and (a.to < b.from or b.to < a.from)
-  expect separates(width, birds[0].whole(), birds[1].whole()) == is_apart
 }
 
 test "a backup in which a built-in measurement starts at zero is refused" {

@@ -56,18 +56,18 @@ pub view TraitField(edit draft: Entry, trait: Trait, plumage: Plumage, shows_pro
 }
 
 view MeasureField(edit draft: Entry, trait: Trait, plumage_id: Int, shows_problem: Bool) {
-  live refusal = if shows_problem { @draft.refusal(trait, plumage_id) } else { none }
+  live problem = if shows_problem { @draft.measurement_problem(trait, plumage_id) } else { none }
 
   <label>
     <span class="caption">{caption(trait)}</span>
     <input
       placeholder="Not recorded"
-      aria-invalid={@refusal is not none}
+      aria-invalid={@problem is not none}
       value={@draft.text(trait.id, plumage_id)}
       on.input={@draft.set_text(trait.id, value, plumage_id)}
     />
   </label>
-  if @refusal is some(refusal) { <small class="danger">{refusal.message}</small> }
+  if @problem is some(problem) { <small class="danger">{problem}</small> }
 }
 
 fn as_options(words: [Text]) -> List<Option> {
