@@ -16,7 +16,7 @@ pub fn WordEntry.chips(self) -> List<Text> { @entered.filter(form => form != @co
 
 pub fn WordEntry.is_typing(self) -> Bool { not @text.is_empty() or @correcting is not none }
 
-pub fn WordEntry.is_refused(self) -> Bool { @forms().any(form => is_stray_or(form)) }
+fn WordEntry.is_refused(self) -> Bool { @forms().any(form => is_stray_or(form)) }
 
 // Text that's refused stays as it is, to be mended.
 pub fn WordEntry.enter(edit self) {

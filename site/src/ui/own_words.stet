@@ -2,7 +2,7 @@
 // be used here because it cuts the text at each comma as that's typed.
 import text_search
 import widgets/combobox { Combobox }
-import ../rules/entry { Entry }
+import ../rules/entry { Entry, stray_or_problem }
 import ../rules/traits { Trait }
 import ../rules/word_entry { WordEntry }
 import ../rules/wording { tidy }
@@ -27,7 +27,11 @@ pub view OwnWordsField(edit draft: Entry, trait: Trait, plumage_id: Int, shows_p
   var has_left = false
   live id: HtmlName = "words-{trait.id}"
   live field = @draft.word_entry(trait.id, plumage_id)
-  live shows_refusal = @field.is_refused() and (shows_problem or not @is_mid_phrase)
+  live problem = if shows_problem or not @is_mid_phrase {
+    stray_or_problem(@field.forms())
+  } else {
+    none
+  }
 
   fn change(make_change: pure fn(edit WordEntry)) {
     var changed = copy @field
@@ -36,7 +40,7 @@ pub view OwnWordsField(edit draft: Entry, trait: Trait, plumage_id: Int, shows_p
   }
 
   fn type_text(text: Str) {
-    @is_mid_phrase = not @shows_refusal
+    @is_mid_phrase = @problem is none
     change(it => it.text = text)
   }
 
@@ -114,7 +118,7 @@ pub view OwnWordsField(edit draft: Entry, trait: Trait, plumage_id: Int, shows_p
     <Combobox
       id={@id}
       aria-label={trait.label}
-      aria-invalid={@shows_refusal}
+      aria-invalid={@problem is not none}
       placeholder={if @field.entered.is_empty() { "Not recorded" } else { "" }}
       text={@field.text}
       options={offered(trait, @field)}
@@ -128,9 +132,5 @@ pub view OwnWordsField(edit draft: Entry, trait: Trait, plumage_id: Int, shows_p
       view row(word) { {word} }
     </Combobox>
   </div>
-  if @shows_refusal {
-    <small class="danger">
-      "A plate can't print “or” as a form, so it needs a word on each side. If you mean one such as Oregon, spell the word out."
-    </small>
-  }
+  if @problem is some(problem) { <small class="danger">{problem}</small> }
 }

@@ -1,7 +1,7 @@
 // The fields in which a plumage's traits and seasons are entered.
 import text_search
 import widgets/combobox { MultiSelect, Option }
-import ../rules/entry { Entry, Source, stray_words }
+import ../rules/entry { Entry, Source, choice_problem }
 import ../rules/plumage { Plumage, Presence, main_id }
 import ../rules/traits { Standard, Trait, months }
 import ../rules/wording { tidy }
@@ -78,23 +78,21 @@ view ChoicesField(edit draft: Entry, trait: Trait, choices: [Text], plumage_id: 
   var typed = ""
   live chosen = @draft.words(trait.id, plumage_id)
   live offered = choices.filter(word => text_search.contains(word, tidy(@typed)))
-  live strays = stray_words(trait, @chosen)
+  live problem = choice_problem(trait, @chosen)
 
   // Even a fixed list takes any word, since the field would otherwise drop what it doesn't know.
   <span class="caption" aria-hidden="true">{caption(trait)}</span>
   <MultiSelect
     aria-label={trait.label}
     allows_custom={true}
-    aria-invalid={not @strays.is_empty()}
+    aria-invalid={@problem is not none}
     placeholder={if @chosen.is_empty() { "Not recorded" } else { "" }}
     chosen={as_options(@chosen)}
     options={as_options(@offered)}
     on.search={@typed = value}
     on.change={@draft.set_words(trait.id, value.map(it => it.value), plumage_id)}
   />
-  if @strays.first() is some(stray) {
-    <small class="danger">"Replace “{stray}” with one of these: {choices.join(", ")}."</small>
-  }
+  if @problem is some(problem) { <small class="danger">{problem}</small> }
 }
 
 table next(presence: Presence) -> Presence {
