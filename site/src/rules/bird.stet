@@ -1,5 +1,5 @@
 // A bird as it stands on a plate, and what tells it from another.
-import ./phrases { Phrasing }
+import ./words/comparing { Phrasing }
 import ./plumage { Plumage, Year, has_season, is_seen_in, no_season }
 import ./traits { Standard, Trait }
 import ./values { Value, allows_size, allows_word, are_apart, covers }

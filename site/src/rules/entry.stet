@@ -5,8 +5,8 @@ import ./plumage { Presence, main_id, no_season }
 import ./species { OtherPlumage, Species, max_plumages, recorded_words }
 import ./traits { Standard, Trait }
 import ./values { Value }
-import ./word_entry { WordEntry }
-import ./wording { is_stray_or, tidy, tidy_choices, tidy_words }
+import ./words/typing { WordEntry }
+import ./words/splitting { is_stray_or, tidy, tidy_choices, tidy_words }
 
 part entry_plumages, entry_checks
 

@@ -1,4 +1,4 @@
-import ./phrases { words_for_unknown }
+import ./words/comparing { words_for_unknown }
 import ./traits { standard }
 import ./values { Range, are_apart }
 

@@ -6,7 +6,7 @@ import ./plumage { main_id }
 import ./species { OtherPlumage, Species, find_bird, has_no_zero_size, is_admitted }
 import ./traits { Trait }
 import ./values { Value }
-import ./wording { tidy_words }
+import ./words/splitting { tidy_words }
 
 // Returns none for anything that the page itself couldn't have written, unless it can be mended.
 pub fn read_guide(text: Str) -> Guide? {

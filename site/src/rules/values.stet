@@ -1,5 +1,5 @@
 // What can be recorded about one trait of one bird, and when two such records tell birds apart.
-import ./phrases { says_unknown }
+import ./words/comparing { says_unknown }
 
 pub const max_tenths = 9_999_999
 

@@ -9,7 +9,7 @@ import ../rules/comparison { max_birds }
 import ../rules/looks { Build }
 import ../rules/plate { can_share_plate }
 import ../rules/species { Species }
-import ../rules/wording { tidy }
+import ../rules/words/splitting { tidy }
 import ./pictures { Portrait }
 import ./species_form
 import ./store

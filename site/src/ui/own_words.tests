@@ -6,7 +6,7 @@ import ../helpers {
 }
 import ../rules/guide { Guide, unsaved_id }
 import ../rules/species { Species }
-import ../rules/wording { tidy_words }
+import ../rules/words/splitting { tidy_words }
 
 with test_tabs
 

@@ -1,11 +1,11 @@
 // Types two values of an own trait as the form would, and asks whether that tells two birds apart.
 import random
-import ./bird { Bird, separates }
-import ./entry { Entry }
-import ./plumage { main_id }
-import ./species { Species }
-import ./traits { Trait }
-import ./values
+import ../bird { Bird, separates }
+import ../entry { Entry }
+import ../plumage { main_id }
+import ../species { Species }
+import ../traits { Trait }
+import ../values
 
 fn singing(typed: Text) -> Bird {
   var entry = Entry(Species { id: 1, name: "Wren" })

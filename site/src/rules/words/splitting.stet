@@ -2,7 +2,7 @@
 // difference between two birds.
 import unicode
 import ./numbers { has_number, is_thousands_comma }
-import ./phrases { denials_in, says_unknown, unpunctuated }
+import ./comparing { denials_in, says_unknown, unpunctuated }
 
 // Capitals and spacing are evened out, or "Trill" would count as different from "trill".
 pub fn tidy(word: Str) -> Text {

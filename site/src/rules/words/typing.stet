@@ -1,7 +1,7 @@
 // The field of one of the author's own traits of words: the forms that have been entered, and the
 // text that's being typed. That's left whole until it's entered, since what a comma means depends
 // on what comes after it.
-import ./wording { is_stray_or, tidy_words }
+import ./splitting { is_stray_or, tidy_words }
 
 // While the text is `correcting` one of the entered forms, it takes that one's place.
 pub data WordEntry { entered: List<Text>, text: Text = "", correcting: Text? = none }
