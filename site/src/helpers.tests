@@ -3,9 +3,11 @@ import test_tabs { BrowserTab, TestFile, becomes_true, css, open_tab, role }
 import ./layout/formats { Format }
 import ./layout/sheet { Sheet }
 import ./layout/strips { Strip }
-import ./rules/bird { BirdId }
+import ./rules/bird { Bird, BirdId }
+import ./rules/entry { Entry }
 import ./rules/guide { Guide }
 import ./rules/plate { Block, Plate }
+import ./rules/plumage { main_id }
 import ./rules/species { OtherPlumage, Species }
 import ./rules/values { Range }
 import ./samples/sample_birds
@@ -196,4 +198,11 @@ pub fn with_songs(alder: Str, willow: Str) -> BrowserTab {
   tab = open_flycatchers()
   record_trait(tab, "Song", alder, willow)
   tab
+}
+
+// A bird whose song, the trait "own-1", has been typed as the form would take it.
+pub fn singing(typed: Text) -> Bird {
+  var entry = Entry(Species { id: 1, name: "Wren" })
+  entry.set_words("own-1", [typed], main_id)
+  entry.bird.whole()
 }

@@ -5,8 +5,9 @@ import ./plumage { Presence, main_id, no_season }
 import ./species { OtherPlumage, Species, max_plumages, recorded_words }
 import ./traits { Standard, Trait }
 import ./values { Value }
+import ./words/spelling { tidy }
 import ./words/typing { WordEntry }
-import ./words/splitting { is_stray_or, tidy, tidy_choices, tidy_words }
+import ./words/splitting { is_stray_or, tidy_choices, tidy_words }
 
 part entry_plumages, entry_checks
 

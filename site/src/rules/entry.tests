@@ -1,40 +1,5 @@
-import ./words/comparing { words_for_unknown }
 import ./traits { standard }
-import ./values { Range, are_apart }
-
-test "either and or only join a built-in trait's choices, which its field splits at commas" {
-  var entry = Entry(Species { id: 1, name: "Wren" })
-  entry.set_words("leg_color", ["Either black", "red", "or blue or"], main_id)
-  expect entry.words("leg_color", main_id) == ["black", "red", "blue"]
-}
-
-fn song(typed: Text) -> Value {
-  var entry = Entry(Species { id: 1, name: "Wren" })
-  entry.set_words("own-1", [typed], main_id)
-  entry.bird.main().value("own-1")
-}
-
-test "a value that's typed as unknown never counts" {
-  typed = each("Unknown", "not recorded", "N/A", "?", "buzz or unknown")
-  expect not are_apart(song(typed), song("trill"))
-}
-
-test "nor does one that says so with any punctuation, or among other words" {
-  words = each(words_for_unknown + ["NA", "n.a", "dont know", "not yet recorded", "no data", "TBD"])
-  restyled = each(words, words.replace("'", "’").replace(" ", "-").replace("-", "—"))
-  (before, after) =
-    each(("", "."), ("", "??"), ("(", ")"), ("“", "”"), ("", "…"), ("buzz or ", "!"))
-  expect not song("{before}{restyled}{after}").is_known()
-}
-
-expect not song("3 notes/unknown").is_known() and not song("not sure yet").is_known()
-
-test "a value that only looks like an unknown one still counts" {
-  expect song(each("na na na", "none", "no song", "not streaked", "sure-sure", "0", "↑")).is_known()
-}
-
-expect are_apart(song("buzz"), song("trill"))
-expect song("buzz or unknown") == :words(["buzz", "unknown"])
+import ./values { Range }
 
 const female = 1
 

@@ -5,7 +5,7 @@ import ./plate { Plate }
 import ./species { Species, find_bird, has_no_zero_size }
 import ./study { Study }
 import ./traits { Kind, Part, Trait, capitalized }
-import ./words/splitting { tidy }
+import ./words/spelling { tidy }
 
 // The id of a species that isn't in the guide yet.
 pub const unsaved_id = 0

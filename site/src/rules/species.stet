@@ -4,7 +4,7 @@ import ./looks { Build }
 import ./plumage { Plumage, Year, main_id, no_season }
 import ./traits { Trait }
 import ./values { Value, allows_size, covers }
-import ./words/splitting { tidy }
+import ./words/spelling { tidy }
 
 pub const max_plumages = 6
 

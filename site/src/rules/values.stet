@@ -1,5 +1,5 @@
 // What can be recorded about one trait of one bird, and when two such records tell birds apart.
-import ./words/comparing { says_unknown }
+import ./words/unknown { says_unknown }
 
 pub const max_tenths = 9_999_999
 

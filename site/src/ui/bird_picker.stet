@@ -9,7 +9,7 @@ import ../rules/comparison { max_birds }
 import ../rules/looks { Build }
 import ../rules/plate { can_share_plate }
 import ../rules/species { Species }
-import ../rules/words/splitting { tidy }
+import ../rules/words/spelling { tidy }
 import ./pictures { Portrait }
 import ./species_form
 import ./store

@@ -4,8 +4,8 @@ import text_search
 import widgets/combobox { Combobox }
 import ../rules/entry { Entry, stray_or_problem }
 import ../rules/traits { Trait }
+import ../rules/words/spelling { tidy }
 import ../rules/words/typing { WordEntry }
-import ../rules/words/splitting { tidy }
 import ./store
 
 // Offering the words that other species use keeps one thing from going by two names.

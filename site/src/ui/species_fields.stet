@@ -4,7 +4,7 @@ import widgets/combobox { MultiSelect, Option }
 import ../rules/entry { Entry, Source, choice_problem }
 import ../rules/plumage { Plumage, Presence, main_id }
 import ../rules/traits { Standard, Trait, months }
-import ../rules/words/splitting { tidy }
+import ../rules/words/spelling { tidy }
 import ./own_words { OwnWordsField }
 
 pub fn shown_name(plumage_name: Str) -> Text {

@@ -2,38 +2,7 @@
 // `tidy`, so they're in lower case.
 import unicode
 import ./numbers { Span, in_decimals, numbers_in, span_of }
-
-// What people type when they could have left a field blank. Beside other words, as in "trill or
-// unknown", one of these still means that the bird might show anything.
-pub const words_for_unknown: List<Text> = [
-  "unknown", "not known", "not recorded", "not yet recorded", "don't know", "do not know",
-  "not sure", "unsure", "no data", "tbd", "n/a", "?", "-",
-]
-
-const unknown_phrases = words_for_unknown.map(word => " {unpunctuated(word)} ")
-
-// "na" has to stand alone, since "na na na" is a song. An "or" by itself can't be saved, but may be
-// in a backup, and a plate can't print it.
-pub fn says_unknown(form: Str) -> Bool {
-  plain = " {unpunctuated(form)} "
-  plain is " na " | " or " or unknown_phrases.any(phrase => plain.contains(phrase))
-}
-
-const apostrophes = "'’‘ʼ`"
-const dashes = "-‐‑‒–—―−"
-
-// Signs such as "+", "<" and "♂" aren't here, since each means something.
-const punctuation = dashes + "_.,:;!?/*()[]\"“”„«»…"
-
-pub fn unpunctuated(form: Str) -> Text {
-  var plain = ""
-  for character in form.chars {
-    if apostrophes.contains("{character}") { continue }
-    plain.push_char(if punctuation.contains("{character}") { ' ' } else { character })
-  }
-
-  plain.words().list().join(" ")
-}
+import ./spelling { apostrophes, dashes, unpunctuated }
 
 // A list of forms that has been read, so that it can be compared with several others.
 pub type Phrasing { readings: List<Reading>, terms: List<List<Text>> }

@@ -1,17 +1,9 @@
 // Types two values of an own trait as the form would, and asks whether that tells two birds apart.
 import random
-import ../bird { Bird, separates }
-import ../entry { Entry }
-import ../plumage { main_id }
-import ../species { Species }
+import ../../helpers { singing }
+import ../bird { separates }
 import ../traits { Trait }
 import ../values
-
-fn singing(typed: Text) -> Bird {
-  var entry = Entry(Species { id: 1, name: "Wren" })
-  entry.set_words("own-1", [typed], main_id)
-  entry.bird.whole()
-}
 
 fn differ(a: Text, b: Text) -> Bool {
   song = Trait { id: "own-1", label: "Song", kind: :free_words, part: none }
@@ -326,9 +318,4 @@ expect differ("neither side", "n side")
 
 test "any text can be read, and overlaps itself" (form: Text, others: List<Text>) {
   expect Phrasing(others + [form]).could_overlap(Phrasing([form]))
-}
-
-test "no built-in choice is taken for an unknown" {
-  :choice(choices) = each(traits.standard).kind else return
-  expect not choices.any(choice => says_unknown(choice))
 }

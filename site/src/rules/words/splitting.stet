@@ -1,20 +1,9 @@
-// Evens out the words that people type, so that two ways of writing one thing aren't taken for a
-// difference between two birds.
+// Splits what's typed for a trait of words into the forms that are saved.
 import unicode
 import ./numbers { has_number, is_thousands_comma }
-import ./comparing { denials_in, says_unknown, unpunctuated }
-
-// Capitals and spacing are evened out, or "Trill" would count as different from "trill".
-pub fn tidy(word: Str) -> Text {
-  var spaced = ""
-  for character in unicode.name_key(word).chars {
-    // Pasted text often has spaces that aren't ASCII.
-    is_space = character.is_space() or character is '\u{200b}' | '\u{feff}'
-    spaced.push_char(if is_space { ' ' } else { character })
-  }
-
-  spaced.words().list().join(" ")
-}
+import ./comparing { denials_in }
+import ./spelling { tidy, unpunctuated }
+import ./unknown { says_unknown }
 
 // Each form that the words name, once. A plate joins forms with "or", so "bog or thicket" has to be
 // two of them, or it would pass for a difference from "thicket". An "or" that joins nothing may be

@@ -1,3 +1,10 @@
+import json
+import ../entry { Entry }
+import ../guide { Guide, unsaved_id }
+import ../loading { read_guide }
+import ../plumage { main_id }
+import ../species { Species }
+
 test "tidy words stay as they are" (words: List<Text>) {
   expect tidy_words(tidy_words(words)) == tidy_words(words)
 }
@@ -48,3 +55,70 @@ expect not tidy_words(["moor, tee-or, OR-WA border or ?"]).any(form => is_stray_
 expect tidy_words(["bog", "or thicket"]) == ["bog", "thicket"]
 expect tidy_words(["either bog, marsh or thicket"]) == ["bog", "marsh", "thicket"]
 expect tidy_words(["either side", "plain"]) == ["either side", "plain"]
+
+test "either and or only join a built-in trait's choices, which its field splits at commas" {
+  var entry = Entry(Species { id: 1, name: "Wren" })
+  entry.set_words("leg_color", ["Either black", "red", "or blue or"], main_id)
+  expect entry.words("leg_color", main_id) == ["black", "red", "blue"]
+}
+
+// Types a song and saves it. Returns the forms that a reload then finds, or none if it's refused.
+fn reloaded_song(typed: Text) -> List<Text>? {
+  var book = Guide { species: [], plates: [], own_traits: [], last_id: 0 }
+  book.add_trait("Song", :free_words, none)
+  var draft = Entry(Species { id: unsaved_id, name: "Wren" })
+  draft.set_words("own-1", [typed], main_id)
+  book.save_species(try draft.finish([], book.traits()), none)
+  expect read_guide(json.encode(book)) == book
+  book.species[0].main().words("own-1")
+}
+
+// A word, and what's typed after it.
+data Typed { word: Text, gap: Text }
+
+fn sentences(size: Int) -> List<List<Typed>> {
+  words = ["either", "or", "word{Char(u8(96 + size))}"]
+  if size == 1 { return words.map(word => [Typed { word, gap: "" }]) }
+  starts = words.flat_map(word => [" ", ", ", ";", "/"].map(gap => Typed { word, gap }))
+  sentences(size - 1).flat_map(rest => starts.map(start => [start] + rest))
+}
+
+// What README.md says becomes of these words.
+fn expected_forms(sentence: [Typed]) -> List<Text>? {
+  has_or = sentence.any(it => it.word == "or")
+  var forms = List<Text>(), form = List<Text>()
+  for at, typed in sentence {
+    if typed.word == "or" {
+      if at == 0 or typed.gap != " " or sentence[at + 1].word == "or" { return none }
+    } else if not (at == 0 and typed.word == "either" and has_or) {
+      form.push(typed.word)
+    }
+
+    if (typed.word == "or" or typed.gap != " ") and not form.is_empty() {
+      if not forms.has(form.join(" ")) { forms.push(form.join(" ")) }
+      form.clear()
+    }
+  }
+
+  forms
+}
+
+test "each word that's typed is there after a reload, or else the species isn't saved" {
+  set_time_limit(120s)
+  for sentence in sentences(each(1..=4)) {
+    typed = sentence.map(it => it.word + it.gap).join("")
+    expect (typed, reloaded_song(typed.upper_ascii())) == (typed, expected_forms(sentence))
+  }
+}
+
+test "a comma cuts digits in two unless it has one before it and just three after it" {
+  groups = ["7", "12", "345", "6789", " 500", "250 m", "125.5", "x"]
+  typed = [each(groups), each(groups), each(groups)]
+  var forms = [typed[0].trim()].map(it => Text(it))
+  for at in 1..3 {
+    joins = typed[at] is "345" | "250 m" | "125.5" and typed[at - 1] is not "250 m" | "x"
+    if joins { forms[forms.size - 1].add(",{typed[at]}") } else { forms.push(typed[at].trim()) }
+  }
+
+  expect reloaded_song(typed.join(",")).map(it => Set.of(it)) == Set.of(forms)
+}
