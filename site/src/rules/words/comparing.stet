@@ -1,11 +1,19 @@
-// Reads the author's own words for what they say, however they're punctuated. They've been through
-// `tidy`, so they're in lower case.
+// Decides whether two values in the author's own words could say the same thing. Their forms have
+// been through splitting.stet, so they're in lower case.
+//
+// Each form is read in two ways, and it overlaps another if either way says so. One way wouldn't
+// do, since running words together loses where they end, and keeping them apart makes spaces count.
+// README.md has the rules, under "How your own words are compared":
+// - by_letters.stet has those of "Letters" and "Numbers". It finds that "eye ring" is "eyering".
+// - by_words.stet has those of "Words". It finds "trill" in "dry trill", but no "pip" in "pipit".
+// - This file has those that go for both, which are about "either", and a "no" that carries on.
 import unicode
-import ./numbers { Span, in_decimals, numbers_in, span_of }
-import ./spelling { apostrophes, dashes, unpunctuated }
+import ./by_letters { ByLetters, with_shared_words }
+import ./by_words { ByWords, denials_in }
+import ./numbers { in_decimals }
 
 // A list of forms that has been read, so that it can be compared with several others.
-pub type Phrasing { readings: List<Reading>, terms: List<List<Text>> }
+pub type Phrasing { by_letters: List<ByLetters>, by_words: List<ByWords> }
 
 pub fn Phrasing.new(forms: [Text]) -> Phrasing {
   // Any text can be read. The proofs about marks rely on that.
@@ -14,12 +22,17 @@ pub fn Phrasing.new(forms: [Text]) -> Phrasing {
   plain = forms.map(form => without_either(in_decimals(form)))
   denied = carried_denials(plain)
   Phrasing {
-    readings: readings(plain) + denied.map(form => read(form)),
-    terms: (plain + denied).map(form => terms_in(form)),
+    by_letters: with_shared_words(plain) + denied.map(form => ByLetters(form)),
+    by_words: (plain + denied).map(form => ByWords(form)),
   }
 }
 
-pub fn denials_in(form: Str) -> List<Text> { terms_in(form).filter(term => term is "no" | "not") }
+// Whether a form in one list could be read as saying the same as a form in the other. A doubtful
+// case counts, since a pair that's flagged misleads nobody, and a false mark does.
+pub fn Phrasing.could_overlap(self, other: Phrasing) -> Bool {
+  @by_letters.any(a => other.by_letters.any(b => a.overlaps(b)))
+    or @by_words.any(a => other.by_words.any(b => a.overlaps(b)))
+}
 
 // "no eye ring or eyebrow" may also say "no eyebrow". A form with its own "no" takes no other.
 fn carried_denials(forms: [Text]) -> List<Text> {
@@ -49,120 +62,4 @@ fn without_either(form: Str) -> Text {
   }
 
   if word == "either" { kept } else { kept + word }
-}
-
-// Whether a form in one list could be read as saying the same as a form in the other. A doubtful
-// case counts, since a pair that's flagged misleads nobody, and a false mark does.
-pub fn Phrasing.could_overlap(self, other: Phrasing) -> Bool {
-  @readings.any(a => other.readings.any(b => a.meets(b)))
-    or @terms.any(a => other.terms.any(b => one_contains_other(a, b)))
-}
-
-// "bog and thicket" overlaps "thicket", but "not streaked" doesn't overlap "streaked".
-fn one_contains_other(a: [Text], b: [Text]) -> Bool {
-  (has_all(a, b) or has_all(b, a)) and not denies(a, b) and not denies(b, a)
-}
-
-fn has_all(whole: [Text], part: [Text]) -> Bool {
-  part.all(term => whole.any(other => is_same_term(term, other)))
-}
-
-fn denies(denial: [Text], terms: [Text]) -> Bool {
-  if denial.size != terms.size + 1 or denial[0] is not "no" | "not" { return false }
-  for at, term in terms {
-    if not is_same_term(term, denial[at + 1]) { return false }
-  }
-
-  true
-}
-
-fn is_same_term(a: Str, b: Str) -> Bool {
-  a == b or a.strip_suffix("s") == b or b.strip_suffix("s") == a
-}
-
-// A form's words, parted by spaces and punctuation. A sign such as "+" is a word by itself.
-fn terms_in(form: Str) -> List<Text> {
-  characters = " {form.replace("grey", "gray")}  ".chars.list()
-  var spaced = ""
-  for at in 1..characters.size - 2 {
-    (before, character, after) = (characters[at - 1], characters[at], characters[at + 1])
-    is_decimal_point = character == '.' and before.is_digit() and after.is_digit()
-    is_apostrophe = apostrophes.contains("{character}")
-
-    // The "s" of "cooper's" is that word's last, and not another word.
-    if is_apostrophe and after == 's' and not unicode.is_word_char(characters[at + 2]) { continue }
-    if is_decimal_point {
-      spaced.add(".")
-    } else if is_apostrophe or is_punctuation(character) {
-      spaced.add(" ")
-    } else if unicode.is_punctuation_or_symbol(character) {
-      spaced.add(" {character} ")
-    } else {
-      spaced.push_char(character)
-    }
-  }
-
-  split_at_spaces(spaced).map(word => "{word}")
-}
-
-fn is_punctuation(character: Char) -> Bool {
-  dashes.contains("{character}") or unicode.category(character).label.starts_with("P")
-}
-
-data Reading { letters: Text, numbers: List<F64>, span: Span? }
-
-fn Reading.meets(self, other: Reading) -> Bool {
-  (@letters == other.letters and @numbers == other.numbers)
-    or @covers_a_number_of(other)
-    or other.covers_a_number_of(self)
-}
-
-// If two spans overlap, one of them has an end in the other.
-fn Reading.covers_a_number_of(self, other: Reading) -> Bool {
-  @span is some(span) and other.numbers.any(number => span.low <= number <= span.high)
-}
-
-// A short form may share words with a longer neighbor. So "dark or pale brown" is also read as
-// "dark brown", and "dark brown or red" as "dark red".
-fn readings(forms: [Text]) -> List<Reading> {
-  var found = forms.map(form => read(form))
-  for at, form in forms {
-    size = split_at_spaces(form).size
-    if forms[at..].first_where(it => split_at_spaces(it).size > size) is some(next) {
-      found.push(read_in_place(form, next, 0))
-    }
-
-    if forms[..at].last_where(it => split_at_spaces(it).size > size) is some(previous) {
-      found.push(read_in_place(form, previous, split_at_spaces(previous).size - size))
-    }
-  }
-
-  found
-}
-
-// Reads a form in place of as many of its neighbor's words. If that puts a number where there was
-// none, as "2 khz-3 khz or 8 khz" does in "2 8 khz", it makes no range.
-fn read_in_place(form: Str, neighbor: Str, start: Size) -> Reading {
-  var words = split_at_spaces(neighbor), lines_up = true
-  for at, word in split_at_spaces(form) {
-    if starts_with_number(word) and not starts_with_number(words[start + at]) { lines_up = false }
-    words[start + at] = word
-  }
-
-  reading = read(words.join(" "))
-  if lines_up { reading } else { Reading { ..reading, span: none } }
-}
-
-fn starts_with_number(word: Str) -> Bool { word.bytes.first() is some('0'..='9') }
-
-fn split_at_spaces(form: Str) -> List<Str> { form.words().list() }
-
-fn read(form: Str) -> Reading {
-  var letters = ""
-  for character in unpunctuated(form).replace("&", "and").replace("grey", "gray").chars {
-    if character is not ' ' | '0'..='9' { letters.push_char(character) }
-  }
-
-  // A last "s" may only be a plural, as in "1 or 2 bars".
-  Reading { letters: letters.trim_suffix("s"), numbers: numbers_in(form), span: span_of(form) }
 }

@@ -149,6 +149,27 @@ test "words differ by what they are, and not by their punctuation" {
 expect not differ("black & white", "black-and-white")
 expect differ("↑", "↓") and differ("<5", ">5") and differ("white rump", "no white rump")
 
+test "each way of reading a form finds overlaps that the other would miss" {
+  (a, b, by_letters) = each(
+    ("eye ring", "eyering", true),
+    ("wing bars", "wingbar", true),
+    ("black&white", "blackandwhite", true),
+    ("greyish brown", "grayishbrown", true),
+    ("2-6 khz", "4 khz", true),
+    ("dry trill", "trill", false),
+    ("wings barred", "wing barred", false),
+    ("moss", "mos", false),
+    ("10%", "10", false),
+    ("pale greyish", "grayish", false),
+  )
+  expect ByLetters(a).overlaps(ByLetters(b)) == by_letters
+  expect ByWords(a).overlaps(ByWords(b)) == not by_letters
+  expect not differ(a, b)
+}
+
+// Neither way finds these, since each has its own rules for a last "s" and for punctuation.
+expect differ("wings barred", "wingbarred") and differ("fee·bee", "feebee")
+
 test "a word that two alternatives share belongs to both" {
   typed = each(
     "dark or pale brown",

@@ -14,17 +14,35 @@ pub fn tidy(word: Str) -> Text {
   spaced.words().list().join(" ")
 }
 
-pub const apostrophes = "'’‘ʼ`"
-pub const dashes = "-‐‑‒–—―−"
+// "Grey" is respelled in two ways. A word that's saved gets printed, so it changes only where it
+// has "grey" by itself or between hyphens, and a greylag keeps its name.
+pub fn spelled_to_save(word: Str) -> Text {
+  word.split('-').list().map(part => if part == "grey" { "gray" } else { part }).join("-")
+}
 
-// Signs such as "+", "<" and "♂" aren't here, since each means something.
-const punctuation = dashes + "_.,:;!?/*()[]\"“”„«»…"
+// Nobody sees the text that's compared, so that changes everywhere, and "greyish" is "grayish".
+pub fn spelled_to_compare(text: Str) -> Text { text.replace("grey", "gray") }
 
+const apostrophes = "'’‘ʼ`"
+const dashes = "-‐‑‒–—―−"
+
+pub fn is_apostrophe(character: Char) -> Bool { apostrophes.contains("{character}") }
+
+// There are two kinds of punctuation. This is the kind that says nothing, so it can be left out.
+// Neither kind has signs such as "+", "<" and "♂".
+const silent_punctuation = dashes + "_.,:;!?/*()[]\"“”„«»…"
+
+// And this is the kind that ends a word. It also has "&", "%" and "#", which do say something.
+pub fn is_any_punctuation(character: Char) -> Bool {
+  dashes.contains("{character}") or unicode.category(character).label.starts_with("P")
+}
+
+// Puts spaces for silent punctuation. An apostrophe just goes, so that "don't" is "dont".
 pub fn unpunctuated(form: Str) -> Text {
   var plain = ""
   for character in form.chars {
-    if apostrophes.contains("{character}") { continue }
-    plain.push_char(if punctuation.contains("{character}") { ' ' } else { character })
+    if is_apostrophe(character) { continue }
+    plain.push_char(if silent_punctuation.contains("{character}") { ' ' } else { character })
   }
 
   plain.words().list().join(" ")

@@ -1,8 +1,8 @@
 // Splits what's typed for a trait of words into the forms that are saved.
 import unicode
+import ./by_words { denials_in }
 import ./numbers { has_number, is_thousands_comma }
-import ./comparing { denials_in }
-import ./spelling { tidy, unpunctuated }
+import ./spelling { spelled_to_save, tidy, unpunctuated }
 import ./unknown { says_unknown }
 
 // Each form that the words name, once. A plate joins forms with "or", so "bog or thicket" has to be
@@ -78,7 +78,7 @@ fn split_at_or(text: Str, follows_word: Bool) -> List<Text> {
   var forms = List<Text>(), form = List<Text>()
   for at, word in words {
     if not is_or(word) {
-      form.push(respelled(word))
+      form.push(spelled_to_save(word))
       continue
     }
 
@@ -89,10 +89,6 @@ fn split_at_or(text: Str, follows_word: Bool) -> List<Text> {
 
   if not form.is_empty() { forms.push(form.join(" ")) }
   forms
-}
-
-fn respelled(word: Str) -> Text {
-  word.split('-').list().map(part => if part == "grey" { "gray" } else { part }).join("-")
 }
 
 // In "n/a", or with a number as in "5 notes/sec", a slash doesn't offer a choice.
