@@ -7,7 +7,7 @@ import ./traits { Standard, Trait }
 import ./values { Value }
 import ./words/spelling { tidy }
 import ./words/typing { WordEntry }
-import ./words/splitting { is_stray_or, tidy_choices, tidy_words }
+import ./words/splitting { is_stray_or, split_choices, split_own_words }
 
 part entry_plumages, entry_checks
 
@@ -74,7 +74,12 @@ pub fn Entry.set_text(edit self, trait_id: Str, text: Str, plumage_id: Int) {
 pub fn Entry.set_words(edit self, trait_id: Str, words: [Text], plumage_id: Int) {
   claim spares_others(old @bird, @bird, plumage_id)
 
-  forms = if Standard.from_name(trait_id) is none { tidy_words(words) } else { tidy_choices(words) }
+  forms = if Standard.from_name(trait_id) is none {
+    split_own_words(words)
+  } else {
+    split_choices(words)
+  }
+
   @record(trait_id, if forms.is_empty() { :unknown } else { :words(forms) }, plumage_id)
 }
 

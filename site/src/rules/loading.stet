@@ -6,7 +6,7 @@ import ./plumage { main_id }
 import ./species { OtherPlumage, Species, find_bird, has_no_zero_size, is_admitted }
 import ./traits { Trait }
 import ./values { Value }
-import ./words/splitting { tidy_words }
+import ./words/splitting { split_own_words }
 
 // Returns none for anything that the page itself couldn't have written, unless it can be mended.
 pub fn read_guide(text: Str) -> Guide? {
@@ -19,7 +19,7 @@ pub fn read_guide(text: Str) -> Guide? {
   }
 
   var book = try json.try_decode<Guide>(text)
-  tidy_own_words(edit book)
+  split_saved_words(edit book)
   book.last_id = max(book.last_id, id_lists(book).flat_map(ids => ids).max() else 0)
   all_traits = book.traits()
   is_sound = has_sound_ids(book)
@@ -31,16 +31,16 @@ pub fn read_guide(text: Str) -> Guide? {
 }
 
 // Earlier versions saved "bog or thicket" as one form. Refusing that would lose the author's work.
-fn tidy_own_words(edit book: Guide) {
+fn split_saved_words(edit book: Guide) {
   for edit bird in book.species {
-    tidy_record(edit bird.recorded, book.own_traits)
-    for edit other in bird.other_plumages { tidy_record(edit other.own, book.own_traits) }
+    split_record(edit bird.recorded, book.own_traits)
+    for edit other in bird.other_plumages { split_record(edit other.own, book.own_traits) }
   }
 }
 
-fn tidy_record(edit recorded: Map<Text, Value>, own_traits: [Trait]) {
+fn split_record(edit recorded: Map<Text, Value>, own_traits: [Trait]) {
   for trait in own_traits {
-    if edit recorded.get(trait.id) is some(:words(words)) { words = tidy_words(words) }
+    if edit recorded.get(trait.id) is some(:words(words)) { words = split_own_words(words) }
   }
 }
 

@@ -1,5 +1,5 @@
 // What can be recorded about one trait of one bird, and when two such records tell birds apart.
-import ./words/unknown { says_unknown }
+import ./words/unknown { makes_unknown }
 
 pub const max_tenths = 9_999_999
 
@@ -14,14 +14,14 @@ pub data Range { low: Tenths, high: Tenths } where low <= high
 pub type Value = unknown | range(Range) | words(List<Text>) | months(List<Text>)
 
 pub fn Value.is_known(self) -> Bool {
-  spec is_doubted = self is :words(forms) and any form in forms { says_unknown(form) }
+  spec is_doubted = self is :words(forms) and any form in forms { makes_unknown(form) }
   claim result
     == (self != :unknown and self != :words([]) and self != :months([]) and not is_doubted)
 
   match self {
     :unknown => false
     :range(_) => true
-    :words(words) => not words.is_empty() and not words.any(word => says_unknown(word))
+    :words(words) => not words.is_empty() and not words.any(word => makes_unknown(word))
     :months(names) => not names.is_empty()
   }
 }

@@ -6,7 +6,7 @@ import ../helpers {
 }
 import ../rules/guide { Guide, unsaved_id }
 import ../rules/species { Species }
-import ../rules/words/splitting { tidy_words }
+import ../rules/words/splitting { split_own_words }
 
 with test_tabs
 
@@ -148,7 +148,8 @@ test "what's typed for an own trait is what's recorded, whatever is on offer and
   book.add_trait("Song", :free_words, none)
   for name in ["Knot", "Ruff"] {
     var bird = Species { id: unsaved_id, name }
-    bird.recorded["own-2"] = :words(tidy_words([each("dry trill", "trill", "trilled buzz, trill")]))
+    bird.recorded["own-2"] =
+      :words(split_own_words([each("dry trill", "trill", "trilled buzz, trill")]))
     book.save_species(bird, 1)
   }
 

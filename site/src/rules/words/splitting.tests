@@ -5,15 +5,15 @@ import ../loading { read_guide }
 import ../plumage { main_id }
 import ../species { Species }
 
-test "tidy words stay as they are" (words: List<Text>) {
-  expect tidy_words(tidy_words(words)) == tidy_words(words)
+test "forms that have been split stay as they are" (words: List<Text>) {
+  expect split_own_words(split_own_words(words)) == split_own_words(words)
 }
 
-expect tidy_words(["dry trill,", "trill,"]) == ["dry trill", "trill"]
-expect tidy_words([" Dry  Trill", "dry trill", " "]) == ["dry trill"]
-expect tidy_words(["dry\u{a0}trill", "dry trill\u{200b}"]) == ["dry trill"]
+expect split_own_words(["dry trill,", "trill,"]) == ["dry trill", "trill"]
+expect split_own_words([" Dry  Trill", "dry trill", " "]) == ["dry trill"]
+expect split_own_words(["dry\u{a0}trill", "dry trill\u{200b}"]) == ["dry trill"]
 
-expect tidy_words(["Grey", "gray", "pale blue-grey", "greylag"])
+expect split_own_words(["Grey", "gray", "pale blue-grey", "greylag"])
   == ["gray", "pale blue-gray", "greylag"]
 
 test "alternatives are separate forms, however they're joined" {
@@ -31,30 +31,41 @@ test "alternatives are separate forms, however they're joined" {
     "bog\u{a0}or\u{a0}thicket",
     "bog or thicket or bog",
   )
-  expect tidy_words([typed]) == ["bog", "thicket"]
+  expect split_own_words([typed]) == ["bog", "thicket"]
 }
 
 test "a form that offers no choice is kept whole" {
   typed = each("moor orchard", "black and white", "5 notes/sec", "trill (fast)", "tee-or-ee")
-  expect tidy_words([typed]) == [typed]
+  expect split_own_words([typed]) == [typed]
 }
 
 test "however they were joined, forms have nothing left to split" {
   pieces = ["a", "1", " or ", "or", "/", ",", "(", " ", "either "]
-  forms = tidy_words(["{each(pieces)}{each(pieces)}{each(pieces)} b"])
-  expect tidy_words(forms) == forms
+  forms = split_own_words(["{each(pieces)}{each(pieces)}{each(pieces)} b"])
+  expect split_own_words(forms) == forms
 }
 
 test "an or that joins nothing is found, however it's punctuated" {
   typed =
     each("WA, OR.", "WA (OR)", "coast (OR, WA)", "WA or OR", "(or bog)", "bog and/or", "OR ID")
-  expect tidy_words([typed]).any(form => is_stray_or(form))
+  expect split_own_words([typed]).any(form => is_stray_or(form))
 }
 
-expect not tidy_words(["moor, tee-or, OR-WA border or ?"]).any(form => is_stray_or(form))
-expect tidy_words(["bog", "or thicket"]) == ["bog", "thicket"]
-expect tidy_words(["either bog, marsh or thicket"]) == ["bog", "marsh", "thicket"]
-expect tidy_words(["either side", "plain"]) == ["either side", "plain"]
+expect not split_own_words(["moor, tee-or, OR-WA border or ?"]).any(form => is_stray_or(form))
+expect split_own_words(["bog", "or thicket"]) == ["bog", "thicket"]
+expect split_own_words(["either bog, marsh or thicket"]) == ["bog", "marsh", "thicket"]
+expect split_own_words(["either side", "plain"]) == ["either side", "plain"]
+
+test "an or is cut out wherever it stands, and is stray unless it has a word on each side" {
+  (bog, fen) = (Piece.form("bog"), Piece.form("fen"))
+  expect pieces_in(["bog and/or fen"]) == [bog, :joining_or, fen]
+  expect pieces_in(["bog", "or fen"]) == [bog, :joining_or, fen]
+  expect pieces_in(["bog/or fen"]) == [bog, :joining_or, fen]
+  expect pieces_in(["or bog"]) == [Piece.stray_or, bog]
+  expect pieces_in(["bog/or/fen"]) == [bog, :stray_or, fen]
+}
+
+expect split_own_words(["either 3/or 4, 5"]) == ["3/or 4", "5"]
 
 test "either and or only join a built-in trait's choices, which its field splits at commas" {
   var entry = Entry(Species { id: 1, name: "Wren" })

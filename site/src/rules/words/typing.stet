@@ -1,7 +1,7 @@
 // The field of one of the author's own traits of words: the forms that have been entered, and the
 // text that's being typed. That's left whole until it's entered, since what a comma means depends
 // on what comes after it.
-import ./splitting { is_stray_or, tidy_words }
+import ./splitting { is_stray_or, split_own_words }
 
 // While the text is `correcting` one of the entered forms, it takes that one's place.
 pub data WordEntry { entered: List<Text>, text: Text = "", correcting: Text? = none }
@@ -9,7 +9,7 @@ pub data WordEntry { entered: List<Text>, text: Text = "", correcting: Text? = n
 // What's recorded, whether or not the text has been entered yet.
 pub fn WordEntry.forms(self) -> List<Text> {
   at = @entered.find_where(form => form == @correcting) else @entered.size
-  tidy_words(@chips()[..at] + [@text] + @chips()[at..])
+  split_own_words(@chips()[..at] + [@text] + @chips()[at..])
 }
 
 pub fn WordEntry.chips(self) -> List<Text> { @entered.filter(form => form != @correcting) }

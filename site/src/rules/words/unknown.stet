@@ -10,9 +10,15 @@ const words_for_unknown: List<Text> = [
 
 const unknown_phrases = words_for_unknown.map(word => " {unpunctuated(word)} ")
 
-// "na" has to stand alone, since "na na na" is a song. An "or" by itself can't be saved, but may be
-// in a backup, and a plate can't print it.
-pub fn says_unknown(form: Str) -> Bool {
-  plain = " {unpunctuated(form)} "
-  plain is " na " | " or " or unknown_phrases.any(phrase => plain.contains(phrase))
+// Whether this form makes its whole value unknown. It does if it says so, or if it's only an "or".
+// That can't be saved, but a backup may have one, and it's not known what it stands for.
+pub fn makes_unknown(form: Str) -> Bool {
+  plain = unpunctuated(form)
+  says_unknown(plain) or plain == "or"
+}
+
+// "na" has to stand alone, since "na na na" is a song.
+fn says_unknown(plain: Str) -> Bool {
+  spaced = " {plain} "
+  plain == "na" or unknown_phrases.any(phrase => spaced.contains(phrase))
 }

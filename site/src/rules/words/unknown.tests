@@ -28,5 +28,5 @@ expect song("buzz or unknown") == :words(["buzz", "unknown"])
 
 test "no built-in choice is taken for an unknown" {
   :choice(choices) = each(traits.standard).kind else return
-  expect not choices.any(choice => says_unknown(choice))
+  expect not choices.any(choice => makes_unknown(choice))
 }
