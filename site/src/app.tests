@@ -1,7 +1,33 @@
 import test_tabs { css, open_tab, role }
-import ./helpers { add_bird, callouts, chosen_birds, open_sample, pair_key, title, unresolved }
+import ./helpers {
+  add_bird, callouts, chosen_birds, exported, lines_in, open_sample, pair_key, record_trait, title,
+  unresolved, verdicts,
+}
 
 with test_tabs
+
+test "the example in README.md runs as it's shown" {
+  set_time_limit(120s)
+  tab = open_tab("/")
+  tab.click("New plate")
+  tab.type("Title", "Two Flycatchers")
+  for name in ["Alder", "Willow"] {
+    tab.type("Add a bird", name)
+    tab.press("enter")
+  }
+
+  expect verdicts(tab) == [unresolved]
+  record_trait(tab, "Song", "fee-bee-o", "fitz-bew")
+  file = exported(tab, "Print drawing (SVG)")
+  expect file.name == "Two Flycatchers (print).svg"
+  expect lines_in(file.text()).join(" | ")
+    == [
+      "Two Flycatchers | TO ONE SCALE | 5 cm",
+      "A. Alder Flycatcher | Empidonax alnorum | Song: fee-bee-o | unlike B",
+      "B. Willow Flycatcher | Empidonax traillii | Song: fitz-bew | unlike A",
+      "TELLING THEM APART | Alder Flycatcher vs. Willow Flycatcher | Song: fee-bee-o vs. fitz-bew",
+    ].join(" | ")
+}
 
 test "the first plate tells three shorebirds apart by two marks" {
   tab = open_tab("/")

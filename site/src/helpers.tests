@@ -42,6 +42,11 @@ pub fn exported(tab: BrowserTab, choice: Str) -> TestFile {
   tab.downloads()[earlier]
 }
 
+// Each line of text in an SVG file, with its escapes left in.
+pub fn lines_in(svg: Str) -> List<Text> {
+  svg.split_text("<tspan").list()[1..].map(span => "{(span.cut('>').1 else "").cut('<').0}")
+}
+
 pub fn restore_from(tab: BrowserTab, contents: [u8]) {
   tab.add_file("backup.json", "application/json", contents)
   tab.click("Backup")

@@ -1,11 +1,7 @@
 import test_tabs { css, open_tab }
-import ../helpers { exported, open_sample, unresolved }
+import ../helpers { exported, lines_in, open_sample, unresolved }
 
 with test_tabs
-
-fn lines_in(svg: Str) -> List<Text> {
-  svg.split_text("<tspan").list()[1..].map(span => "{(span.cut('>').1 else "").cut('<').0}")
-}
 
 test "the phone file says just what the phone layout shows, whichever layout is open" {
   tab = open_sample("Confusing Flycatchers")
