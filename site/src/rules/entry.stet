@@ -74,12 +74,8 @@ pub fn Entry.set_text(edit self, trait_id: Str, text: Str, plumage_id: Int) {
 pub fn Entry.set_words(edit self, trait_id: Str, words: [Text], plumage_id: Int) {
   claim spares_others(old @bird, @bird, plumage_id)
 
-  forms = if Standard.from_name(trait_id) is none {
-    split_own_words(words)
-  } else {
-    split_choices(words)
-  }
-
+  is_own = Standard.from_name(trait_id) is none
+  forms = if is_own { split_own_words(words) } else { split_choices(words) }
   @record(trait_id, if forms.is_empty() { :unknown } else { :words(forms) }, plumage_id)
 }
 

@@ -1,6 +1,5 @@
 // Splits what's typed for a trait of words into the forms that are saved. A plate joins forms with
-// "or", so "bog or thicket" has to be two of them, or it would pass for a difference from
-// "thicket".
+// "or", so "bog or thicket" has to be two, or it would pass for a difference from "thicket".
 import unicode
 import ./by_words { denials_in }
 import ./numbers { has_number, is_thousands_comma }
