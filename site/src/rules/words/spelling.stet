@@ -23,18 +23,21 @@ pub fn spelled_to_save(word: Str) -> Text {
 // Nobody sees the text that's compared, so that changes everywhere, and "greyish" is "grayish".
 pub fn spelled_to_compare(text: Str) -> Text { text.replace("grey", "gray") }
 
-const apostrophes = "'’‘ʼ`"
-const dashes = "-‐‑‒–—―−"
+pub fn is_apostrophe(character: Char) -> Bool { character is '\'' | '’' | '‘' | 'ʼ' | '`' }
 
-pub fn is_apostrophe(character: Char) -> Bool { apostrophes.contains("{character}") }
+fn is_dash(character: Char) -> Bool { character is '-' | '‐' | '‑' | '‒' | '–' | '—' | '―' | '−' }
 
-// There are two kinds of punctuation. This is the kind that says nothing, so it can be left out.
-// Neither kind has signs such as "+", "<" and "♂".
-const silent_punctuation = dashes + "_.,:;!?/*()[]\"“”„«»…"
+// There are two kinds of punctuation, and neither has signs such as "+", "<" and "♂". This is the
+// kind that says nothing, so it can be left out.
+fn is_silent_punctuation(character: Char) -> Bool {
+  is_dash(character)
+    or character is '_' | '.' | ',' | ':' | ';' | '!' | '?' | '/' | '*' | '…'
+    or character is '(' | ')' | '[' | ']' | '"' | '“' | '”' | '„' | '«' | '»'
+}
 
 // And this is the kind that ends a word. It also has "&", "%" and "#", which do say something.
 pub fn is_any_punctuation(character: Char) -> Bool {
-  dashes.contains("{character}") or unicode.category(character).label.starts_with("P")
+  is_dash(character) or unicode.category(character).label.starts_with("P")
 }
 
 // Puts spaces for silent punctuation. An apostrophe just goes, so that "don't" is "dont".
@@ -42,7 +45,7 @@ pub fn unpunctuated(form: Str) -> Text {
   var plain = ""
   for character in form.chars {
     if is_apostrophe(character) { continue }
-    plain.push_char(if silent_punctuation.contains("{character}") { ' ' } else { character })
+    plain.push_char(if is_silent_punctuation(character) { ' ' } else { character })
   }
 
   plain.words().list().join(" ")
